@@ -1,0 +1,102 @@
+// Who is recorded as whose parent or spouse, and what that proves about two siblings.
+
+// A position in `Family.people`.
+pub type Id = Size
+
+pub type Sex = female | male
+
+pub data Person {
+  name: Text,
+  sex: Sex? = none,
+  // The recorded birth parents. One who's left out is unknown.
+  parents: List<Id> = [],
+  // Stands for someone unidentified, who may well be the same person as another entry.
+  is_placeholder: Bool = false,
+}
+
+pub type Family {
+  pub readonly people: List<Person> = [],
+  children: List<List<Id>> = [],
+  spouses: List<List<Id>> = [],
+}
+  // Parents come before their children, so nobody is their own ancestor.
+  claim every id, person in @people {
+    every parent in person.parents { parent < id }
+  }
+  claim every person in @people { is_at_most_a_pair(person.parents) }
+
+fn is_at_most_a_pair(ids: [Id]) -> Bool { ids.size < 2 or (ids.size == 2 and ids[0] != ids[1]) }
+
+pub fn Family.new() -> Family { Family {} }
+
+pub fn Family.add(edit self, take person: Person) -> Id {
+  require every parent in person.parents { parent < @people.size }
+  require is_at_most_a_pair(person.parents)
+
+  id = @people.size
+  for parent in person.parents { @children[parent].push(id) }
+  @children.push([])
+  @spouses.push([])
+  @people.push(person)
+  id
+}
+
+pub fn Family.marry(edit self, a: Id, b: Id) {
+  require a != b
+
+  @spouses[a].push_unique(b)
+  @spouses[b].push_unique(a)
+}
+
+pub fn Family.size(self) -> Size { @people.size }
+pub fn Family.name(self, id: Id) -> Str { @people[id].name }
+pub fn Family.sex(self, id: Id) -> Sex? { @people[id].sex }
+pub fn Family.parents_of(self, id: Id) -> [Id] { @people[id].parents }
+pub fn Family.children_of(self, id: Id) -> [Id] { @children[id] }
+pub fn Family.spouses_of(self, id: Id) -> [Id] { @spouses[id] }
+
+pub fn Family.shared_parents(self, a: Id, b: Id) -> List<Id> {
+  @parents_of(a).filter(parent => @parents_of(b).has(parent))
+}
+
+// How the people at the top of two lines of descent are joined.
+pub type Bond =
+  | same_person
+  | full
+  | half
+  | uncertain  // They share a parent, and the records don't say whether they share the other.
+
+pub fn Family.bond(self, a: Id, b: Id) -> Bond? {
+  require a < @people.size and b < @people.size
+
+  spec ours = @people[a].parents
+  spec theirs = @people[b].parents
+  claim (result == :same_person) == (a == b)
+  claim (result is none) == (a != b and every parent in ours { not theirs.has(parent) })
+  claim (result == :full)
+    == (a != b and ours.size == 2 and every parent in ours { theirs.has(parent) })
+  claim (result == :half)
+    == ((any parent in ours { theirs.has(parent) })
+      and (any parent in ours {
+        not theirs.has(parent) and not @people[parent].is_placeholder
+      })
+      and (any parent in theirs { not ours.has(parent) and not @people[parent].is_placeholder }))
+
+  // A missing parent proves nothing, either way.
+  claim if ours.size < 2 or theirs.size < 2 { result != :half and result != :full }
+
+  if a == b { return :same_person }
+  match @parents_of(a).count(parent => @parents_of(b).has(parent)) {
+    0 => none
+    1 if @has_parent_apart_from(a, b) and @has_parent_apart_from(b, a) => :half
+    1 => :uncertain
+    else => :full
+  }
+}
+
+// Whether `child` has an identified parent who isn't one of `other`'s.
+fn Family.has_parent_apart_from(self, child: Id, other: Id) -> Bool {
+  @parents_of(child).any(parent => {
+    not @parents_of(other).has(parent) and not @people[parent].is_placeholder
+  })
+}
