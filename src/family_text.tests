@@ -1,0 +1,48 @@
+import ./fixtures { harbour, id_of, names_of }
+
+fn refusal(text: Str) -> Text {
+  _ = parse(text) catch problem { return "{problem}" }
+  "accepted"
+}
+
+test "couples, children and sexes are read" {
+  family = harbour()
+  ann = id_of(family, "Ann")
+  expect family.size() == 23 and family.sex(ann) == :female
+  expect names_of(family, family.parents_of(ann)) == "Edie Walt"
+  expect names_of(family, family.children_of(ann)) == "Dora Eli Fay"
+  expect names_of(family, family.spouses_of(ann)) == "Hal Ivo"
+  expect family.spouses_of(id_of(family, "Dora")).is_empty()
+  expect names_of(family, family.parents_of(id_of(family, "Lena"))) == "Dora"
+}
+
+test "lines come in any order, and a name's case doesn't matter" {
+  family = parse("Zoë: Cy\r\nAl + Bea: ZOË (F)")
+  expect family.size() == 4 and family.sex(id_of(family, "Zoë")) == :female
+  expect names_of(family, family.parents_of(id_of(family, "Zoë"))) == "Al Bea"
+}
+
+test "two question marks aren't taken for two people, or for one" {
+  family = parse(each("Ann + ?: Cy\nAnn + ?: Di", "Ann + ?: Cy, Di", "? + ?: Cy, Di"))
+  expect family.bond(id_of(family, "Cy"), id_of(family, "Di")) == :uncertain
+}
+
+test "an impossible family is refused" {
+  expect refusal("Al: Al") == "Al would be their own ancestor"
+  expect refusal("Al: Bo\nBo: Cy\nCy: Al").ends_with("would be their own ancestor")
+  expect refusal("Al + al") == "line 1: Al would be their own partner"
+  expect refusal("Al + Bea: Cy\n\nDi: Cy") == "line 3: Cy would have more than two parents"
+}
+
+test "a mistake is reported with its line" {
+  expect refusal("Al + Bea + Cy") == "line 1: a line has room for one couple"
+  expect refusal("Al: Bo,, Cy") == "line 1: a name is missing"
+  expect refusal("Al (m)\nAl (f)") == "line 2: Al is marked both (f) and (m)"
+  expect refusal("Al (x)") == "line 1: expected a name such as Ann or Ann (f), but found Al (x)"
+}
+
+const pieces: [Str] = ["A", "B", "C", "D (f)", " + ", " & ", ": ", ", ", "\n", "?", "#", "é"]
+
+test "any text is read or refused" (choices: List<u8>) {
+  _ = refusal(choices.map(choice => pieces[choice % pieces.size]).join(""))
+}
