@@ -1,0 +1,210 @@
+// Finds the blood relationships between two people, by counting generations.
+import ./family { Bond, Family, Id }
+
+// One person is `up` generations below an ancestor, and the other `down` generations below the same
+// one. Sisters are 1 and 1, first cousins 2 and 2, and a grandmother is 2 and 0.
+pub data Kinship { up: Size, down: Size, bond: Bond }
+  where (bond is :same_person) == (up == 0 or down == 0)
+
+// Every kinship that has these generation counts.
+pub fn kinships(up: Size, down: Size) -> List<Kinship> {
+  claim every kinship: Kinship {
+    result.has(kinship) == (kinship.up == up and kinship.down == down)
+  }
+
+  if up == 0 or down == 0 { return [Kinship { up, down, bond: :same_person }] }
+  [
+    Kinship { up, down, bond: :full },
+    Kinship { up, down, bond: :half },
+    Kinship { up, down, bond: :uncertain },
+  ]
+}
+
+// The evidence for a kinship: a line from each person up through a parent, a grandparent and so on.
+// The lines end at two siblings, or meet if one person is the other's ancestor.
+pub data Link { near: List<Id>, far: List<Id>, kinship: Kinship }
+
+pub fn Link.relative(self) -> Id { @far[0] }
+pub fn Link.tops(self) -> (Id, Id) { (@near[@near.size - 1], @far[@far.size - 1]) }
+
+pub fn Link.ancestors(self, family: Family) -> List<Id> {
+  (a, b) = @tops()
+  if a == b { [a] } else { family.shared_parents(a, b) }
+}
+
+// How many parents a line passes through. Siblings are a generation short of their ancestor.
+fn Kinship.steps(self, generations: Size) -> Int {
+  if @bond is :same_person { generations } else { generations - 1 }
+}
+
+spec fn is_line(family: Family, line: [Id], start: Id, steps: Int) -> Bool {
+  steps >= 0
+    and line.size == steps + 1
+    and line[0] == start
+    and (every id in line { id < family.people.size })
+    and (every at in 1..line.size { family.people[line[at - 1]].parents.has(line[at]) })
+}
+
+// Two lines that crossed lower down would make sisters their own cousins.
+spec fn are_apart(near: [Id], far: [Id]) -> Bool {
+  every i in 0..near.size {
+    every j in 0..far.size {
+      near[i] != far[j] or (i == near.size - 1 and j == far.size - 1)
+    }
+  }
+}
+
+// Where each of the two lines has got to, and how many steps it has left.
+data Climb { near: Id, near_steps: Size, far: Id, far_steps: Size }
+
+// What the lines have to end at. `besides` rules out one pair of tops.
+data Goal { bond: Bond, besides: (Id, Id)? }
+
+fn Goal.is_met(self, family: Family, a: Id, b: Id) -> Bool {
+  require a < family.people.size and b < family.people.size
+
+  family.bond(a, b) == @bond and @besides != (a, b)
+}
+
+// The definition of a blood relationship, which the search is proved against.
+spec fn joins(family: Family, near: [Id], far: [Id], climb: Climb, goal: Goal) -> Bool {
+  is_line(family, near, climb.near, climb.near_steps)
+    and is_line(family, far, climb.far, climb.far_steps)
+    and are_apart(near, far)
+    and goal.is_met(family, near[near.size - 1], far[far.size - 1])
+}
+
+fn Kinship.climb(self, from: Id, to: Id) -> Climb {
+  Climb { near: from, near_steps: @steps(@up), far: to, far_steps: @steps(@down) }
+}
+
+pub fn find_link(
+  family: Family,
+  from: Id,
+  to: Id,
+  kinship: Kinship,
+  besides: (Id, Id)? = none,
+) -> Link? {
+  require from < family.people.size and to < family.people.size
+
+  spec climb = kinship.climb(from, to)
+  spec goal = Goal { bond: kinship.bond, besides }
+
+  // A link that's found is real, and has exactly the generations that were asked for.
+  claim if result is some(link) {
+    link.kinship == kinship and joins(family, link.near, link.far, climb, goal)
+  }
+
+  claim if result is some(link) {
+    to_ancestor = if link.near.last() == link.far.last() { 0 } else { 1 }
+    link.near.size - 1 + to_ancestor == kinship.up
+      and link.far.size - 1 + to_ancestor == kinship.down
+  }
+
+  // No link is missed, however many others join the same two people.
+  claim if result is none { is_dead_end(family, climb, goal) }
+
+  var dead_ends = Set<Climb>()
+  (near, far) = try search(
+    family,
+    kinship.climb(from, to),
+    Goal { bond: kinship.bond, besides },
+    edit dead_ends,
+  )
+  Link { near, far, kinship }
+}
+
+spec fn is_dead_end(family: Family, climb: Climb, goal: Goal) -> Bool {
+  every near: [Id], far: [Id] { not joins(family, near, far, climb, goal) }
+}
+
+// The line that's further down the family's order always moves first. Then the lines can only cross
+// by being on one person at the same time, so the search needn't remember how it got here. That
+// keeps it polynomial where cousins have married and the number of lines is exponential.
+fn search(
+  family: Family,
+  climb: Climb,
+  goal: Goal,
+  edit dead_ends: Set<Climb>,
+) -> (List<Id>, List<Id>)? {
+  require climb.near < family.people.size and climb.far < family.people.size
+  proved require every tried in dead_ends { is_dead_end(family, tried, goal) }
+  claim every tried in dead_ends { is_dead_end(family, tried, goal) }
+  claim if result is none { is_dead_end(family, climb, goal) }
+  claim if result is some((near, far)) {
+    joins(family, near, far, climb, goal)
+      and (every id in near { id <= climb.near })
+      and (every id in far { id <= climb.far })
+  }
+
+  if climb.near_steps == 0 and climb.far_steps == 0 {
+    return if goal.is_met(family, climb.near, climb.far) {
+      ([climb.near], [climb.far])
+    } else {
+      none
+    }
+  }
+
+  if climb.near == climb.far or dead_ends.has(climb) { return none }
+  if climb.far_steps == 0 or (climb.near_steps > 0 and climb.near > climb.far) {
+    parents = family.parents_of(climb.near)
+    for at, parent in parents {
+      invariant every tried in dead_ends { is_dead_end(family, tried, goal) }
+      invariant every tried in parents[..at] { is_dead_end(family, climb.with_near(tried), goal) }
+
+      if search(family, climb.with_near(parent), goal, edit dead_ends) is some((near, far)) {
+        return ([climb.near] + near, far)
+      }
+    }
+
+    prove every near: [Id], far: [Id] { not joins(family, near, far, climb, goal) } by {
+      near_step(family, near, far, climb, goal)
+    }
+  } else {
+    parents = family.parents_of(climb.far)
+    for at, parent in parents {
+      invariant every tried in dead_ends { is_dead_end(family, tried, goal) }
+      invariant every tried in parents[..at] { is_dead_end(family, climb.with_far(tried), goal) }
+
+      if search(family, climb.with_far(parent), goal, edit dead_ends) is some((near, far)) {
+        return (near, [climb.far] + far)
+      }
+    }
+
+    prove every near: [Id], far: [Id] { not joins(family, near, far, climb, goal) } by {
+      far_step(family, near, far, climb, goal)
+    }
+  }
+
+  dead_ends.add(climb)
+  none
+}
+
+fn Climb.with_near(self, parent: Id) -> Climb {
+  require @near_steps > 0
+
+  Climb { ..self, near: parent, near_steps: @near_steps - 1 }
+}
+
+fn Climb.with_far(self, parent: Id) -> Climb {
+  require @far_steps > 0
+
+  Climb { ..self, far: parent, far_steps: @far_steps - 1 }
+}
+
+// What's left of a link after one step is a link too.
+proof fn near_step(family: Family, near: [Id], far: [Id], climb: Climb, goal: Goal) {
+  require climb.near_steps > 0
+  claim if joins(family, near, far, climb, goal) {
+    family.people[climb.near].parents.has(near[1])
+      and joins(family, near[1..], far, climb.with_near(near[1]), goal)
+  }
+}
+
+proof fn far_step(family: Family, near: [Id], far: [Id], climb: Climb, goal: Goal) {
+  require climb.far_steps > 0
+  claim if joins(family, near, far, climb, goal) {
+    family.people[climb.far].parents.has(far[1])
+      and joins(family, near, far[1..], climb.with_far(far[1]), goal)
+  }
+}
