@@ -1,5 +1,6 @@
 // Families for the tests of every module.
-import ./family { Family, Id }
+import random
+import ./family { Family, Id, Person, Sex }
 import ./family_text
 
 const harbour_file: [u8] = embed "../families/harbour.txt"
@@ -12,4 +13,24 @@ pub fn id_of(family: Family, name: Str) -> Id {
 
 pub fn names_of(family: Family, ids: [Id]) -> Text {
   ids.map(id => "{family.name(id)}").sorted().join(" ")
+}
+
+// A small family in which anyone may have children with anyone, and much is unrecorded.
+pub fn tangle(seed: Int, size: Int) -> Family {
+  var rng = random.new(seed), family = Family.new()
+  for id in 0..size {
+    var person = Person { name: "P{id}", is_placeholder: rng.chance(0.1) }
+    if rng.chance(0.9) { person.sex = rng.choice(Sex.all) }
+    for _ in 0..2 {
+      if id > 1 and rng.chance(0.8) {
+        person.parents.push_unique(rng.between(max(id - 6, 0), id - 1))
+      }
+    }
+
+    if person.parents is [a, b] and rng.chance(0.5) { family.marry(a, b) }
+    _ = family.add(person)
+    if id > 0 and rng.chance(0.15) { family.marry(id, rng.below(id)) }
+  }
+
+  family
 }

@@ -1,0 +1,41 @@
+// A slow, plain account of kinship, which tries every line of ancestors. It reads only the list of
+// people, so that it shares no mistake with the code that it checks.
+import ./family { Bond, Id, Person }
+
+pub data Relationship { up: Int, down: Int, bond: Bond, siblings: (Id, Id)? }
+
+fn lines_from(people: [Person], id: Id) -> List<List<Id>> {
+  var lines: List<List<Id>> = [[id]]
+  for parent in people[id].parents {
+    for line in lines_from(people, parent) { lines.push([id] + line) }
+  }
+
+  lines
+}
+
+fn bond_under(people: [Person], ancestor: Id, a: Id, b: Id) -> Bond {
+  ours = people[a].parents.first_where(parent => parent != ancestor) else return :uncertain
+  theirs = people[b].parents.first_where(parent => parent != ancestor) else return :uncertain
+  if ours == theirs { return :full }
+  if people[ours].is_placeholder or people[theirs].is_placeholder { :uncertain } else { :half }
+}
+
+pub fn relationships(people: [Person], from: Id, to: Id) -> List<Relationship> {
+  var found = List<Relationship>()
+  their_lines = lines_from(people, to)
+  for ours in lines_from(people, from) {
+    for theirs in their_lines {
+      (up, down) = (ours.size - 1, theirs.size - 1)
+      if ours[up] != theirs[down] or ours.count(id => theirs.has(id)) > 1 { continue }
+      if up == 0 or down == 0 {
+        found.push_unique(Relationship { up, down, bond: :same_person, siblings: none })
+      } else {
+        (a, b) = (ours[up - 1], theirs[down - 1])
+        bond = bond_under(people, ours[up], a, b)
+        found.push_unique(Relationship { up, down, bond, siblings: (a, b) })
+      }
+    }
+  }
+
+  found
+}
