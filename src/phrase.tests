@@ -1,0 +1,97 @@
+import ./kinship { Kinship, kinships }
+
+fn read_as(typed: Str) -> Text {
+  answer_text(parse(typed)) catch problem { problem.advice }
+}
+
+test "a cousin can be spelled in many ways" {
+  typed = each(
+    "second cousin once removed",
+    "She's my 2nd Cousin, 1x removed.",
+    "2C1R",
+    "second-cousin one times removed",
+  )
+  expect parse(typed) == [[Term { role: :blood(Blood { up: 4, down: 3 }) }]]
+}
+
+test "so can a chain" {
+  typed = each(
+    "mother's brother's daughter",
+    "my mum’s brother’s daughter",
+    "mothers brothers daughter",
+    "the daughter of my mother's brother",
+    "daughter of a brother of my mom",
+  )
+  expect read_as(typed) == "mother's brother's daughter"
+}
+
+test "other terms read as their standard forms" {
+  for (typed, standard) in [
+    ("cousin", "first cousin"),
+    ("cousin's second cousin", "first cousin's second cousin"),
+    ("second half cousin", "half second cousin"),
+    ("greatgrandma", "great-grandmother"),
+    ("3rd great grandpa", "3x great-grandfather"),
+    ("grandaunt", "great-aunt"),
+    ("great-grandnephew", "great-great-nephew"),
+    ("uncle or aunt", "aunt or uncle"),
+    ("cousin on my dad's side", "paternal first cousin"),
+    ("step mom's sister in law", "stepmother's sister-in-law"),
+    ("aunt-in-law", "aunt by marriage"),
+    ("halfsister and double cousin", "half-sister and double first cousin"),
+  ] {
+    expect read_as(typed) == standard
+  }
+}
+
+test "what can't be read gets advice" {
+  for (typed, advice) in [
+    ("neice", "Did you mean “niece”?"),
+    ("zebra", "I don't know “zebra”. Try"),
+    ("ancestor", "more exact"),
+    ("", "End with a relative"),
+    ("mother's half", "End with a relative"),
+    ("second aunt", "I expected a relative"),
+    ("cousin removed", "how many times"),
+    ("great cousin", "aren't great"),
+    ("grandsister", "can't be great"),
+    ("great mother", "great-grandmother?"),
+    ("half mother", "are for siblings"),
+    ("half stepsister", "don't go together"),
+    ("maternal son", "descendants"),
+    ("0th cousin", "Numbers go"),
+    ("99999999999999999999th cousin", "Numbers go"),
+  ] {
+    expect read_as(typed).contains(advice)
+  }
+}
+
+test "every name that the quiz gives reads back as the same relationship" {
+  sex: Sex? = each(none, Sex.female, Sex.male)
+  for up in 0..25 {
+    for down in 0..25 {
+      if up + down == 0 { continue }
+      for kinship in kinships(up, down) {
+        name = "{terms.term_for(kinship, sex)}"
+
+        // A cousin's name gives neither their sex nor which of the two is further down.
+        cousin = Kinship { ..kinship, up: max(up, down), down: min(up, down) }
+        expected = if min(up, down) >= 2 {
+          terms.term_for(cousin, none)
+        } else {
+          terms.term_for(kinship, sex)
+        }
+
+        expect parse(name) == [[expected]]
+      }
+    }
+  }
+}
+
+test "whatever is read, its standard form reads the same" (choices: List<u8>, noise: Text) {
+  _ = read_as(noise)
+  vocabulary = words.vocabulary()
+  typed = choices.first_items(4).map(choice => vocabulary[choice % vocabulary.size]).join(" ")
+  answer = parse(typed) catch _ { return }
+  expect parse(answer_text(answer)) == answer
+}

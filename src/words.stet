@@ -1,0 +1,97 @@
+// Splits what the learner typed into standard words, so that "Great-Granny's" becomes great, grand
+// and mother.
+import unicode
+import ./terms { Noun, ordinals }
+
+const cardinals: [Str] = [
+  "one", "two", "three", "four", "five", "six", "seven", "eight", "nine", "ten",
+]
+
+// These are often written with no space after them.
+const prefixes: [Str] = ["great", "grand", "half", "step"]
+
+const keywords: [Str] = [
+  "cousin", "removed", "times", "full", "double", "maternal", "paternal", "in", "law", "by",
+  "marriage", "on", "side", "of", "and", "or",
+]
+
+table synonym(word: Str) -> Str? {
+  "mom" or "mum" or "ma" or "mama" or "mommy" or "mummy" => "mother"
+  "dad" or "pa" or "papa" or "daddy"          => "father"
+  "granny" or "gran" or "nan" or "nana"       => "grand mother"
+  "grandad"                                   => "grand father"
+  "grandaughter"                              => "grand daughter"
+  "kid" or "children"                         => "child"
+  "sis"                                       => "sister"
+  "bro"                                       => "brother"
+  "auntie" or "aunty"                         => "aunt"
+  "pibling"                                   => "aunt or uncle"
+  "nibling"                                   => "niece or nephew"
+  "inlaw"                                     => "in law"
+  "once"                                      => "1 times"
+  "twice"                                     => "2 times"
+  "thrice"                                    => "3 times"
+  // Genealogists write 2C1R and 3x great.
+  "c"                                         => "cousin"
+  "r"                                         => "removed"
+  "x"                                         => "times"
+  // The endings of "mother's" and "2nd" add nothing, and nor does "she is my".
+  "s" or "st" or "nd" or "rd" or "th"         => ""
+  "she" or "he" or "they" or "is" or "are" or "a" or "an" or "the" => ""
+  "my" or "your" or "her" or "his" or "their" => ""
+  else                                        => none
+}
+
+pub fn vocabulary() -> List<Text> {
+  var all: List<Text> = []
+  for noun in Noun.all {
+    all.extend("{noun.female} {noun.male} {noun.either}".words().map(word => "{word}"))
+  }
+
+  for group in [prefixes, keywords, ordinals, cardinals] { all.extend(group.map(word => "{word}")) }
+  all + ["once", "twice"]
+}
+
+fn standard_form(word: Str) -> Text? {
+  if synonym(word) is some(meaning) { return meaning }
+  if (ordinals.find(word) else cardinals.find(word)) is some(index) { return "{index + 1}" }
+  if word.bytes.all(byte => byte.is_digit()) or vocabulary().has(word) { return word }
+  none
+}
+
+fn without_prefixes(word: Str) -> Text? {
+  var standard = "", rest = word
+  loop {
+    if (standard_form(rest) else standard_form(rest.trim_suffix("s"))) is some(last) {
+      return standard + last
+    }
+
+    prefix = try prefixes.first_where(prefix => rest.starts_with(prefix))
+    standard.add("{prefix} ")
+    rest = rest[prefix.size..]
+  }
+}
+
+// Puts spaces in place of punctuation, and between digits and letters.
+fn spaced(typed: Str) -> Text {
+  var out = "", was_digit = false
+  for char in unicode.lower(typed).chars {
+    if char.is_digit() != was_digit { out.push(' ') }
+    out.push_char(if char.is_digit() or unicode.is_letter(char) { char } else { ' ' })
+    was_digit = char.is_digit()
+  }
+
+  out
+}
+
+pub data UnknownWord { word: Text }
+
+pub fn split(typed: Str) -> List<Text> {
+  var found = List<Text>()
+  for word in spaced(typed).words() {
+    standard = without_prefixes(word) else fail UnknownWord { word }
+    for part in standard.words() { found.push(part) }
+  }
+
+  found
+}
