@@ -1,6 +1,6 @@
-// A slow, plain account of kinship, which tries every line of ancestors. It reads only the list of
-// people, so that it shares no mistake with the code that it checks.
-import ./family { Bond, Id, Person }
+// A slow, plain account of kinship, which tries every line of ancestors. It reads only what was
+// recorded, so that it shares no mistake with the code that it checks.
+import ./family { Bond, Family, Id, Person, Sex }
 
 pub data Relationship { up: Int, down: Int, bond: Bond, siblings: (Id, Id)? }
 
@@ -38,4 +38,36 @@ pub fn relationships(people: [Person], from: Id, to: Id) -> List<Relationship> {
   }
 
   found
+}
+
+// How many of `ways` surely fit a term, and how many might.
+pub fn count_matches(ways: [Relationship], up: Int, down: Int, bond: Bond?) -> (Int, Int) {
+  var sure = 0, possible = 0
+  for counts in [(up, down), if up > 1 and down > 1 { (down, up) } else { (up, down) }] {
+    alike = ways.filter(way => (way.up, way.down) == counts)
+    sure = max(sure, alike.count(way => bond is none or bond == way.bond))
+    possible =
+      max(possible, alike.count(way => bond is none or bond == way.bond or way.bond is :uncertain))
+  }
+
+  (sure, possible)
+}
+
+pub type Step = parent | child | sibling | spouse
+
+fn is_step(family: Family, from: Id, to: Id, step: Step) -> Bool {
+  (ours, theirs) = (family.people[from].parents, family.people[to].parents)
+  match step {
+    :parent => ours.has(to)
+    :child => theirs.has(from)
+    :sibling => from != to and ours.any(parent => theirs.has(parent))
+    :spouse => family.spouses_of(from).has(to)
+  }
+}
+
+pub fn after_step(family: Family, starts: [Id], step: Step, sex: Sex?) -> List<Id> {
+  List.filled_by(family.people.size, id => Id(id)).filter(to => {
+    (sex is none or family.people[to].sex == sex)
+      and starts.any(from => is_step(family, from, to, step))
+  })
 }

@@ -37,9 +37,15 @@ fn candidates(family: Family, from: Id, kinship: Kinship) -> Set<Id> {
   descendants(family, siblings, kinship.down - 1)
 }
 
-// A link to each person who has this kinship to `from`.
-pub fn with_kinship(family: Family, from: Id, kinship: Kinship) -> List<Link> {
-  candidates(family, from, kinship).filter_map(to => find_link(family, from, to, kinship))
+// A link to each wanted person who has this kinship to `from`.
+pub fn with_kinship(
+  family: Family,
+  from: Id,
+  kinship: Kinship,
+  is_wanted: fn(Id) -> Bool,
+) -> List<Link> {
+  wanted = candidates(family, from, kinship).keys().filter(is_wanted)
+  wanted.filter_map(to => find_link(family, from, to, kinship))
 }
 
 // The same kinship again through another pair of siblings, as double cousins have.

@@ -1,0 +1,217 @@
+// Follows an answer across the tree, to the people that it describes. The same tracing lights the
+// tree and judges the answer, so the two can't disagree.
+import ./family { Bond, Family, Id, Sex }
+import ./kinship { Link, kinships }
+import ./relatives
+import ./terms { Blood, Chain, Role, Term }
+
+// One line on the tree. A marriage has the lower id first.
+pub type Hop = birth(child: Id, parent: Id) | marriage(Id, Id)
+
+// A gap in the records, which stops them from either proving or ruling out a description.
+pub type Doubt = half_or_full(Id, Id) | step_or_birth(child: Id) | unknown_sex(Id)
+
+pub data Route { hops: List<Hop> = [], doubt: Doubt? = none }
+
+fn Route.then(self, next: Route) -> Route {
+  claim (result.doubt is none) == (@doubt is none and next.doubt is none)
+
+  Route { hops: @hops + next.hops, doubt: @doubt else next.doubt }
+}
+
+pub type Reached = Map<Id, Route>
+
+fn is_proved(reached: Reached, id: Id) -> Bool {
+  reached.get(id) is some(route) and route.doubt is none
+}
+
+// One sure route is enough, whatever doubts there are about the others.
+fn offer(edit reached: Reached, id: Id, take route: Route) {
+  if not is_proved(reached, id) { reached[id] = route }
+}
+
+// Up from the first person, through the shared ancestors, and down to the second.
+pub fn hops_of(family: Family, link: Link) -> List<Hop> {
+  var hops = List<Hop>()
+  for at in 1..link.near.size { hops.push(:birth(link.near[at - 1], link.near[at])) }
+  (ours, theirs) = link.tops()
+  if ours != theirs {
+    for sibling in [ours, theirs] {
+      for ancestor in link.ancestors(family) { hops.push(:birth(sibling, ancestor)) }
+    }
+  }
+
+  for at in reverse 1..link.far.size { hops.push(:birth(link.far[at - 1], link.far[at])) }
+  hops
+}
+
+type Fit = yes | perhaps | no
+
+table fit(said: Bond?, recorded: Bond) -> Fit {
+  none        | _          => :yes
+  _           | :uncertain => :perhaps
+  some(:half) | :half      => :yes
+  some(:full) | :full      => :yes
+  _           | _          => :no
+}
+
+fn route_along(family: Family, link: Link, said: Bond?) -> Route {
+  require fit(said, link.kinship.bond) != :no
+
+  // Half or full is only taken as proved where that's the link's own bond.
+  claim (result.doubt is none)
+    == (said is none or (said == link.kinship.bond and said != :uncertain))
+
+  (ours, theirs) = link.tops()
+  var route = Route { hops: hops_of(family, link) }
+  if fit(said, link.kinship.bond) is :perhaps { route.doubt = :half_or_full(ours, theirs) }
+  route
+}
+
+// This ignores `blood.side`.
+fn on_either_side(family: Family, from: Id, blood: Blood, is_wanted: fn(Id) -> Bool) -> Reached {
+  var routes = Map<Id, List<Route>>()
+  for kinship in kinships(blood.up, blood.down) {
+    if fit(blood.bond, kinship.bond) is :no { continue }
+    for link in relatives.with_kinship(family, from, kinship, is_wanted) {
+      edit found = routes.get_or_insert(link.relative(), [])
+      found.push(route_along(family, link, blood.bond))
+      if blood.is_double and relatives.twin_of(family, link) is some(twin) {
+        found.push(route_along(family, twin, blood.bond))
+      }
+    }
+  }
+
+  var reached: Reached = Map()
+  for id, found in routes {
+    match found.sorted_by(route => route.doubt is not none) {
+      [surest, ..] if not blood.is_double => reached[id] = surest
+      [surest, second, ..] => reached[id] = surest.then(second)
+      else => {}
+    }
+  }
+
+  reached
+}
+
+// A maternal aunt is an aunt who's also the mother's sister.
+fn by_blood(family: Family, from: Id, blood: Blood, is_wanted: fn(Id) -> Bool) -> Reached {
+  either = on_either_side(family, from, blood, is_wanted)
+  if blood.side is none { return either }
+
+  var reached: Reached = Map()
+  parents = on_either_side(family, from, Blood { up: 1, down: 0 }, _ => true)
+  onward = Blood {
+    up: blood.up - 1,
+    down: blood.down,
+    bond: if blood.up > 1 { blood.bond } else { none },
+  }
+
+  for parent, first in of_sex(family, parents, blood.side) {
+    for id, rest in on_either_side(family, parent, onward, id => either.has(id)) {
+      whole = either[id]
+      proof_of_term = if blood.is_double { whole } else { Route { doubt: whole.doubt } }
+      offer(edit reached, id, first.then(rest).then(proof_of_term))
+    }
+  }
+
+  reached
+}
+
+fn of_sex(family: Family, take reached: Reached, sex: Sex?) -> Reached {
+  if sex is none { return reached }
+  var kept: Reached = Map()
+  for id, route in reached {
+    if family.sex(id) == sex { kept[id] = route }
+    if family.sex(id) is none { kept[id] = route.then(Route { doubt: :unknown_sex(id) }) }
+  }
+
+  kept
+}
+
+fn spouses(family: Family, from: Id) -> Reached {
+  Map.of(
+    family.spouses_of(from),
+    id => (id, Route { hops: [:marriage(min(from, id), max(from, id))] }),
+  )
+}
+
+type Move = blood(Blood) | spouse
+
+// The sequences of moves that a role can stand for.
+fn meanings(role: Role) -> List<List<Move>> {
+  match role {
+    :blood(blood) => blood_meanings(blood)
+    :spouse => [[:spouse]]
+    :in_law(_, _) | :step(_, _) => []
+  }
+}
+
+fn blood_meanings(blood: Blood) -> List<List<Move>> {
+  var all: List<List<Move>> = [[:blood(blood)]]
+
+  // A cousin can be removed in either direction.
+  if min(blood.up, blood.down) >= 2 and blood.up != blood.down {
+    all.push([:blood(Blood { ..blood, up: blood.down, down: blood.up })])
+  }
+
+  all
+}
+
+fn advance(family: Family, starts: Reached, move: Move) -> Reached {
+  var reached: Reached = Map()
+  for from, so_far in starts {
+    found = match move {
+      // Without skipping those already proved, a cousin's cousin takes minutes in a large family.
+      :blood(blood) => by_blood(family, from, blood, id => not is_proved(reached, id))
+      :spouse => spouses(family, from)
+    }
+
+    for id, route in found { offer(edit reached, id, so_far.then(route)) }
+  }
+
+  reached
+}
+
+fn follow_term(family: Family, starts: Reached, term: Term) -> Reached {
+  var reached: Reached = Map()
+  for moves in meanings(term.role) {
+    var current = starts
+    for move in moves { current = advance(family, current, move) }
+    for id, route in current { offer(edit reached, id, route) }
+  }
+
+  of_sex(family, reached, term.sex)
+}
+
+// Who has been reached after the first few terms of a chain.
+pub data Stage { chain: Chain, reached: Reached }
+
+pub data Tracing { stages: List<Stage> = [], described: Reached = Map() }
+
+pub fn follow(family: Family, me: Id, answer: [Chain]) -> Tracing {
+  var tracing = Tracing {}
+  for index, chain in answer {
+    var reached: Reached = Map.of_pairs([(me, Route {})])
+    for at, term in chain {
+      reached = follow_term(family, reached, term)
+      tracing.stages.push(Stage { chain: chain[..at + 1], reached })
+      if reached.is_empty() { break }
+    }
+
+    tracing.described = if index == 0 { reached } else { in_both(tracing.described, reached) }
+  }
+
+  tracing
+}
+
+fn in_both(first: Reached, second: Reached) -> Reached {
+  Map.of_pairs(first.filter_map((id, route) => (id, route.then(try second.get(id)))))
+}
+
+pub type Verdict = proved | doubtful(Doubt) | not_shown
+
+pub fn Tracing.verdict(self, id: Id) -> Verdict {
+  route = @described.get(id) else return :not_shown
+  if route.doubt is some(doubt) { :doubtful(doubt) } else { :proved }
+}

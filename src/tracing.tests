@@ -1,0 +1,95 @@
+import ./family_text
+import ./fixtures { harbour, id_of, tangle }
+import ./model
+import ./phrase
+
+// The people who are lit, with a question mark after any who are in doubt.
+fn lit(family: Family, me: Str, typed: Str) -> Text {
+  described = follow(family, id_of(family, me), phrase.parse(typed)).described
+  names =
+    described.map((id, route) => "{family.name(id)}{if route.doubt is none { "" } else { "?" }}")
+  names.sorted().join(" ")
+}
+
+test "terms and chains reach the people that they describe" {
+  for (me, typed, expected) in [
+    ("Dora", "first cousin", "Gus Hope"),
+    ("Dora", "mother's brother's daughter", "Hope"),
+    ("Dora", "mother's daughter", "Dora Fay"),
+    ("Dora", "father's brother's daughter", ""),
+    ("Dora", "mother's husband", "Hal Ivo"),
+    ("Nell", "second cousin", "Kit Lena"),
+    ("Kit", "first cousin once removed", "Gus Hope"),
+    ("Hope", "first cousin once removed", "Kit Lena Nell"),
+    ("Kit", "second cousin once removed", "Pia"),
+    ("Gus", "grandmother", "Edie Vera"),
+    ("Gus", "maternal grandmother", "Vera"),
+    ("Gus", "double first cousin", "Hope"),
+    ("Gus", "maternal cousin and father's niece", "Hope"),
+    ("Dora", "sibling", "Eli Fay"),
+    ("Dora", "full sibling", "Eli"),
+    ("Dora", "maternal half-sister", "Fay"),
+    ("Dora", "paternal half-sister", ""),
+    ("Kit", "half-aunt", "Fay"),
+  ] {
+    expect lit(harbour(), me, typed) == expected
+  }
+}
+
+test "a missing parent leaves half and full in doubt, all the way down" {
+  family = family_text.parse("Ann + Bob: Cy (m)\nAnn: Di (f)\nCy: Ed\nDi: Flo (f)")
+  bond = each("half", "full")
+  expect lit(family, "Cy", "sister") == "Di" and lit(family, "Ed", "cousin") == "Flo"
+  expect lit(family, "Cy", "{bond} sister") == "Di?"
+  expect lit(family, "Cy", "{bond} sister's daughter") == "Flo?"
+  expect lit(family, "Cy", "sister and {bond} sister") == "Di?"
+  expect lit(family, "Ed", "{bond} cousin") == "Flo?"
+}
+
+test "an unrecorded sex proves neither word" {
+  family = family_text.parse("Al: Sam")
+  expect lit(family, "Al", each("son", "daughter")) == "Sam?"
+    and lit(family, "Al", "child") == "Sam"
+}
+
+test "a closer relationship doesn't hide a further one" {
+  family = family_text.parse("Al + Bea: Cleo, Dot\nEd + Cleo: Fay\nEd + Dot: Gwen (f)")
+  expect lit(family, "Fay", each("half-sister", "first cousin")) == "Gwen"
+}
+
+test "every blood term is judged as the model judges it" (seed: u32) {
+  family = tangle(seed, 11)
+  me = 5 + Int(seed) % 6
+  truths = List.filled_by(family.size(), to => model.relationships(family.people, me, to))
+  bonds: [Bond?] = [none, Bond.half, Bond.full]
+  for up in 0..5 {
+    for down in 0..5 {
+      for bond in bonds {
+        for needed in 1..=2 {
+          blood = Blood { up, down, bond, is_double: needed == 2 }
+          tracing = follow(family, me, [[Term { role: :blood(blood) }]])
+          for to, ways in truths {
+            (sure, possible) = model.count_matches(ways, up, down, bond)
+            expect (tracing.verdict(to) is :proved) == (sure >= needed)
+            expect tracing.described.has(to) == (possible >= needed)
+          }
+        }
+      }
+    }
+  }
+}
+
+test "every chain reaches the people that the model reaches" (
+  seed: u32,
+  steps: List<(model.Step, Sex?)>,
+) {
+  family = tangle(seed, 10)
+  me = Int(seed) % family.size()
+  var expected: List<Id> = [me], chain: Chain = []
+  for (step, sex) in steps.first_items(4) {
+    chain.push(Term { ..phrase.parse(step.name)[0][0], sex })
+    expected = model.after_step(family, expected, step, sex)
+    tracing = follow(family, me, [chain])
+    for id in 0..family.size() { expect (tracing.verdict(id) is :proved) == expected.has(id) }
+  }
+}
