@@ -71,3 +71,11 @@ pub fn after_step(family: Family, starts: [Id], step: Step, sex: Sex?) -> List<I
       and starts.any(from => is_step(family, from, to, step))
   })
 }
+
+// Aunts, uncles, nieces and nephews are the only plain terms that a marriage confers.
+pub fn is_by_marriage(family: Family, from: Id, to: Id, up: Int, down: Int) -> Bool {
+  if up < down { return is_by_marriage(family, to, from, down, up) }
+  up >= 2 and down == 1 and family.spouses_of(to).any(spouse => {
+    relationships(family.people, from, spouse).any(way => (way.up, way.down) == (up, down))
+  })
+}

@@ -2,8 +2,9 @@
 // tree and judges the answer, so the two can't disagree.
 import ./family { Bond, Family, Id, Sex }
 import ./kinship { Link, kinships }
+import ./moves { Move }
 import ./relatives
-import ./terms { Blood, Chain, Role, Term }
+import ./terms { Blood, Chain, Term }
 
 // One line on the tree. A marriage has the lower id first.
 pub type Hop = birth(child: Id, parent: Id) | marriage(Id, Id)
@@ -136,26 +137,37 @@ fn spouses(family: Family, from: Id) -> Reached {
   )
 }
 
-type Move = blood(Blood) | spouse
-
-// The sequences of moves that a role can stand for.
-fn meanings(role: Role) -> List<List<Move>> {
-  match role {
-    :blood(blood) => blood_meanings(blood)
-    :spouse => [[:spouse]]
-    :in_law(_, _) | :step(_, _) => []
-  }
+// A parent's spouse could be the child's other parent, unless that one is known.
+fn step_doubt(family: Family, child: Id) -> Route {
+  known = family.parents_of(child).count(parent => not family.people[parent].is_placeholder)
+  if known == 2 { Route {} } else { Route { doubt: :step_or_birth(child) } }
 }
 
-fn blood_meanings(blood: Blood) -> List<List<Move>> {
-  var all: List<List<Move>> = [[:blood(blood)]]
-
-  // A cousin can be removed in either direction.
-  if min(blood.up, blood.down) >= 2 and blood.up != blood.down {
-    all.push([:blood(Blood { ..blood, up: blood.down, down: blood.up })])
+fn stepparents(family: Family, from: Id) -> Reached {
+  var reached: Reached = Map()
+  for id, route in make_moves(family, start_at(from), [moves.by_blood(1, 0), :spouse]) {
+    if not family.parents_of(from).has(id) { reached[id] = route.then(step_doubt(family, from)) }
   }
 
-  all
+  reached
+}
+
+fn stepchildren(family: Family, from: Id) -> Reached {
+  var reached: Reached = Map()
+  for id, route in make_moves(family, start_at(from), [:spouse, moves.by_blood(0, 1)]) {
+    if not family.parents_of(id).has(from) { reached[id] = route.then(step_doubt(family, id)) }
+  }
+
+  reached
+}
+
+fn stepsiblings(family: Family, from: Id) -> Reached {
+  var reached: Reached = Map()
+  for id, route in make_moves(family, start_at(from), [:stepparent, moves.by_blood(0, 1)]) {
+    if family.bond(from, id) is none { reached[id] = route.then(step_doubt(family, id)) }
+  }
+
+  reached
 }
 
 fn advance(family: Family, starts: Reached, move: Move) -> Reached {
@@ -165,6 +177,9 @@ fn advance(family: Family, starts: Reached, move: Move) -> Reached {
       // Without skipping those already proved, a cousin's cousin takes minutes in a large family.
       :blood(blood) => by_blood(family, from, blood, id => not is_proved(reached, id))
       :spouse => spouses(family, from)
+      :stepparent => stepparents(family, from)
+      :stepchild => stepchildren(family, from)
+      :stepsibling => stepsiblings(family, from)
     }
 
     for id, route in found { offer(edit reached, id, so_far.then(route)) }
@@ -173,12 +188,17 @@ fn advance(family: Family, starts: Reached, move: Move) -> Reached {
   reached
 }
 
+fn start_at(id: Id) -> Reached { Map.of_pairs([(id, Route {})]) }
+
+fn make_moves(family: Family, take reached: Reached, sequence: [Move]) -> Reached {
+  for move in sequence { reached = advance(family, reached, move) }
+  reached
+}
+
 fn follow_term(family: Family, starts: Reached, term: Term) -> Reached {
   var reached: Reached = Map()
-  for moves in meanings(term.role) {
-    var current = starts
-    for move in moves { current = advance(family, current, move) }
-    for id, route in current { offer(edit reached, id, route) }
+  for meaning in moves.meanings(term.role) {
+    for id, route in make_moves(family, starts, meaning) { offer(edit reached, id, route) }
   }
 
   of_sex(family, reached, term.sex)
@@ -192,7 +212,7 @@ pub data Tracing { stages: List<Stage> = [], described: Reached = Map() }
 pub fn follow(family: Family, me: Id, answer: [Chain]) -> Tracing {
   var tracing = Tracing {}
   for index, chain in answer {
-    var reached: Reached = Map.of_pairs([(me, Route {})])
+    var reached = start_at(me)
     for at, term in chain {
       reached = follow_term(family, reached, term)
       tracing.stages.push(Stage { chain: chain[..at + 1], reached })

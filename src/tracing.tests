@@ -70,8 +70,10 @@ test "every blood term is judged as the model judges it" (seed: u32) {
           tracing = follow(family, me, [[Term { role: :blood(blood) }]])
           for to, ways in truths {
             (sure, possible) = model.count_matches(ways, up, down, bond)
-            expect (tracing.verdict(to) is :proved) == (sure >= needed)
-            expect tracing.described.has(to) == (possible >= needed)
+            by_marriage =
+              bond is none and needed == 1 and model.is_by_marriage(family, me, to, up, down)
+            expect (tracing.verdict(to) is :proved) == (sure >= needed or by_marriage)
+            expect tracing.described.has(to) == (possible >= needed or by_marriage)
           }
         }
       }
@@ -92,4 +94,33 @@ test "every chain reaches the people that the model reaches" (
     tracing = follow(family, me, [chain])
     for id in 0..family.size() { expect (tracing.verdict(id) is :proved) == expected.has(id) }
   }
+}
+
+test "in-laws and step-relatives are reached through a marriage" {
+  for (me, typed, expected) in [
+    ("Sue", "mother-in-law", "Edie"),
+    ("Walt", "daughter-in-law", "Sue Tess"),
+    ("Hal", "sister-in-law", "Sue Tess"),
+    ("Bob", "brother-in-law", "Carl Hal Ivo"),
+    ("Jim", "mother-in-law", ""),
+    ("Dora", "aunt", "Sue Tess"),
+    ("Dora", "full aunt", ""),
+    ("Hal", "niece", "Hope"),
+    ("Dora", "cousin by marriage", "Meg"),
+    ("Dora", "stepfather", "Ivo"),
+    ("Ivo", "stepchild", "Dora Eli"),
+    ("Kit", "step-grandfather", "Ivo"),
+    ("Ivo", "step-granddaughter", "Lena"),
+    ("Dora", "stepsister", ""),
+  ] {
+    expect lit(harbour(), me, typed) == expected
+  }
+}
+
+test "a parent's spouse might be the parent who's missing" {
+  family = family_text.parse("Al (m) & Bea: Cy\nAl: Di\nAl + Eve (f)\nEve & Fred: Gwen (f)")
+  expect lit(family, "Cy", "stepmother") == "Eve" and lit(family, "Cy", "stepsister") == "Gwen"
+  expect lit(family, "Di", "stepmother") == "Eve?" and lit(family, "Di", "stepsister") == "Gwen?"
+  expect lit(family, "Gwen", "stepsibling") == "Cy Di?"
+  expect lit(family, "Di", "mother") == ""
 }
