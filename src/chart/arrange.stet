@@ -1,0 +1,143 @@
+// Chooses each name's column, to keep the lines short and their crossings few. Any result is a
+// correct chart, so this is only a heuristic.
+import random
+import ./rows { Block, Rows }
+import ./wiring { joint_of, partner_gap }
+
+const block_gap = 2
+const attempts = 12
+const sweeps = 6
+
+fn block_width(chart: Rows, block: Block) -> Int {
+  block.sum(id => chart.tags[id].width + partner_gap) - partner_gap
+}
+
+fn row_width(chart: Rows, blocks: [Block]) -> Int {
+  blocks.sum(block => block_width(chart, block) + block_gap) - block_gap
+}
+
+pub fn narrowest_width(chart: Rows) -> Int {
+  var width = 0
+  for row in chart.rows { width = max(width, row_width(chart, row.blocks)) }
+  width
+}
+
+// Stays within `columns` if every row has room to.
+pub fn arranged(take chart: Rows, columns: Int) -> Rows {
+  width = max(columns, narrowest_width(chart))
+  var rng = random.new(0), best = chart, lowest = Int.max_value()
+  for _ in 0..attempts {
+    for row in 0..chart.rows.size {
+      place(edit chart, row, List.filled(chart.rows[row].blocks.size, width / 2), width)
+    }
+
+    for sweep in 0..sweeps {
+      if sweep % 2 == 0 {
+        for row in 1..chart.rows.size { align(edit chart, row, :parents, width) }
+      } else {
+        for row in reverse 0..chart.rows.size - 1 { align(edit chart, row, :children, width) }
+      }
+
+      cost = untidiness(chart)
+      if cost < lowest { (best, lowest) = (chart, cost) }
+    }
+
+    for edit row in chart.rows { rng.shuffle(edit row.blocks) }
+  }
+
+  margin = best.tags.map(tag => tag.x).min() else 0
+  for edit tag in best.tags { tag.x -= margin }
+  best
+}
+
+fn untidiness(chart: Rows) -> Int {
+  var cost = 0
+  for row in 0..chart.rows.size {
+    below = wiring.below_row(chart, row)
+    cost += 60 * below.crossings
+      + 30 * below.lanes
+      + below.wires.sum(wire => wire.right - wire.left)
+  }
+
+  cost
+}
+
+type Toward = parents | children
+
+// A line leaves a block at the column `from`, and its other end is at `to`.
+data Pull { from: Int, to: Int }
+
+fn pulls_on(chart: Rows, row: Size, block: Block, toward: Toward) -> List<Pull> {
+  var pulls = List<Pull>()
+  match toward {
+    :parents => for couple in chart.rows[row - 1].couples {
+      for id in block {
+        if couple.children.has(id) {
+          pulls.push(Pull { from: chart.tags[id].center(), to: joint_of(chart, couple) })
+        }
+      }
+    }
+    :children => for couple in chart.rows[row].couples {
+      if block.has(couple.partners.0) and not couple.children.is_empty() {
+        middle = couple.children.sum(id => chart.tags[id].center()) / couple.children.size
+        pulls.push(Pull { from: joint_of(chart, couple), to: middle })
+      }
+    }
+  }
+
+  pulls.sorted_by(pull => pull.from)
+}
+
+// Reorders, turns and moves a row's blocks to be near their relatives in a neighboring row.
+fn align(edit chart: Rows, row: Size, toward: Toward, width: Int) {
+  var moved = chart.rows[row].blocks.map(block => {
+    left = chart.tags[block[0]].x
+    pulls = pulls_on(chart, row, block, toward)
+    if pulls.is_empty() { return (block, left) }
+    if pulls[0].to <= pulls[pulls.size - 1].to {
+      return (block, left + pulls.sum(pull => pull.to - pull.from) / pulls.size)
+    }
+
+    right = left + block_width(chart, block) - 1
+    (block.reversed(), pulls.sum(pull => pull.to + pull.from - right) / pulls.size)
+  })
+
+  moved.sort_by(((block, left)) => 2 * left + block_width(chart, block))
+  chart.rows[row].blocks = moved.map(((block, _)) => block)
+  place(edit chart, row, moved.map(((_, left)) => left), width)
+}
+
+// Neighboring blocks that would overlap, and so share the average of the shifts that they want.
+data Crowd { total_shift: Int, size: Int }
+
+fn Crowd.shift(self) -> Int { @total_shift / @size }
+
+// Puts a row's blocks, in their order, as near as they can get to the columns in `wanted`.
+fn place(edit chart: Rows, row: Size, wanted: [Int], width: Int) {
+  blocks = chart.rows[row].blocks
+  var crowds = List<Crowd>(), packed: List<Int> = [0]
+  for at, block in blocks {
+    var crowd = Crowd { total_shift: wanted[at] - packed[at], size: 1 }
+    while crowds.last() is some(before) and before.shift() > crowd.shift() {
+      crowd = Crowd {
+        total_shift: crowd.total_shift + before.total_shift,
+        size: crowd.size + before.size,
+      }
+
+      _ = crowds.pop()
+    }
+
+    crowds.push(crowd)
+    packed.push(packed[at] + block_width(chart, block) + block_gap)
+  }
+
+  slack = width - row_width(chart, blocks)
+  shifts = crowds.flat_map(crowd => List.filled(crowd.size, crowd.shift().clamp(0, slack)))
+  for at, block in blocks {
+    var x = packed[at] + shifts[at]
+    for id in block {
+      chart.tags[id].x = x
+      x += chart.tags[id].width + partner_gap
+    }
+  }
+}
