@@ -73,14 +73,14 @@ fn pulls_on(chart: Rows, row: Size, block: Block, toward: Toward) -> List<Pull> 
     :parents => for couple in chart.rows[row - 1].couples {
       for id in block {
         if couple.children.has(id) {
-          pulls.push(Pull { from: chart.tags[id].center(), to: joint_of(chart, couple) })
+          pulls.push(Pull { from: chart.tags[id].center(), to: joint_of(chart.tags, couple) })
         }
       }
     }
     :children => for couple in chart.rows[row].couples {
       if block.has(couple.partners.0) and not couple.children.is_empty() {
         middle = couple.children.sum(id => chart.tags[id].center()) / couple.children.size
-        pulls.push(Pull { from: joint_of(chart, couple), to: middle })
+        pulls.push(Pull { from: joint_of(chart.tags, couple), to: middle })
       }
     }
   }

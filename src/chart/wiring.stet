@@ -17,9 +17,9 @@ pub data Wiring { wires: List<Wire> = [], lanes: Size = 0, crossings: Size = 0 }
 // The room for ═╤═.
 pub const partner_gap = 3
 
-pub fn joint_of(chart: Rows, couple: Couple) -> Int {
+pub fn joint_of(tags: [Tag], couple: Couple) -> Int {
   (a, b) = couple.partners
-  max(chart.tags[a].x, chart.tags[b].x) - 2
+  max(tags[a].x, tags[b].x) - 2
 }
 
 fn drop_column(child: Tag, joint: Int, all_joints: [Int]) -> Int {
@@ -36,9 +36,9 @@ fn crossings(upper: Wire, lower: Wire) -> Size {
 
 pub fn below_row(chart: Rows, row: Size) -> Wiring {
   parents = chart.rows[row].couples.filter(couple => not couple.children.is_empty())
-  joints = parents.map(couple => joint_of(chart, couple))
+  joints = parents.map(couple => joint_of(chart.tags, couple))
   var waiting = parents.map(couple => {
-    joint = joint_of(chart, couple)
+    joint = joint_of(chart.tags, couple)
     drops = couple.children.map(child => drop_column(chart.tags[child], joint, joints))
     ends = (drops + [joint]).sorted()
     Wire { couple, joint, drops, left: ends[0], right: ends[drops.size] }
