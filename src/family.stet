@@ -49,6 +49,7 @@ pub fn Family.marry(edit self, a: Id, b: Id) {
 }
 
 pub fn Family.size(self) -> Size { @people.size }
+pub fn Family.everyone(self) -> Set<Id> { Set.of(List.filled_by(@size(), id => Id(id))) }
 pub fn Family.name(self, id: Id) -> Str { @people[id].name }
 pub fn Family.sex(self, id: Id) -> Sex? { @people[id].sex }
 pub fn Family.parents_of(self, id: Id) -> [Id] { @people[id].parents }

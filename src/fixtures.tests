@@ -34,5 +34,3 @@ pub fn tangle(seed: Int, size: Int) -> Family {
 
   family
 }
-
-pub fn everyone(family: Family) -> Set<Id> { Set.of(List.filled_by(family.size(), id => Id(id))) }

@@ -1,8 +1,8 @@
 import ../family_text
-import ../fixtures { everyone, id_of, tangle }
+import ../fixtures { id_of, tangle }
 
 fn picture(family: Family, space: Space, lighting: Lighting = Lighting {}) -> Text {
-  chart = Chart.new(family, everyone(family), space)
+  chart = Chart.new(family, family.everyone(), space)
   var frame = Frame.new((chart.width, chart.height))
   chart.paint(edit frame, 0, 0, lighting)
   frame.text()
