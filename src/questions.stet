@@ -1,0 +1,92 @@
+// Chooses the pairs of people to ask about, from the easiest to the hardest.
+import random
+import ./family { Bond, Family, Id }
+import ./kinship { Kinship, Link }
+import ./relatives
+
+pub table Chapter | title: Str     | lesson: Str {
+  close_family    | "Close family" | "Type a term, such as great-aunt, or a chain, such as mother's father's sister. A chain lights up as you go."
+  cousins         | "Cousins"      | "First cousins share grandparents, and second cousins share great-grandparents. Cousins who are a generation apart are once removed."
+  halves          | "Half or not?" | "Relatives are half when their lines come from one ancestor's two different partners. A ? could be anyone, so it proves nothing."
+}
+
+// `ways` are the blood relationships of `them` to `me`, closest first.
+pub data Question { chapter: Chapter, me: Id, them: Id, ways: List<Link> } where ways.size > 0
+
+// How far back an explanation looks. Answers are followed however far they go.
+const explained_generations = 6
+
+// How many pairs are compared for each question.
+const shortlist_size = 12
+
+type Picker { rng: random.Rng, people: List<Id>, questions: List<Question> = [] }
+
+// A question that the family has no example for is left out.
+pub fn choose(family: Family, edit rng: random.Rng) -> List<Question> {
+  people = family.everyone().keys().filter(id => not family.people[id].is_placeholder)
+  var picker = Picker { rng: random.new(rng.next()), people }
+  picker.ask(family, :close_family, either_way(:same_person, [(2, 0), (3, 0)]))
+  if picker.questions.is_empty() {
+    picker.ask(family, :close_family, either_way(:same_person, [(1, 0)]))
+  }
+
+  picker.ask_unless_half(family, :close_family, [(2, 1), (3, 1)])
+  picker.ask_unless_half(family, :cousins, [(2, 2)])
+  picker.ask_unless_half(family, :cousins, [(3, 3)])
+  picker.ask_unless_half(family, :cousins, [(3, 2)])
+  picker.ask_unless_half(family, :cousins, [(4, 2), (4, 3), (4, 4)])
+  picker.ask(family, :halves, either_way(:half, [(1, 1)]))
+  picker.ask(family, :halves, either_way(:uncertain, [(1, 1)]))
+  picker.ask(family, :halves, either_way(:half, [(2, 1), (2, 2), (3, 2)]))
+  picker.questions
+}
+
+fn either_way(bond: Bond, counts: [(Size, Size)]) -> List<Kinship> {
+  var all = List<Kinship>()
+  for (up, down) in counts {
+    all.push(Kinship { up, down, bond })
+    all.push_unique(Kinship { up: down, down: up, bond })
+  }
+
+  all
+}
+
+fn Picker.ask(edit self, family: Family, chapter: Chapter, take options: List<Kinship>) {
+  if @find(family, chapter, options) is some(question) { @questions.push(question) }
+}
+
+// A tree that follows only one parent of each child has cousins too.
+fn Picker.ask_unless_half(edit self, family: Family, chapter: Chapter, counts: [(Size, Size)]) {
+  asked = @questions.size
+  @ask(family, chapter, either_way(:full, counts))
+  if @questions.size == asked { @ask(family, chapter, either_way(:uncertain, counts)) }
+}
+
+fn Picker.was_asked(self, a: Id, b: Id) -> Bool {
+  @questions.any(question => [(a, b), (b, a)].has((question.me, question.them)))
+}
+
+// Prefers a new pair, who have no other relationship to confuse the lesson.
+fn Picker.find(
+  edit self,
+  family: Family,
+  chapter: Chapter,
+  take options: List<Kinship>,
+) -> Question? {
+  @rng.shuffle(edit @people)
+  var shortlist = List<Question>()
+  for me in @people {
+    @rng.shuffle(edit options)
+    for kinship in options {
+      links =
+        relatives.with_kinship(family, me, kinship, id => not family.people[id].is_placeholder)
+      them = @rng.choice(links)?.relative() else continue
+      ways = relatives.ways_between(family, me, them, explained_generations)
+      shortlist.push(Question { chapter, me, them, ways })
+    }
+
+    if shortlist.size >= shortlist_size { break }
+  }
+
+  shortlist.min_by(question => (@was_asked(question.me, question.them), question.ways.size))
+}

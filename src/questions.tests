@@ -1,0 +1,30 @@
+import ./family_text
+import ./invent
+import ./terms
+
+fn questions_on(text: Str) -> List<Question> {
+  var rng = random.new(1)
+  choose(family_text.parse(text), edit rng)
+}
+
+test "an invented family has every chapter in order, with the cousins that confuse people" (
+  seed: u32,
+) {
+  var rng = random.new(seed)
+  family = invent.new_family(edit rng)
+  questions = choose(family, edit rng)
+  var chapters = questions.map(question => question.chapter)
+  chapters.dedup()
+  expect chapters == Chapter.all
+  names =
+    questions.flat_map(question => question.ways.map(way => "{terms.term_for(way.kinship, none)}"))
+  for name in ["second cousin", "first cousin once removed", "half-sibling"] {
+    expect names.has(name)
+  }
+}
+
+test "a small family gets only the questions that it has examples for" {
+  expect questions_on("").is_empty() and questions_on("Al + Bea").is_empty()
+  expect questions_on("Al: Bo").size == 1
+  expect questions_on("Al: Bo, Cy\nBo: Di\nCy: Ed").any(question => question.chapter is :cousins)
+}

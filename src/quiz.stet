@@ -1,0 +1,74 @@
+// The rules of a round: what's accepted, and what earns a star.
+import ./family { Family }
+import ./questions { Question }
+import ./terms { Chain }
+import ./tracing { Tracing }
+
+pub type Mark = unaided | helped | missed
+
+// One question, and how the learner is getting on with it. It's over once it has a mark.
+pub type Turn {
+  pub readonly question: Question,
+  pub readonly has_missed: Bool = false,
+  pub readonly has_hint: Bool = false,
+  pub readonly is_accepted: Bool = false,
+  pub readonly mark: Mark? = none,
+}
+  claim if @mark == :unaided { @is_accepted and not @has_missed and not @has_hint }
+  claim if @mark is some(mark) { (mark is :missed) == not @is_accepted }
+
+pub fn Turn.new(take question: Question) -> Turn { Turn { question } }
+
+pub fn Turn.answer(edit self, family: Family, answer: [Chain]) -> Tracing {
+  require @mark is none
+
+  // An answer is accepted just when the tracing that's shown proves it.
+  claim @is_accepted == (old @is_accepted or result.verdict(@question.them) is :proved)
+
+  // One that might be true is never held against the learner.
+  claim if result.described.has(@question.them) { @has_missed == old @has_missed }
+
+  traced = tracing.follow(family, @question.me, answer)
+  match traced.verdict(@question.them) {
+    :proved => {
+      @is_accepted = true
+      @finish()
+    }
+    :doubtful(_) => {}
+    :not_shown => @has_missed = true
+  }
+
+  traced
+}
+
+// The first request gives a hint, and the second gives the answer away.
+pub fn Turn.ask_for_help(edit self) {
+  require @mark is none
+
+  if @has_hint { @finish() } else { @has_hint = true }
+}
+
+fn Turn.finish(edit self) {
+  @mark = if not @is_accepted {
+    :missed
+  } else if @has_missed or @has_hint {
+    :helped
+  } else {
+    :unaided
+  }
+}
+
+pub type Quiz { pub turns: List<Turn>, pub readonly at: Size = 0 }
+
+pub fn Quiz.new(questions: [Question]) -> Quiz {
+  Quiz { turns: questions.map(question => Turn.new(question)) }
+}
+
+pub fn Quiz.is_over(self) -> Bool { @at >= @turns.size }
+pub fn Quiz.turn(self) -> edit Turn { @turns[@at] }
+
+pub fn Quiz.advance(edit self) {
+  require @turn().mark is not none
+
+  @at += 1
+}
