@@ -56,6 +56,10 @@ pub fn Family.parents_of(self, id: Id) -> [Id] { @people[id].parents }
 pub fn Family.children_of(self, id: Id) -> [Id] { @children[id] }
 pub fn Family.spouses_of(self, id: Id) -> [Id] { @spouses[id] }
 
+pub fn Family.has_both_parents(self, id: Id) -> Bool {
+  @parents_of(id).count(parent => not @people[parent].is_placeholder) == 2
+}
+
 pub fn Family.shared_parents(self, a: Id, b: Id) -> List<Id> {
   @parents_of(a).filter(parent => @parents_of(b).has(parent))
 }

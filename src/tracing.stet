@@ -139,8 +139,7 @@ fn spouses(family: Family, from: Id) -> Reached {
 
 // A parent's spouse could be the child's other parent, unless that one is known.
 fn step_doubt(family: Family, child: Id) -> Route {
-  known = family.parents_of(child).count(parent => not family.people[parent].is_placeholder)
-  if known == 2 { Route {} } else { Route { doubt: :step_or_birth(child) } }
+  if family.has_both_parents(child) { Route {} } else { Route { doubt: :step_or_birth(child) } }
 }
 
 fn stepparents(family: Family, from: Id) -> Reached {
@@ -198,7 +197,7 @@ fn make_moves(family: Family, take reached: Reached, sequence: [Move]) -> Reache
 fn follow_term(family: Family, starts: Reached, term: Term) -> Reached {
   var reached: Reached = Map()
   for meaning in moves.meanings(term.role) {
-    for id, route in make_moves(family, starts, meaning) { offer(edit reached, id, route) }
+    for id, route in make_moves(family, copy starts, meaning) { offer(edit reached, id, route) }
   }
 
   of_sex(family, reached, term.sex)
