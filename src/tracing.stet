@@ -234,3 +234,13 @@ pub fn Tracing.verdict(self, id: Id) -> Verdict {
   route = @described.get(id) else return :not_shown
   if route.doubt is some(doubt) { :doubtful(doubt) } else { :proved }
 }
+
+// The people described or, if there are none, the last ones reached before the trail went cold.
+pub fn Tracing.furthest(self) -> read Reached {
+  if @described.is_empty()
+      and @stages.last_where(stage => not stage.reached.is_empty()) is some(stage) {
+    return stage.reached
+  }
+
+  @described
+}

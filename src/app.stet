@@ -1,0 +1,129 @@
+// The state of a sitting: the round in play, what's being typed, and the answer that's lit.
+import random
+import ./family { Family }
+import ./invent
+import ./phrase { Answer }
+import ./questions
+import ./quiz { Quiz, Turn }
+import ./tracing { Tracing }
+
+pub type Origin =
+  | typing
+  | judged
+  | explored  // It was entered after the question was over.
+
+// `progress` is how many hops of each route have been drawn so far.
+pub data Lit { answer: Answer, tracing: Tracing, origin: Origin, progress: Size = 0 }
+
+pub fn Lit.is_moving(self) -> Bool {
+  @tracing.furthest().any((_, route) => route.hops.size > @progress)
+}
+
+pub type App {
+  rng: random.Rng,
+  is_invented: Bool,
+  pub readonly family: Frozen<Family>,
+  pub readonly quiz: Quiz,
+  pub readonly typed: Text = "",
+  pub readonly lit: Lit? = none,
+  pub readonly advice: Text? = none,
+}
+
+pub data NothingToAsk {}
+
+pub NothingToAsk is Shown {
+  fn text(self) -> Text { "it has no blood relatives to ask about" }
+}
+
+pub fn App.new(take loaded: Family?, seed: Int) -> App {
+  var rng = random.new(seed)
+  is_invented = loaded is none
+  family = loaded else invent.new_family(edit rng)
+  quiz = Quiz.new(questions.choose(family, edit rng))
+  if quiz.is_over() { fail NothingToAsk {} }
+  App { rng, is_invented, family: Frozen.of(family), quiz }
+}
+
+pub fn App.turn(self) -> read Turn { @quiz.turn() }
+
+pub fn App.play_again(edit self) {
+  if @is_invented { @family = Frozen.of(invent.new_family(edit @rng)) }
+  @quiz = Quiz.new(questions.choose(@family, edit @rng))
+}
+
+// While a question is open, the last term stays dark until Enter, or it would give the verdict
+// away. A hint lifts that.
+fn App.previewed(self) -> Answer? {
+  if (@turn().has_hint or @turn().mark is not none) and readable(@typed) is some(whole) {
+    return whole
+  }
+
+  plain = @typed.replace("’", "'")
+  readable(plain[..try plain.find_last('\'')])
+}
+
+fn readable(typed: Str) -> Answer? {
+  phrase.parse(typed) catch _ { none }
+}
+
+pub fn App.set_typed(edit self, typed: Str) {
+  @typed = typed
+  @advice = none
+  answer = @previewed() else {
+    if @lit?.origin == :typing { @lit = none }
+    return
+  }
+
+  if @lit?.answer != answer { @light_unjudged(answer, :typing) }
+}
+
+fn App.light_unjudged(edit self, answer: Answer, origin: Origin) {
+  @light(Lit { answer, tracing: tracing.follow(@family, @turn().question.me, answer), origin })
+}
+
+// A chain that grows carries on from where it had got to.
+fn App.light(edit self, take next: Lit) {
+  if @lit is some(last)
+      and last.origin is :typing
+      and last.tracing.stages.size < next.tracing.stages.size {
+    next.progress = last.progress
+  }
+
+  @lit = next
+}
+
+pub fn App.animate(edit self) {
+  if edit @lit is some(lit) { lit.progress += 1 }
+}
+
+pub fn App.enter(edit self) {
+  is_open = @turn().mark is none
+  if @typed.is_blank() {
+    if not is_open {
+      @clear()
+      @quiz.advance()
+    }
+
+    return
+  }
+
+  answer = phrase.parse(@typed) catch unreadable {
+    @advice = unreadable.advice
+    return
+  }
+
+  @typed = ""
+  if is_open {
+    traced = @quiz.turn().answer(@family, answer)
+    @light(Lit { answer, tracing: traced, origin: :judged })
+  } else {
+    @light_unjudged(answer, :explored)
+  }
+}
+
+pub fn App.ask_for_help(edit self) {
+  @quiz.turn().ask_for_help()
+  @clear()
+}
+
+pub fn App.clear(edit self) { (@typed, @lit, @advice) = ("", none, none) }

@@ -1,0 +1,55 @@
+import ./family_text
+
+// Its only question is about Ann and Bea, one way round or the other.
+fn small_app() -> App { App.new(family_text.parse("Ann (f): Bea (f)"), 1) }
+
+fn App.right_and_wrong(self) -> (Text, Text) {
+  if @turn().question.me == 1 { ("mother", "daughter") } else { ("daughter", "mother") }
+}
+
+fn App.say(edit self, typed: Str) {
+  @set_typed(typed)
+  @enter()
+}
+
+test "only the finished links of a chain are lit, until there's a hint" {
+  var app = small_app()
+  app.set_typed("mother")
+  expect app.lit is none
+  app.set_typed("mother’s sister")
+  expect app.lit?.answer == phrase.parse("mother")
+  app.ask_for_help()
+  app.set_typed("mother's sister")
+  expect app.lit?.answer == phrase.parse("mother's sister")
+  app.set_typed("")
+  expect app.lit is none
+}
+
+test "a typo stays to be mended, and costs nothing" {
+  var app = small_app()
+  app.say("mohter")
+  expect app.typed == "mohter" and app.advice is not none and not app.turn().has_missed
+}
+
+test "after an answer, other terms are explored freely, and a bare Enter moves on" {
+  var app = small_app()
+  (right, wrong) = app.right_and_wrong()
+  app.say("")
+  app.say(right)
+  app.say(wrong)
+  expect app.turn().mark == :unaided and app.lit?.origin == :explored
+  app.say("")
+  expect app.quiz.at == 1 and app.lit is none
+}
+
+test "playing again keeps a loaded family, and replaces an invented one" {
+  var loaded = small_app(), invented = App.new(none, 1)
+  before = invented.family
+  loaded.play_again()
+  invented.play_again()
+  expect loaded.family == small_app().family and invented.family != before
+}
+
+test "a family with no parents in it is refused" {
+  expect App.new(family_text.parse("Al + Bea"), 1) fails NothingToAsk {}
+}
