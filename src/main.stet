@@ -7,7 +7,7 @@ import screen_io { ScreenIo }
 import terminal
 import extra/term_ui as ui
 import ./family { Family }
-import ./view
+import ./screen/view
 
 // A quiz on how the people in a family are related.
 data Options is cli.Cli {}

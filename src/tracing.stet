@@ -9,6 +9,12 @@ import ./terms { Blood, Chain, Term }
 // One line on the tree. A marriage has the lower id first.
 pub type Hop = birth(child: Id, parent: Id) | marriage(Id, Id)
 
+pub fn Hop.people(self) -> [Id; 2] {
+  match self {
+    :birth(a, b) | :marriage(a, b) => [a, b]
+  }
+}
+
 // A gap in the records, which stops them from either proving or ruling out a description.
 pub type Doubt = half_or_full(Id, Id) | step_or_birth(child: Id) | unknown_sex(Id)
 

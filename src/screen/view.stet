@@ -1,6 +1,6 @@
 // What the screen shows, and what each key does.
 import extra/term_ui as ui
-import ./family { Family }
+import ../family { Family }
 
 pub fn show(family: Family) {
   ui.panel("Who Is She to Me", height: :fill, () => ui.label("{family.size()} people"))

@@ -1,0 +1,66 @@
+// Decides which names and lines of the tree are lit.
+import extra/tui { Style }
+import ../app { App, Lit }
+import ../chart/chart { Lighting }
+import ../family { Family }
+import ../kinship { Link }
+import ../tracing { Hop }
+import ./palette
+
+pub fn for_app(app: App) -> Lighting {
+  question = app.turn().question
+  var lighting = Lighting {}
+  shown = ways_on_show(app)
+  for index in shown.reversed() {
+    light_way(edit lighting, app.family, question.ways[index], palette.way(index))
+  }
+
+  if shown.is_empty() and app.lit is some(lit) {
+    for _, route in lit.tracing.furthest() {
+      light_hops(edit lighting, route.hops.first_items(lit.progress), palette.trail)
+    }
+  }
+
+  lighting.names[question.me] = palette.me
+  lighting.names[question.them] = palette.them
+  lit = app.lit else return lighting
+  for id, route in lit.tracing.described {
+    if route.hops.size > lit.progress { continue }
+    is_in_question = id == question.me or id == question.them
+    lighting.names[id] = match route.doubt {
+      some(_) => Style { ..palette.in_doubt, reverse: is_in_question }
+      none if id == question.them => palette.found
+      none => palette.described
+    }
+  }
+
+  lighting
+}
+
+// The true ways take over from the learner's trail once a right answer has been traced.
+fn ways_on_show(app: App) -> List<Size> {
+  turn = app.turn()
+  is_due = match app.lit {
+    some(lit) => lit.origin is :judged and turn.mark is not none and not lit.is_moving()
+    none => turn.has_hint or turn.mark is not none
+  }
+
+  if is_due {
+    List.filled_by(min(turn.question.ways.size, 2), index => Size(index))
+  } else {
+    []
+  }
+}
+
+fn light_hops(edit lighting: Lighting, hops: [Hop], style: Style) {
+  for hop in hops {
+    lighting.hops[hop] = style
+    for id in hop.people() { lighting.names[id] = style }
+  }
+}
+
+fn light_way(edit lighting: Lighting, family: Family, way: Link, style: Style) {
+  light_hops(edit lighting, tracing.hops_of(family, way), style)
+  for at, id in way.near[..way.kinship.up] { lighting.counts[id] = at + 1 }
+  for at, id in way.far[..way.kinship.down] { lighting.counts[id] = way.kinship.down - at }
+}

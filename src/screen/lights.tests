@@ -1,0 +1,40 @@
+import ../terms
+
+fn after_answering(seed: Int, typed: Str) -> App {
+  var app = App.new(none, seed)
+  app.set_typed(typed)
+  app.enter()
+  while app.lit?.is_moving() == true { app.animate() }
+  app
+}
+
+test "the underlined names are exactly those that the answer describes" (seed: u32) {
+  app = after_answering(
+    seed,
+    each("cousin", "grandparent", "child's child", "half-sibling", "parent's child's spouse"),
+  )
+  underlined = for_app(app).names.filter_map((id, style) => if style.underline { id } else { none })
+  expect Set.of(underlined)
+    == Set.of(app.lit?.tracing.described.keys() else panic("it was answered"))
+}
+
+test "the trail is drawn a hop at a time" {
+  var app = App.new(none, 1)
+  question = app.turn().question
+  app.set_typed("{terms.term_for(question.ways[0].kinship, none)}")
+  app.enter()
+  expect for_app(app).hops.is_empty() and for_app(app).names[question.them] == palette.them
+  app.animate()
+  expect not for_app(app).hops.is_empty() and for_app(app).names[question.them] == palette.them
+  for _ in 0..2 { app.animate() }
+  expect for_app(app).names[question.them] == palette.found
+}
+
+test "the true way is dark until a hint counts its generations" {
+  var app = App.new(none, 1)
+  kinship = app.turn().question.ways[0].kinship
+  expect for_app(app).hops.is_empty()
+  app.ask_for_help()
+  expect for_app(app).counts.values().sorted()
+    == List.filled_by(kinship.up + kinship.down, n => n + 1)
+}
