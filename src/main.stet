@@ -1,26 +1,39 @@
-// who-is-she
-//
-// Shows a screen on the terminal until the user quits.
+// who-is-she [FILE] [--seed N]
 import cli
 import io
 import screen_io { ScreenIo }
+import system
 import terminal
 import extra/term_ui as ui
-import ./family { Family }
+import ./app { App }
+import ./family_text
 import ./screen/view
 
 // A quiz on how the people in a family are related.
-data Options is cli.Cli {}
+data Options {
+  file: cli.File?,  // the family to ask about. Without it, one is invented
+  seed: Int?,       // the same number gives the same family and questions
+}
+
+Options is cli.Cli { file as "FILE" }
 
 // How long the program has to finish after a signal such as SIGTERM.
 const time_to_stop = 5s
 
+fn start(options: Options) -> App {
+  seed = options.seed else Random.below(1 << 32)
+  file = options.file else return App.new(none, seed)
+  App.new(family_text.parse(io.read_text(file.path()).trim_prefix("\u{feff}")), seed)
+}
+
 // Takes over the terminal, runs the view until it ends, and then puts the terminal back.
-fn run_on_screen(edit family: Family) -> ui.Ending {
+fn run_on_screen(edit app: App) -> ui.Ending {
   (ending, received) = terminal.full_screen(time_to_stop, screen => with ScreenIo = screen.io() {
-    ui.run(edit family, (edit draft, edit provider) => with ui.View = edit provider {
-      view.show(draft)
-    })
+    ui.run(
+      edit app,
+      ui.Options { uses_mouse: false },
+      (edit draft, edit provider) => with ui.View = edit provider { view.show(edit draft) },
+    )
   })
 
   // If a signal stopped the program, it exits by that signal once main has returned.
@@ -29,13 +42,15 @@ fn run_on_screen(edit family: Family) -> ui.Ending {
 }
 
 fn main() -> u8 {
-  _ = cli.read<Options>("who-is-she") catch e { return cli.report(e) }
-  var family = Family.new()
-  ending = run_on_screen(edit family) catch e {
+  options = cli.read<Options>("who-is-she") catch e { return cli.report(e) }
+  var app = start(options) catch e {
+    return io.report(1, "who-is-she: can't load the family: {system.unquoted_line("{e}")}")
+  }
+
+  ending = run_on_screen(edit app) catch e {
     return io.report(1, "who-is-she: can't use the terminal: {e}")
   }
 
-  // Save the user's work however it ended, but act on what they chose only after a quit.
   match ending {
     :quit => 0
     :interrupted => 130  // as a shell reports Ctrl-C

@@ -1,19 +1,20 @@
 // These tests run the real main on a fake terminal. Time is simulated, so waiting takes no time.
 import sockets { FakeSignals }
-import system { FakeEnv, FakeLog, FakeStdin, FakeStdout }
+import system { FakeDisk, FakeEnv, FakeLog, FakeStdin, FakeStdout }
 import unix { FakeTerminal }
 
 with Env = FakeEnv.new(),
+  Fs, Disk = FakeDisk.new(),
   Log = FakeLog.new(),
   Signals = FakeSignals.new(),
   Stdin = FakeStdin { input: [], stays_open: true },
   Stdout, Console = FakeStdout.new(),
   Terminal = FakeTerminal.new()
 
-test "q quits, and the terminal is put back" {
-  // If the q were lost, the program would rightly keep running.
+test "Esc quits, and the terminal is put back" {
+  // If the key were lost, the program would rightly keep running.
   run_as_written()
-  Stdin.after(2s, "q")
+  Stdin.after(2s, "\x1b")
   expect main() == 0 and Terminal.mode is :normal
   expect Stdout.out.contains("Who Is She to Me")
 }
@@ -34,4 +35,20 @@ test "the terminal is put back after SIGTERM" {
 test "it says so if there's no terminal" {
   Terminal.attached = false
   expect main() == 1 and Log.lines.any(line => line.contains("can't use the terminal"))
+}
+
+test "a family is loaded from the file that's named" {
+  run_as_written()
+  Env.arguments = ["ours.txt"]
+  Fs.files["ours.txt"] = copy "\u{feff}Wilhelmina: Bartholomew".bytes
+  Stdin.after(1s, "\x1b")
+  expect main() == 0 and Stdout.out.contains("Wilhelmina")
+}
+
+test "a file that's missing or impossible is reported, and no screen is drawn" {
+  (name, reason) =
+    each(("loop.txt", "Al would be their own ancestor"), ("none.txt", "no such file"))
+  Env.arguments = [name]
+  Fs.files["loop.txt"] = copy "Al: Al".bytes
+  expect main() == 1 and Log.lines.any(line => line.contains(reason)) and Stdout.out.is_empty()
 }

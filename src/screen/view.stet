@@ -1,9 +1,148 @@
 // What the screen shows, and what each key does.
 import extra/term_ui as ui
-import ../family { Family }
+import extra/tui { Run, Style }
+import ../app { App }
+import ../family { Sex }
+import ../questions { Chapter }
+import ../quiz { Mark, Turn }
+import ./feedback
+import ./palette
+import ./tree
 
-pub fn show(family: Family) {
-  ui.panel("Who Is She to Me", height: :fill, () => ui.label("{family.size()} people"))
-  if ui.is_pressed(:char('q'), help: "quit") { ui.quit() }
-  ui.key_help()
+const hop_time = 90ms
+const feedback_lines = 6
+
+pub fn show(edit app: App) {
+  ui.column(height: :fill, padding: (1, 0), () => {
+    header(app)
+    if app.quiz.is_over() { summary(edit app) } else { question_screen(edit app) }
+    key_line(app)
+  })
+
+  if ui.is_pressed(:escape) {
+    if app.typed.is_empty() { ui.quit() } else { app.set_typed("") }
+  }
+}
+
+table symbol(mark: Mark?) -> (Str, Style) {
+  some(:unaided) => ("★", palette.trail)
+  some(:helped)  => ("✓", palette.right)
+  some(:missed)  => ("✗", palette.wrong)
+  none           => ("·", palette.muted)
+}
+
+fn marks(turns: [Turn]) -> List<Run> {
+  turns.map(turn => {
+    (text, style) = symbol(turn.mark)
+    Run { text, style }
+  })
+}
+
+fn header(app: App) {
+  ui.row(gap: 3, () => {
+    ui.label("Who Is She to Me", style: palette.strong)
+    if not app.quiz.is_over() {
+      ui.label("{app.turn().question.chapter.title} · {app.quiz.at + 1} of {app.quiz.turns.size}")
+    }
+
+    ui.styled_text(marks(app.quiz.turns), wraps: false, align: :right, width: :fill)
+  })
+}
+
+fn question_screen(edit app: App) {
+  tree.show(app)
+  question_line(app)
+  answer_line(edit app)
+  if app.quiz.is_over() { return }
+  ui.component("{app.quiz.at}", () => {
+    ui.scroll(
+      "feedback",
+      takes_focus: false,
+      height: :fixed(feedback_lines),
+      () => feedback.show(app),
+    )
+  })
+
+  if app.lit?.is_moving() == true and ui.every("trace", hop_time) { app.animate() }
+  if ui.is_pressed(:tab) {
+    if app.turn().mark is none { app.ask_for_help() } else { app.clear() }
+  }
+}
+
+// `ui.key_help` would leave out Enter, since the input takes that key.
+fn key_line(app: App) {
+  var runs = List<Run>()
+  for (key, action) in keys(app) + [("Esc", if app.typed.is_empty() { "quit" } else { "clear" })] {
+    runs += [
+      Run { text: key, style: palette.strong },
+      Run { text: " {action}   ", style: palette.muted },
+    ]
+  }
+
+  ui.styled_text(runs, wraps: false)
+}
+
+fn keys(app: App) -> List<(Text, Text)> {
+  if app.quiz.is_over() { return [("Enter", "play again")] }
+  turn = app.turn()
+  if turn.mark is not none {
+    return [("Enter", if app.typed.is_blank() { "next" } else { "trace" }), ("Tab", "explain")]
+  }
+
+  [("Enter", "answer"), ("Tab", if turn.has_hint { "show me" } else { "hint" })]
+}
+
+fn question_line(app: App) {
+  question = app.turn().question
+  me = Run { text: app.family.name(question.me), style: palette.me }
+  them = Run { text: app.family.name(question.them), style: palette.them }
+  ui.styled_text([
+    Run { text: "You are " },
+    me,
+    Run { text: ". Who is " },
+    them,
+    Run { text: " to you?" },
+  ])
+}
+
+table opening(sex: Sex?) -> Str {
+  some(:female) => "She is my"
+  some(:male)   => "He is my"
+  none          => "They are my"
+}
+
+fn answer_line(edit app: App) {
+  is_open = app.turn().mark is none
+  ui.row(gap: 1, () => {
+    prompt = if is_open { opening(app.family.sex(app.turn().question.them)) } else { "Show me my" }
+    ui.label(prompt, style: palette.strong)
+    var typed = copy app.typed
+    placeholder = if is_open { "" } else { "(try any term, or press Enter to go on)" }
+    is_entered = ui.text_input("answer", edit typed, placeholder: placeholder)
+    if typed != app.typed { app.set_typed(typed) }
+    if is_entered { app.enter() }
+  })
+}
+
+fn summary(edit app: App) {
+  turns = app.quiz.turns
+  ui.spacer()
+  ui.overlay(:center, () => ui.panel("The end of the round", padding: (2, 1), () => {
+    for chapter in Chapter.all {
+      asked = turns.filter(turn => turn.question.chapter == chapter)
+      if not asked.is_empty() {
+        ui.styled_text([Run { text: chapter.title.pad_end(20) }] + marks(asked))
+      }
+    }
+
+    ui.label("")
+    right = turns.count(turn => turn.mark != :missed)
+    stars = turns.count(turn => turn.mark == :unaided)
+    ui.text(
+      "You got {right} of {turns.size}, and {stars} at the first try with no hint.",
+      style: palette.strong,
+    )
+  }))
+
+  if ui.is_pressed(:enter) { app.play_again() }
 }

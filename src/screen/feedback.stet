@@ -1,0 +1,71 @@
+// The lines under the answer: a lesson, a hint, a verdict or an explanation.
+import extra/term_ui as ui
+import extra/tui { Run, Style }
+import ../app { App, Lit }
+import ../explain { Narrator, capitalized }
+import ../phrase
+import ../quiz { Turn }
+import ./palette
+
+pub fn show(app: App) {
+  turn = app.turn()
+  narrator = Narrator { family: app.family, me: turn.question.me }
+  if app.advice is some(advice) { return ui.text(advice, style: palette.trail) }
+  match app.lit {
+    some(lit) if lit.origin is :judged => verdict(narrator, turn, lit)
+    some(lit) => meaning(narrator, lit, "›", palette.trail)
+    none if turn.mark is not none => solution(narrator, turn)
+    none if turn.has_hint => hint(narrator, turn)
+    none => ui.text(turn.question.chapter.lesson, style: palette.muted)
+  }
+}
+
+fn headed(heading: Str, style: Style, text: Str) {
+  ui.styled_text([Run { text: heading, style }, Run { text: " {text}" }])
+}
+
+fn meaning(narrator: Narrator, lit: Lit, heading: Str, style: Style) {
+  headed(heading, style, narrator.meaning(lit.answer, lit.tracing))
+  if narrator.working(lit.tracing) is some(working) { ui.text(working, style: palette.muted) }
+}
+
+fn verdict(narrator: Narrator, turn: Turn, lit: Lit) {
+  them = narrator.family.name(turn.question.them)
+  match lit.tracing.verdict(turn.question.them) {
+    :proved => {
+      headed("✓ Yes!", palette.right, "{them} is your {phrase.answer_text(lit.answer)}.")
+      solution(narrator, turn)
+    }
+    :doubtful(doubt) => headed("? The tree can't prove that.", palette.trail, narrator.doubt(doubt))
+    :not_shown => meaning(narrator, lit, "✗ That doesn't lead to {them}.", palette.wrong)
+  }
+}
+
+fn solution(narrator: Narrator, turn: Turn) {
+  ways = turn.question.ways
+  for index, way in ways.first_items(2) {
+    term = narrator.term(way)
+    heading = if index == 0 {
+      capitalized(term)
+    } else if way.kinship == ways[0].kinship {
+      "Double {term}"
+    } else {
+      "Also {term}"
+    }
+
+    headed("{heading}:", palette.way(index), narrator.reasons(way))
+  }
+
+  if ways.size > 2 {
+    others = Set.of(ways[2..].map(way => narrator.term(way)))
+    headed("By other lines:", palette.strong, "{others.keys().join(", ")}.")
+  }
+}
+
+fn hint(narrator: Narrator, turn: Turn) {
+  for index, way in turn.question.ways.first_items(2) {
+    headed("Hint:", palette.way(index), narrator.counts(way))
+  }
+
+  ui.text("Whatever you type now lights up before you press Enter.", style: palette.muted)
+}

@@ -1,0 +1,76 @@
+import ../terms
+
+// A Session runs the view with no terminal.
+data Player { app: App, session: ui.Session }
+
+fn Player.new(take app: App, size: (Int, Int) = (80, 24)) -> Player {
+  Player { app, session: ui.Session.new(size) }
+}
+
+// Returns the screen after these keys.
+fn Player.press(edit self, keys: Str) -> Text {
+  @session.send_keys(keys)
+  @session.render((edit provider) => with ui.View = edit provider { show(edit @app) }).text()
+}
+
+fn Player.answer_rightly(edit self) -> Text {
+  @press("{terms.term_for(@app.turn().question.ways[0].kinship, none)}\r")
+}
+
+test "a wrong answer is traced, and the question stays open" {
+  var player = Player.new(App.new(none, 1))
+  screen = player.press("ninth cousin\r")
+  expect screen.contains("✗ That doesn't lead to") and screen.contains("goes up 10 generations")
+  expect player.answer_rightly().contains("✓ Yes!") and player.app.turn().mark == :helped
+}
+
+test "the trace moves on by itself, and then stops" {
+  var player = Player.new(App.new(none, 1))
+  _ = player.answer_rightly()
+  for _ in 0..5 {
+    player.session.advance(hop_time)
+    _ = player.press("")
+  }
+
+  expect player.app.lit?.is_moving() == false and player.session.next_timeout() is none
+}
+
+test "Tab gives a hint, and then the answer" {
+  var player = Player.new(App.new(none, 1))
+  expect player.press("\t").contains("Hint:")
+  expect player.press("\t").lower_ascii().contains("grand") and player.app.turn().mark == :missed
+}
+
+test "Esc clears what's typed before it quits" {
+  var player = Player.new(App.new(none, 1))
+  expect player.press("quokka").contains("quokka")
+  expect not player.press("\x1b").contains("quokka") and not player.session.has_quit()
+  _ = player.press("\x1b")
+  expect player.session.has_quit()
+}
+
+test "a perfect round earns every star, and another can follow" {
+  var player = Player.new(App.new(none, each(0..8)))
+  total = player.app.quiz.turns.size
+  for _ in 0..total {
+    expect player.answer_rightly().contains("✓ ")
+    _ = player.press("\r")
+  }
+
+  expect player.press("").contains("You got {total} of {total}, and {total} at the first try")
+  expect player.press("\r").contains("Close family · 1 of")
+}
+
+test "any keys can be pressed, on a screen of any size" (
+  seed: u32,
+  columns: u8,
+  rows: u8,
+  choices: List<u8>,
+) {
+  keys: [Str] = [
+    "\t", "\r", "\t\t\r", "mother's ", "cousin", "half ", "y", "n", "c", "?", "\x1b[C", "\x1b[B",
+    "\x7f",
+  ]
+  var player = Player.new(App.new(none, seed), (Int(columns), Int(rows) % 50))
+  for choice in choices.first_items(20) { _ = player.press(keys[choice % keys.size]) }
+}
