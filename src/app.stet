@@ -2,6 +2,7 @@
 import random
 import ./family { Family }
 import ./invent
+import ./legends { Finding }
 import ./phrase { Answer }
 import ./questions
 import ./quiz { Quiz, Turn }
@@ -74,10 +75,10 @@ pub fn App.set_typed(edit self, typed: Str) {
     return
   }
 
-  if @lit?.answer != answer { @light_unjudged(answer, :typing) }
+  if @lit?.answer != answer { @trace_answer(answer, :typing) }
 }
 
-fn App.light_unjudged(edit self, answer: Answer, origin: Origin) {
+fn App.trace_answer(edit self, answer: Answer, origin: Origin) {
   @light(Lit { answer, tracing: tracing.follow(@family, @turn().question.me, answer), origin })
 }
 
@@ -117,13 +118,26 @@ pub fn App.enter(edit self) {
     traced = @quiz.turn().answer(@family, answer)
     @light(Lit { answer, tracing: traced, origin: :judged })
   } else {
-    @light_unjudged(answer, :explored)
+    @trace_answer(answer, :explored)
   }
 }
 
 pub fn App.ask_for_help(edit self) {
-  @quiz.turn().ask_for_help()
-  @clear()
+  if @turn().mark is none { @quiz.turn().ask_for_help() }
+  @return_to_question()
 }
 
-pub fn App.clear(edit self) { (@typed, @lit, @advice) = ("", none, none) }
+pub fn App.judge(edit self, chosen: Finding) {
+  @quiz.turn().judge(@family, chosen)
+  @return_to_question()
+}
+
+// Once a legend has been judged, it's traced like an answer.
+fn App.return_to_question(edit self) {
+  @clear()
+  if @turn().mark is not none and @turn().question.task is :judge(_, said) {
+    @trace_answer([[said]], :judged)
+  }
+}
+
+fn App.clear(edit self) { (@typed, @lit, @advice) = ("", none, none) }

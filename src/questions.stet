@@ -2,16 +2,22 @@
 import random
 import ./family { Bond, Family, Id }
 import ./kinship { Kinship, Link }
+import ./legends { Finding }
 import ./relatives
+import ./terms { Term }
 
-pub table Chapter | title: Str     | lesson: Str {
-  close_family    | "Close family" | "Type a term, such as great-aunt, or a chain, such as mother's father's sister. A chain lights up as you go."
-  cousins         | "Cousins"      | "First cousins share grandparents, and second cousins share great-grandparents. Cousins who are a generation apart are once removed."
-  halves          | "Half or not?" | "Relatives are half when their lines come from one ancestor's two different partners. A ? could be anyone, so it proves nothing."
+pub table Chapter | title: Str       | lesson: Str {
+  close_family    | "Close family"   | "Type a term, such as great-aunt, or a chain, such as mother's father's sister. A chain lights up as you go."
+  cousins         | "Cousins"        | "First cousins share grandparents, and second cousins share great-grandparents. Cousins who are a generation apart are once removed."
+  halves          | "Half or not?"   | "Relatives are half when their lines come from one ancestor's two different partners. A ? could be anyone, so it proves nothing."
+  legends         | "Family legends" | "Stories drift as they're retold. Count the generations, and look at both parents, before you believe one."
 }
 
+pub type Task = name_one | judge(source: Text, said: Term)
+
 // `ways` are the blood relationships of `them` to `me`, closest first.
-pub data Question { chapter: Chapter, me: Id, them: Id, ways: List<Link> } where ways.size > 0
+pub data Question { chapter: Chapter, me: Id, them: Id, ways: List<Link>, task: Task = :name_one }
+  where ways.size > 0
 
 // How far back an explanation looks. Answers are followed however far they go.
 const explained_generations = 6
@@ -38,6 +44,7 @@ pub fn choose(family: Family, edit rng: random.Rng) -> List<Question> {
   picker.ask(family, :halves, either_way(:half, [(1, 1)]))
   picker.ask(family, :halves, either_way(:uncertain, [(1, 1)]))
   picker.ask(family, :halves, either_way(:half, [(2, 1), (2, 2), (3, 2)]))
+  picker.tell_legends(family)
   picker.questions
 }
 
@@ -89,4 +96,31 @@ fn Picker.find(
   }
 
   shortlist.min_by(question => (@was_asked(question.me, question.them), question.ways.size))
+}
+
+// There's one with each finding and one more, so that the last can't be found by elimination.
+fn Picker.tell_legends(edit self, family: Family) {
+  var findings: List<Finding> = [:confirmed, :mistaken, :open, Finding.all[@rng.below(3)]]
+  @rng.shuffle(edit findings)
+  sources = @rng.sample(legends.sources, findings.size)
+  for at, wanted in findings { @tell_legend(family, sources[at], wanted) }
+}
+
+fn Picker.tell_legend(edit self, family: Family, source: Str, wanted: Finding) {
+  var subjects = List<Kinship>()
+  for bond in [Bond.full, Bond.half, Bond.uncertain] {
+    subjects += either_way(bond, [(1, 1), (2, 2)])
+  }
+
+  subjects += either_way(:full, [(3, 2), (3, 3)])
+  @rng.shuffle(edit subjects)
+  for subject in subjects {
+    question = @find(family, :legends, [subject]) else continue
+    fitting = legends.retellings(family, question.ways[0]).filter(term => {
+      legends.finding(family, question.me, question.them, term) == wanted
+    })
+
+    said = @rng.choice(fitting) else continue
+    return @questions.push(Question { ..question, task: :judge(source, said) })
+  }
 }

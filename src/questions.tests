@@ -28,3 +28,14 @@ test "a small family gets only the questions that it has examples for" {
   expect questions_on("Al: Bo").size == 1
   expect questions_on("Al: Bo, Cy\nBo: Di\nCy: Ed").any(question => question.chapter is :cousins)
 }
+
+test "an invented family has a legend with each finding" (seed: u32) {
+  var rng = random.new(seed)
+  family = invent.new_family(edit rng)
+  findings = choose(family, edit rng).filter_map(question => {
+    :judge(_, said) = question.task else return none
+    legends.finding(family, question.me, question.them, said)
+  })
+
+  expect findings.size == 4 and Set.of(findings).size == 3
+}

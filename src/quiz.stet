@@ -1,5 +1,6 @@
 // The rules of a round: what's accepted, and what earns a star.
 import ./family { Family }
+import ./legends { Finding }
 import ./questions { Question }
 import ./terms { Chain }
 import ./tracing { Tracing }
@@ -39,6 +40,15 @@ pub fn Turn.answer(edit self, family: Family, answer: [Chain]) -> Tracing {
   }
 
   traced
+}
+
+// With only three choices, a legend gets one try.
+pub fn Turn.judge(edit self, family: Family, chosen: Finding) {
+  require @mark is none
+
+  :judge(_, said) = @question.task else panic("only a legend is judged")
+  @is_accepted = chosen == legends.finding(family, @question.me, @question.them, said)
+  @finish()
 }
 
 // The first request gives a hint, and the second gives the answer away.

@@ -12,6 +12,8 @@ pub fn show(app: App) {
   narrator = Narrator { family: app.family, me: turn.question.me }
   if app.advice is some(advice) { return ui.text(advice, style: palette.trail) }
   match app.lit {
+    some(lit) if lit.origin is :judged and turn.question.task is :judge(_, _) =>
+      legend_verdict(narrator, turn, lit)
     some(lit) if lit.origin is :judged => verdict(narrator, turn, lit)
     some(lit) => meaning(narrator, lit, "›", palette.trail)
     none if turn.mark is not none => solution(narrator, turn)
@@ -41,6 +43,22 @@ fn verdict(narrator: Narrator, turn: Turn, lit: Lit) {
   }
 }
 
+fn legend_verdict(narrator: Narrator, turn: Turn, lit: Lit) {
+  finding = match lit.tracing.verdict(turn.question.them) {
+    :proved => "The tree proves the legend."
+    :doubtful(_) => "The records can't tell."
+    :not_shown => "The tree shows otherwise. {narrator.meaning(lit.answer, lit.tracing)}"
+  }
+
+  if turn.is_accepted {
+    headed("✓ Right!", palette.right, finding)
+  } else {
+    headed("✗", palette.wrong, finding)
+  }
+
+  solution(narrator, turn)
+}
+
 fn solution(narrator: Narrator, turn: Turn) {
   ways = turn.question.ways
   for index, way in ways.first_items(2) {
@@ -67,5 +85,6 @@ fn hint(narrator: Narrator, turn: Turn) {
     headed("Hint:", palette.way(index), narrator.counts(way))
   }
 
+  if turn.question.task is :judge(_, _) { return }
   ui.text("Whatever you type now lights up before you press Enter.", style: palette.muted)
 }

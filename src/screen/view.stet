@@ -3,6 +3,7 @@ import extra/term_ui as ui
 import extra/tui { Run, Style }
 import ../app { App }
 import ../family { Sex }
+import ../legends { Finding }
 import ../questions { Chapter }
 import ../quiz { Mark, Turn }
 import ./feedback
@@ -52,7 +53,7 @@ fn header(app: App) {
 fn question_screen(edit app: App) {
   tree.show(app)
   question_line(app)
-  answer_line(edit app)
+  if is_judging(app.turn()) { choice_line(edit app) } else { answer_line(edit app) }
   if app.quiz.is_over() { return }
   ui.component("{app.quiz.at}", () => {
     ui.scroll(
@@ -64,9 +65,7 @@ fn question_screen(edit app: App) {
   })
 
   if app.lit?.is_moving() == true and ui.every("trace", hop_time) { app.animate() }
-  if ui.is_pressed(:tab) {
-    if app.turn().mark is none { app.ask_for_help() } else { app.clear() }
-  }
+  if ui.is_pressed(:tab) { app.ask_for_help() }
 }
 
 // `ui.key_help` would leave out Enter, since the input takes that key.
@@ -89,20 +88,43 @@ fn keys(app: App) -> List<(Text, Text)> {
     return [("Enter", if app.typed.is_blank() { "next" } else { "trace" }), ("Tab", "explain")]
   }
 
-  [("Enter", "answer"), ("Tab", if turn.has_hint { "show me" } else { "hint" })]
+  [
+    (if is_judging(turn) { "y n c" } else { "Enter" }, "answer"),
+    ("Tab", if turn.has_hint { "show me" } else { "hint" }),
+  ]
 }
 
 fn question_line(app: App) {
   question = app.turn().question
   me = Run { text: app.family.name(question.me), style: palette.me }
   them = Run { text: app.family.name(question.them), style: palette.them }
+  (before, after) = match question.task {
+    :name_one => ("Who is", "to you?")
+    :judge(source, said) => ("{source} that", "is your {said}. Is that so?")
+  }
+
   ui.styled_text([
     Run { text: "You are " },
     me,
-    Run { text: ". Who is " },
+    Run { text: ". {before} " },
     them,
-    Run { text: " to you?" },
+    Run { text: " {after}" },
   ])
+}
+
+fn is_judging(turn: Turn) -> Bool { turn.mark is none and turn.question.task is :judge(_, _) }
+
+fn choice_line(edit app: App) {
+  var runs = List<Run>()
+  for finding in Finding.all {
+    runs += [
+      Run { text: "[{finding.key}]", style: palette.strong },
+      Run { text: " {finding.label}   " },
+    ]
+    if ui.is_pressed(:char(finding.key)) { app.judge(finding) }
+  }
+
+  ui.styled_text(runs)
 }
 
 table opening(sex: Sex?) -> Str {

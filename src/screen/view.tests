@@ -1,3 +1,4 @@
+import ../legends
 import ../terms
 
 // A Session runs the view with no terminal.
@@ -14,7 +15,12 @@ fn Player.press(edit self, keys: Str) -> Text {
 }
 
 fn Player.answer_rightly(edit self) -> Text {
-  @press("{terms.term_for(@app.turn().question.ways[0].kinship, none)}\r")
+  question = @app.turn().question
+  if question.task is :judge(_, said) {
+    return @press("{legends.finding(@app.family, question.me, question.them, said).key}")
+  }
+
+  @press("{terms.term_for(question.ways[0].kinship, none)}\r")
 }
 
 test "a wrong answer is traced, and the question stays open" {
@@ -73,4 +79,20 @@ test "any keys can be pressed, on a screen of any size" (
   ]
   var player = Player.new(App.new(none, seed), (Int(columns), Int(rows) % 50))
   for choice in choices.first_items(20) { _ = player.press(keys[choice % keys.size]) }
+}
+
+fn Player.skip_to(edit self, chapter: Chapter) {
+  while @app.turn().question.chapter != chapter { _ = @press("\t\t\r") }
+}
+
+test "one key settles a legend, and just one of the three is right" {
+  seed = each(0..4)
+  earned = Finding.all.map(finding => {
+    var player = Player.new(App.new(none, seed))
+    player.skip_to(:legends)
+    expect player.press("{finding.key}").contains("generation")
+    player.app.turn().mark
+  })
+
+  expect earned.count(mark => mark == :unaided) == 1 and earned.count(mark => mark == :missed) == 2
 }

@@ -1,0 +1,47 @@
+// Makes up what a family might say about two relatives, and checks it against the tree.
+import ./family { Family, Id }
+import ./kinship { Link }
+import ./terms { Blood, Term }
+import ./tracing
+
+pub table Finding | key: Char | label: Str {
+  confirmed       | 'y'       | "the tree proves it"
+  mistaken        | 'n'       | "it shows otherwise"
+  open            | 'c'       | "can't tell"
+}
+
+pub fn finding(family: Family, me: Id, them: Id, term: Term) -> Finding {
+  match tracing.follow(family, me, [[term]]).verdict(them) {
+    :proved => :confirmed
+    :doubtful(_) => :open
+    :not_shown => :mistaken
+  }
+}
+
+// The true term for `way`, and those that a story could drift into: a generation gained or lost on
+// either line, or a guess at half or full.
+pub fn retellings(family: Family, way: Link) -> List<Term> {
+  (up, down) = (way.kinship.up, way.kinship.down)
+  if way.kinship.bond is :same_person { return [] }
+  var versions: List<Blood> = [Blood { up, down, bond: :half }]
+  if up + down == 2 { versions.push(Blood { up, down, bond: :full }) }
+  if min(up, down) >= 2 {
+    (far, near) = (max(up, down), min(up, down))
+    for longer in far - 1..=far + 1 {
+      for shorter in max(near - 1, 2)..=min(near + 1, longer) {
+        versions.push(Blood { up: longer, down: shorter })
+      }
+    }
+  }
+
+  sex = if min(up, down) >= 2 { none } else { family.sex(way.relative()) }
+  versions.map(blood => Term { role: :blood(blood), sex })
+}
+
+pub const sources: [Str] = [
+  "A note in the family Bible says",
+  "The back of an old photograph says",
+  "At every wedding, someone insists",
+  "A letter from the attic says",
+  "Family legend has it",
+]
