@@ -11,9 +11,10 @@ pub table Chapter | title: Str       | lesson: Str {
   cousins         | "Cousins"        | "First cousins share grandparents, and second cousins share great-grandparents. Cousins who are a generation apart are once removed."
   halves          | "Half or not?"   | "Relatives are half when their lines come from one ancestor's two different partners. A ? could be anyone, so it proves nothing."
   legends         | "Family legends" | "Stories drift as they're retold. Count the generations, and look at both parents, before you believe one."
+  two_ways        | "Related twice"  | "When two families marry more than once, their descendants are connected twice over. Name one way at a time, or join both with “and”."
 }
 
-pub type Task = name_one | judge(source: Text, said: Term)
+pub type Task = name_one | name_two | judge(source: Text, said: Term)
 
 // `ways` are the blood relationships of `them` to `me`, closest first.
 pub data Question { chapter: Chapter, me: Id, them: Id, ways: List<Link>, task: Task = :name_one }
@@ -33,7 +34,7 @@ pub fn choose(family: Family, edit rng: random.Rng) -> List<Question> {
   var picker = Picker { rng: random.new(rng.next()), people }
   picker.ask(family, :close_family, either_way(:same_person, [(2, 0), (3, 0)]))
   if picker.questions.is_empty() {
-    picker.ask(family, :close_family, either_way(:same_person, [(1, 0)]))
+    picker.ask(family, :close_family, either_way(:same_person, [(1, 0)]) + with_any_bond([(1, 1)]))
   }
 
   picker.ask_unless_half(family, :close_family, [(2, 1), (3, 1)])
@@ -45,6 +46,8 @@ pub fn choose(family: Family, edit rng: random.Rng) -> List<Question> {
   picker.ask(family, :halves, either_way(:uncertain, [(1, 1)]))
   picker.ask(family, :halves, either_way(:half, [(2, 1), (2, 2), (3, 2)]))
   picker.tell_legends(family)
+  picker.ask_two_ways(family, [(1, 1), (2, 2)])
+  picker.ask_two_ways(family, [(2, 1), (3, 2), (3, 3)])
   picker.questions
 }
 
@@ -56,6 +59,15 @@ fn either_way(bond: Bond, counts: [(Size, Size)]) -> List<Kinship> {
   }
 
   all
+}
+
+fn with_any_bond(counts: [(Size, Size)]) -> List<Kinship> {
+  [Bond.full, Bond.half, Bond.uncertain].flat_map(bond => either_way(bond, counts))
+}
+
+fn identified_relatives(family: Family, me: Id, kinship: Kinship) -> List<Id> {
+  links = relatives.with_kinship(family, me, kinship, id => not family.people[id].is_placeholder)
+  links.map(link => link.relative())
 }
 
 fn Picker.ask(edit self, family: Family, chapter: Chapter, take options: List<Kinship>) {
@@ -85,9 +97,7 @@ fn Picker.find(
   for me in @people {
     @rng.shuffle(edit options)
     for kinship in options {
-      links =
-        relatives.with_kinship(family, me, kinship, id => not family.people[id].is_placeholder)
-      them = @rng.choice(links)?.relative() else continue
+      them = @rng.choice(identified_relatives(family, me, kinship)) else continue
       ways = relatives.ways_between(family, me, them, explained_generations)
       shortlist.push(Question { chapter, me, them, ways })
     }
@@ -107,12 +117,7 @@ fn Picker.tell_legends(edit self, family: Family) {
 }
 
 fn Picker.tell_legend(edit self, family: Family, source: Str, wanted: Finding) {
-  var subjects = List<Kinship>()
-  for bond in [Bond.full, Bond.half, Bond.uncertain] {
-    subjects += either_way(bond, [(1, 1), (2, 2)])
-  }
-
-  subjects += either_way(:full, [(3, 2), (3, 3)])
+  var subjects = with_any_bond([(1, 1), (2, 2)]) + either_way(:full, [(3, 2), (3, 3)])
   @rng.shuffle(edit subjects)
   for subject in subjects {
     question = @find(family, :legends, [subject]) else continue
@@ -122,5 +127,23 @@ fn Picker.tell_legend(edit self, family: Family, source: Str, wanted: Finding) {
 
     said = @rng.choice(fitting) else continue
     return @questions.push(Question { ..question, task: :judge(source, said) })
+  }
+}
+
+// Looking at every pair would take too long in a large family with no such relatives.
+const max_pairs_tried = 3000
+
+fn Picker.ask_two_ways(edit self, family: Family, counts: [(Size, Size)]) {
+  var options = with_any_bond(counts), tried = 0
+  @rng.shuffle(edit options)
+  @rng.shuffle(edit @people)
+  for me in @people {
+    for them in options.flat_map(kinship => identified_relatives(family, me, kinship)) {
+      tried += 1
+      if tried > max_pairs_tried { return }
+      if relatives.ways_between(family, me, them, 4).size < 2 { continue }
+      ways = relatives.ways_between(family, me, them, explained_generations)
+      return @questions.push(Question { chapter: :two_ways, me, them, ways, task: :name_two })
+    }
   }
 }

@@ -13,6 +13,8 @@ pub type Turn {
   pub readonly has_missed: Bool = false,
   pub readonly has_hint: Bool = false,
   pub readonly is_accepted: Bool = false,
+  // Positions in `question.ways`.
+  pub readonly ways_named: List<Size> = [],
   pub readonly mark: Mark? = none,
 }
   claim if @mark == :unaided { @is_accepted and not @has_missed and not @has_hint }
@@ -33,7 +35,12 @@ pub fn Turn.answer(edit self, family: Family, answer: [Chain]) -> Tracing {
   match traced.verdict(@question.them) {
     :proved => {
       @is_accepted = true
-      @finish()
+      route = traced.described[@question.them]
+      for index, way in @question.ways {
+        if route.follows(family, way) { @ways_named.push_unique(index) }
+      }
+
+      if @question.task is not :name_two or @ways_named.size >= 2 { @finish() }
     }
     :doubtful(_) => {}
     :not_shown => @has_missed = true

@@ -56,3 +56,20 @@ test "every answer that the quiz would give is accepted" (seed: u32, is_invented
     }
   }
 }
+
+test "a question about two ways takes both, in either order or at once" {
+  question = Question { ..question_on("Gus", "Hope"), task: :name_two }
+  (one, other) = ("father's brother's daughter", "mother's mother's daughter's daughter")
+  expect mark_after(question, [one, other]) == :unaided
+  expect mark_after(question, ["maternal cousin", "paternal cousin"]) == :unaided
+  expect mark_after(question, ["double first cousin"]) == :unaided
+  expect mark_after(question, ["{one} and {other}"]) == :unaided
+}
+
+test "the same way twice, or a detour, is accepted but isn't a second way" {
+  question = Question { ..question_on("Gus", "Hope"), task: :name_two }
+  again = each("paternal cousin", "father's brother's wife's daughter")
+  expect mark_after(question, ["father's brother's daughter", again]) is none
+  expect mark_after(question, [again, "double cousin"]) == :unaided
+  expect mark_after(question, [again, "help", "help"]) == :helped
+}

@@ -52,6 +52,19 @@ pub fn hops_of(family: Family, link: Link) -> List<Hop> {
   hops
 }
 
+pub fn Route.follows(self, family: Family, link: Link) -> Bool {
+  (ours, theirs) = link.tops()
+  lines = [link.near, link.far]
+  if not lines.all(line => every at in 1..line.size { @hops.has(:birth(line[at - 1], line[at])) }) {
+    return false
+  }
+
+  // A chain such as "grandmother's son" passes through just one of the two ancestors.
+  ours == theirs or link.ancestors(family).any(ancestor => {
+    @hops.has(:birth(ours, ancestor)) and @hops.has(:birth(theirs, ancestor))
+  })
+}
+
 type Fit = yes | perhaps | no
 
 table fit(said: Bond?, recorded: Bond) -> Fit {

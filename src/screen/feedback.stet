@@ -18,6 +18,7 @@ pub fn show(app: App) {
     some(lit) => meaning(narrator, lit, "›", palette.trail)
     none if turn.mark is not none => solution(narrator, turn)
     none if turn.has_hint => hint(narrator, turn)
+    none if turn.is_accepted => ask_for_more(narrator, turn)
     none => ui.text(turn.question.chapter.lesson, style: palette.muted)
   }
 }
@@ -36,11 +37,26 @@ fn verdict(narrator: Narrator, turn: Turn, lit: Lit) {
   match lit.tracing.verdict(turn.question.them) {
     :proved => {
       headed("✓ Yes!", palette.right, "{them} is your {phrase.answer_text(lit.answer)}.")
-      solution(narrator, turn)
+      if turn.mark is none { ask_for_more(narrator, turn) } else { solution(narrator, turn) }
     }
     :doubtful(doubt) => headed("? The tree can't prove that.", palette.trail, narrator.doubt(doubt))
     :not_shown => meaning(narrator, lit, "✗ That doesn't lead to {them}.", palette.wrong)
   }
+}
+
+fn ask_for_more(narrator: Narrator, turn: Turn) {
+  index = turn.ways_named.first()
+    else return ui.text("Now name two lines that go straight up to a shared ancestor, and down.")
+  way = turn.question.ways[index]
+  headed("{capitalized(narrator.term(way))}:", palette.strong, narrator.counts(way))
+  has_twin = turn.question.ways.count(other => narrator.term(other) == narrator.term(way)) > 1
+  advice = if has_twin {
+    "It has the same term, so spell it out as a chain."
+  } else {
+    "Can you name it?"
+  }
+
+  headed("There's another way.", palette.trail, advice)
 }
 
 fn legend_verdict(narrator: Narrator, turn: Turn, lit: Lit) {

@@ -100,6 +100,7 @@ fn question_line(app: App) {
   them = Run { text: app.family.name(question.them), style: palette.them }
   (before, after) = match question.task {
     :name_one => ("Who is", "to you?")
+    :name_two => ("Name two ways that", "is related to you.")
     :judge(source, said) => ("{source} that", "is your {said}. Is that so?")
   }
 

@@ -14,12 +14,18 @@ fn Player.press(edit self, keys: Str) -> Text {
   @session.render((edit provider) => with ui.View = edit provider { show(edit @app) }).text()
 }
 
+fn Player.both_ways(self) -> Text {
+  names = @app.turn().question.ways.map(way => "{terms.term_for(way.kinship, none)}")
+  if names[0] == names[1] { "double {names[0]}" } else { "{names[0]} and {names[1]}" }
+}
+
 fn Player.answer_rightly(edit self) -> Text {
   question = @app.turn().question
   if question.task is :judge(_, said) {
     return @press("{legends.finding(@app.family, question.me, question.them, said).key}")
   }
 
+  if question.task is :name_two { return @press(@both_ways() + "\r") }
   @press("{terms.term_for(question.ways[0].kinship, none)}\r")
 }
 
@@ -56,7 +62,7 @@ test "Esc clears what's typed before it quits" {
 }
 
 test "a perfect round earns every star, and another can follow" {
-  var player = Player.new(App.new(none, each(0..8)))
+  var player = Player.new(App.new(none, each(0..12)))
   total = player.app.quiz.turns.size
   for _ in 0..total {
     expect player.answer_rightly().contains("✓ ")
