@@ -7,7 +7,7 @@ import terminal
 import extra/term_ui as ui
 import ./app { App }
 import ./family_text
-import ./screen/view
+import ./screen/view { Screen }
 
 // A quiz on how the people in a family are related.
 data Options {
@@ -27,12 +27,13 @@ fn start(options: Options) -> App {
 }
 
 // Takes over the terminal, runs the view until it ends, and then puts the terminal back.
-fn run_on_screen(edit app: App) -> ui.Ending {
+fn run_on_screen(take app: App) -> ui.Ending {
+  var state = Screen.new(app)
   (ending, received) = terminal.full_screen(time_to_stop, screen => with ScreenIo = screen.io() {
     ui.run(
-      edit app,
+      edit state,
       ui.Options { uses_mouse: false },
-      (edit draft, edit provider) => with ui.View = edit provider { view.show(edit draft) },
+      (edit draft, edit provider) => with ui.View = edit provider { draft.show() },
     )
   })
 
@@ -47,7 +48,7 @@ fn main() -> u8 {
     return io.report(1, "who-is-she: can't load the family: {system.unquoted_line("{e}")}")
   }
 
-  ending = run_on_screen(edit app) catch e {
+  ending = run_on_screen(app) catch e {
     return io.report(1, "who-is-she: can't use the terminal: {e}")
   }
 

@@ -13,6 +13,7 @@ pub data Space { columns: Int, lines: Int }
 data Band { y: Int, couples: List<Couple>, wires: List<Wire> }
 
 pub type Chart {
+  pub readonly people: Set<Id>,
   pub readonly width: Int,
   pub readonly height: Int,
   tags: List<Tag>,
@@ -32,10 +33,24 @@ pub fn Chart.new(family: Family, shown: Set<Id>, space: Space) -> Chart {
   }
 
   for tag in arranged.tags { width = max(width, tag.x + tag.width) }
-  Chart { width, height: y - stem, tags: arranged.tags, bands }
+  Chart { people: shown, width, height: y - stem, tags: arranged.tags, bands }
 }
 
 pub fn Chart.fits(self, space: Space) -> Bool { @width <= space.columns and @height <= space.lines }
+
+pub fn Chart.repeats_anyone(self) -> Bool {
+  @tags.count(tag => tag.person is not none) > @people.size
+}
+
+fn Chart.place_of(self, id: Id) -> (Int, Int) {
+  tag = @tags.first_where(tag => tag.person == id) else panic("that person isn't on the chart")
+  (tag.center(), @bands[tag.row].y)
+}
+
+pub fn Chart.midpoint(self, a: Id, b: Id) -> (Int, Int) {
+  (one, other) = (@place_of(a), @place_of(b))
+  ((one.0 + other.0) / 2, (one.1 + other.1) / 2)
+}
 
 pub data Lighting {
   names: Map<Id, Style> = Map(),

@@ -8,15 +8,27 @@ import ../questions { Chapter }
 import ../quiz { Mark, Turn }
 import ./feedback
 import ./palette
-import ./tree
+import ./tree { TreeView }
 
 const hop_time = 90ms
 const feedback_lines = 6
 
-pub fn show(edit app: App) {
+pub type Screen { app: App, tree: TreeView }
+
+pub fn Screen.new(take app: App) -> Screen { Screen { app, tree: TreeView.new() } }
+
+pub fn Screen.show(edit self) {
+  edit app = @app
   ui.column(height: :fill, padding: (1, 0), () => {
     header(app)
-    if app.quiz.is_over() { summary(edit app) } else { question_screen(edit app) }
+    if app.quiz.is_over() {
+      @tree = TreeView.new()  // The next round may have another family.
+      summary(edit app)
+    } else {
+      @tree.show(app)
+      question_area(edit app)
+    }
+
     key_line(app)
   })
 
@@ -50,8 +62,7 @@ fn header(app: App) {
   })
 }
 
-fn question_screen(edit app: App) {
-  tree.show(app)
+fn question_area(edit app: App) {
   question_line(app)
   if is_judging(app.turn()) { choice_line(edit app) } else { answer_line(edit app) }
   if app.quiz.is_over() { return }

@@ -2,27 +2,27 @@ import ../legends
 import ../terms
 
 // A Session runs the view with no terminal.
-data Player { app: App, session: ui.Session }
+data Player { screen: Screen, session: ui.Session }
 
 fn Player.new(take app: App, size: (Int, Int) = (80, 24)) -> Player {
-  Player { app, session: ui.Session.new(size) }
+  Player { screen: Screen.new(app), session: ui.Session.new(size) }
 }
 
 // Returns the screen after these keys.
 fn Player.press(edit self, keys: Str) -> Text {
   @session.send_keys(keys)
-  @session.render((edit provider) => with ui.View = edit provider { show(edit @app) }).text()
+  @session.render((edit provider) => with ui.View = edit provider { @screen.show() }).text()
 }
 
 fn Player.both_ways(self) -> Text {
-  names = @app.turn().question.ways.map(way => "{terms.term_for(way.kinship, none)}")
+  names = @screen.app.turn().question.ways.map(way => "{terms.term_for(way.kinship, none)}")
   if names[0] == names[1] { "double {names[0]}" } else { "{names[0]} and {names[1]}" }
 }
 
 fn Player.answer_rightly(edit self) -> Text {
-  question = @app.turn().question
+  question = @screen.app.turn().question
   if question.task is :judge(_, said) {
-    return @press("{legends.finding(@app.family, question.me, question.them, said).key}")
+    return @press("{legends.finding(@screen.app.family, question.me, question.them, said).key}")
   }
 
   if question.task is :name_two { return @press(@both_ways() + "\r") }
@@ -33,7 +33,7 @@ test "a wrong answer is traced, and the question stays open" {
   var player = Player.new(App.new(none, 1))
   screen = player.press("ninth cousin\r")
   expect screen.contains("✗ That doesn't lead to") and screen.contains("goes up 10 generations")
-  expect player.answer_rightly().contains("✓ Yes!") and player.app.turn().mark == :helped
+  expect player.answer_rightly().contains("✓ Yes!") and player.screen.app.turn().mark == :helped
 }
 
 test "the trace moves on by itself, and then stops" {
@@ -44,13 +44,14 @@ test "the trace moves on by itself, and then stops" {
     _ = player.press("")
   }
 
-  expect player.app.lit?.is_moving() == false and player.session.next_timeout() is none
+  expect player.screen.app.lit?.is_moving() == false and player.session.next_timeout() is none
 }
 
 test "Tab gives a hint, and then the answer" {
   var player = Player.new(App.new(none, 1))
   expect player.press("\t").contains("Hint:")
-  expect player.press("\t").lower_ascii().contains("grand") and player.app.turn().mark == :missed
+  expect player.press("\t").lower_ascii().contains("grand")
+    and player.screen.app.turn().mark == :missed
 }
 
 test "Esc clears what's typed before it quits" {
@@ -63,7 +64,7 @@ test "Esc clears what's typed before it quits" {
 
 test "a perfect round earns every star, and another can follow" {
   var player = Player.new(App.new(none, each(0..12)))
-  total = player.app.quiz.turns.size
+  total = player.screen.app.quiz.turns.size
   for _ in 0..total {
     expect player.answer_rightly().contains("✓ ")
     _ = player.press("\r")
@@ -88,7 +89,7 @@ test "any keys can be pressed, on a screen of any size" (
 }
 
 fn Player.skip_to(edit self, chapter: Chapter) {
-  while @app.turn().question.chapter != chapter { _ = @press("\t\t\r") }
+  while @screen.app.turn().question.chapter != chapter { _ = @press("\t\t\r") }
 }
 
 test "one key settles a legend, and just one of the three is right" {
@@ -97,8 +98,22 @@ test "one key settles a legend, and just one of the three is right" {
     var player = Player.new(App.new(none, seed))
     player.skip_to(:legends)
     expect player.press("{finding.key}").contains("generation")
-    player.app.turn().mark
+    player.screen.app.turn().mark
   })
 
   expect earned.count(mark => mark == :unaided) == 1 and earned.count(mark => mark == :missed) == 2
+}
+
+test "an invented family is shown whole on a screen of 80 by 24" {
+  var player = Player.new(App.new(none, each(0..20)))
+  player.skip_to(each(Chapter.close_family, Chapter.legends))
+  screen = player.press("")
+  expect player.screen.app.family.people.all(person => screen.contains(person.name))
+}
+
+test "the arrows pan a tree that doesn't fit, and stop at its edge" {
+  var player = Player.new(App.new(none, 1), (80, 14))
+  top = player.press("\x1b[A".repeat(20))
+  expect top.contains("to see more") and player.press("\x1b[B") != top
+  expect player.press("\x1b[A") == top
 }

@@ -1,0 +1,19 @@
+import ../fixtures { harbour, id_of, names_of }
+
+fn around_half_sisters(columns: Int, lines: Int) -> Chart {
+  family = harbour()
+  around(family, Set.of(["Dora", "Ann", "Fay"].map(name => id_of(family, name))), Space {
+    columns,
+    lines,
+  })
+}
+
+test "a family is shown whole if it fits, and otherwise trimmed" {
+  expect around_half_sisters(78, 13).people == harbour().everyone()
+  trimmed = around_half_sisters(36, 9)
+  expect trimmed.fits(Space { columns: 36, lines: 9 }) and 5 < trimmed.people.size < 23
+}
+
+test "with no room at all, the people in question keep both their parents" {
+  expect names_of(harbour(), around_half_sisters(0, 0).people.keys()) == "Ann Dora Fay Hal Ivo"
+}
