@@ -7,6 +7,7 @@ pub type Sex = female | male
 
 pub data Person {
   name: Text,
+  first_name: Text? = none,  // What a chart shortens the name to, if anything.
   sex: Sex? = none,
   // The recorded birth parents. One who's left out is unknown.
   parents: List<Id> = [],

@@ -7,11 +7,12 @@ import terminal
 import extra/term_ui as ui
 import ./app { App }
 import ./family_text
+import ./gedcom
 import ./screen/view { Screen }
 
 // A quiz on how the people in a family are related.
 data Options {
-  file: cli.File?,  // the family to ask about. Without it, one is invented
+  file: cli.File?,  // a family, as text or GEDCOM. Without it, one is invented
   seed: Int?,       // the same number gives the same family and questions
 }
 
@@ -23,7 +24,9 @@ const time_to_stop = 5s
 fn start(options: Options) -> App {
   seed = options.seed else Random.below(1 << 32)
   file = options.file else return App.new(none, seed)
-  App.new(family_text.parse(io.read_text(file.path()).trim_prefix("\u{feff}")), seed)
+  contents = io.read_text(file.path())
+  text = contents.trim_prefix("\u{feff}")
+  App.new(if gedcom.is_gedcom(text) { gedcom.parse(text) } else { family_text.parse(text) }, seed)
 }
 
 // Takes over the terminal, runs the view until it ends, and then puts the terminal back.

@@ -32,7 +32,9 @@ pub type Records { pub people: List<Person> = [], households: List<Household> = 
 pub fn Records.new() -> Records { Records {} }
 
 pub fn Records.add_person(edit self, take person: Person) -> Entry {
-  @people.push(Person { ..person, name: printf.replace_control_chars(person.name) })
+  person.name = printf.replace_control_chars(person.name)
+  person.first_name = person.first_name.map(name => printf.replace_control_chars(name))
+  @people.push(person)
   @people.size - 1
 }
 

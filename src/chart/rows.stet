@@ -123,12 +123,21 @@ fn Rows.tag_for(edit self, person: Id, row: Size) -> TagId {
 
 const max_label_width = 24
 
+fn short_name(family: Family, id: Id, shown: [Id]) -> Str {
+  first = family.people[id].first_name else return family.name(id)
+  if shown.count(other => family.people[other].first_name == first) == 1 {
+    first
+  } else {
+    family.name(id)
+  }
+}
+
 fn Rows.write_labels(edit self, family: Family) {
   var appearances = Map<Id, Int>()
   for tag in @tags { appearances.increment(tag.person else continue) }
   for edit tag in @tags {
     id = tag.person else continue
-    name = unicode.truncate(family.name(id), max_label_width)
+    name = unicode.truncate(short_name(family, id, appearances.keys()), max_label_width)
 
     // With two columns, a child's line can always dodge another couple's.
     tag.label = unicode.pad_end(if appearances[id] > 1 { name + "*" } else { name }, 2)

@@ -1,0 +1,125 @@
+// Reads the people and families of a GEDCOM file, as genealogy programs export it.
+import unicode
+import ./family { Family, Person, Sex }
+import ./records { BadLine, Entry, Household, Records }
+
+pub fn is_gedcom(text: Str) -> Bool { text.trim_start().starts_with("0 HEAD") }
+
+data Line { number: Int, level: Int, label: Str, tag: Str, value: Str }
+
+fn Line.is_bad(self, reason: Str) -> BadLine { BadLine { number: @number, reason } }
+
+fn first_word(text: Str) -> (Str, Str) {
+  (word, rest) = text.trim().cut(' ')
+  (word, (rest else "").trim())
+}
+
+fn read_line(number: Int, text: Str) -> Line {
+  (digits, rest) = first_word(text)
+  level = digits.parse_digits(10) else fail BadLine { number, reason: "expected a level number" }
+  (label, content) = if rest.starts_with("@") { first_word(rest) } else { ("", rest) }
+  (tag, value) = first_word(content)
+  Line { number, level, label, tag, value }
+}
+
+// A line, and all those that are nested under it.
+data Node { line: Line, below: [Line] }
+
+fn nodes(lines: [Line], tag: Str) -> List<Node> {
+  var found = List<Node>(), start = 0
+  while lines.get(start) is some(line) {
+    rest = lines[start + 1..]
+    size = rest.find_where(next => next.level <= line.level) else rest.size
+    if line.tag == tag { found.push(Node { line, below: rest[..size] }) }
+    start += 1 + size
+  }
+
+  found
+}
+
+fn Node.all(self, tag: Str) -> List<Node> { nodes(@below, tag) }
+fn Node.value_of(self, tag: Str) -> Text { @all(tag).first()?.line.value else "" }
+
+type Reader {
+  records: Records,
+  by_label: Map<Text, Entry> = Map(),
+  // Each child who wasn't born into a family that lists them, with that family's label.
+  fostered: Set<(Entry, Text)> = Set(),
+}
+
+pub fn parse(text: Str) -> Family {
+  var lines = List<Line>(), reader = Reader { records: Records.new() }
+  for index, line in text.split(if text.has('\n') { '\n' } else { '\r' }).list() {
+    if not line.is_blank() { lines.push(read_line(index + 1, line)) }
+  }
+
+  for node in nodes(lines, "INDI") { reader.read_person(node) }
+  for node in nodes(lines, "FAM") { reader.read_family(node) }
+  reader.records.into_family()
+}
+
+table sex_of(code: Str) -> Sex? {
+  "F"  => :female
+  "M"  => :male
+  else => none
+}
+
+fn is_placeholder_word(word: Str) -> Bool {
+  unicode.lower(unicode.trim_where(word, char => unicode.is_punctuation_or_symbol(char)))[..] is ""
+    | "unknown" | "unk" | "nn" | "n.n"
+}
+
+fn is_not_by_birth(pedigree: Str) -> Bool {
+  pedigree.lower_ascii()[..] is "adopted" | "foster" | "step" | "sealing" | "guardian"
+}
+
+fn Reader.read_person(edit self, node: Node) {
+  if @by_label.has(node.line.label) { fail node.line.is_bad("{node.line.label} is defined twice") }
+  written = node.value_of("NAME").replace("/", " ")
+  parts = written.words().list()
+  entry = @records.add_person(Person {
+    name: if parts.is_empty() { "(unknown)" } else { parts.join(" ") },
+    first_name: parts.first(),
+    sex: sex_of(node.value_of("SEX")),
+    is_placeholder: parts.all(part => is_placeholder_word(part)),
+  })
+
+  @by_label[node.line.label] = entry
+  for origin in node.all("FAMC") {
+    if is_not_by_birth(origin.value_of("PEDI")) { @fostered.add((entry, origin.line.value)) }
+  }
+}
+
+fn Reader.person_at(self, pointer: Node) -> Entry? {
+  if pointer.line.value == "@VOID@" { return none }
+  entry = @by_label.get(pointer.line.value)
+    else fail pointer.line.is_bad("there's no person {pointer.line.value}")
+  entry
+}
+
+fn Reader.read_family(edit self, node: Node) {
+  // Each partner comes with the tag that some programs use for a child's tie to them.
+  var partners = List<(Entry, Str)>()
+  for (role, tie) in [("HUSB", "_FREL"), ("WIFE", "_MREL")] {
+    for pointer in node.all(role) { partners.push((@person_at(pointer) else continue, tie)) }
+  }
+
+  if partners.size > 2 { fail node.line.is_bad("a family has room for one couple") }
+  var children_by_parents = Map<List<Entry>, List<Entry>>()
+  children_by_parents[partners.map(partner => partner.0)] = []
+  for pointer in node.all("CHIL") {
+    child = @person_at(pointer) else continue
+    if @fostered.has((child, node.line.label)) { continue }
+    parents = partners.filter(partner => not is_not_by_birth(pointer.value_of(partner.1)))
+    if parents.is_empty() and not partners.is_empty() { continue }
+    children_by_parents.get_or_insert(parents.map(partner => partner.0), []).push_unique(child)
+  }
+
+  is_married =
+    node.all("_NMR").is_empty() and not node.all("NO").any(denial => denial.line.value == "MARR")
+  for parents, children in children_by_parents {
+    @records.add_household(Household { parents, children, is_married }) catch problem {
+      fail node.line.is_bad("{problem}")
+    }
+  }
+}

@@ -1,0 +1,58 @@
+import ./family { Bond }
+import ./fixtures { id_of, names_of }
+
+// A semicolon stands for a line break.
+fn file(body: Str) -> Family {
+  parse("0 HEAD;1 CHAR UTF-8;{body};0 TRLR".replace(";", "\r\n"))
+}
+
+const people = "0 @A@ INDI;1 NAME Ann Mary /Lee/;1 SEX F;0 @B@ INDI;1 NAME Bob;0 @C@ INDI;1 NAME Cy;0 @D@ INDI;1 NAME Di"
+const couple = "0 @F@ FAM;1 WIFE @A@;1 HUSB @B@;1 CHIL @C@"
+
+fn bond_in(body: Str) -> Bond? {
+  family = file(body)
+  family.bond(id_of(family, "Cy"), id_of(family, "Di"))
+}
+
+fn refusal(body: Str) -> Text {
+  _ = file(body) catch problem { return "{problem}" }
+  "accepted"
+}
+
+test "names, sexes, marriages and children are read, in any order" {
+  family = file("{couple};1 MARR;2 HUSB;3 AGE 30y;{people}")
+  ann = id_of(family, "Ann Mary Lee")
+  expect family.sex(ann) == :female and family.people[ann].first_name == "Ann"
+  expect names_of(family, family.spouses_of(ann)) == "Bob"
+  expect names_of(family, family.children_of(ann)) == "Cy"
+  expect file("{people};{couple};1 NO MARR").spouses_of(ann).is_empty()
+}
+
+test "a father who's entered as unknown doesn't prove half siblings" {
+  second = "0 @G@ FAM;1 WIFE @A@;1 HUSB @E@;1 CHIL @D@;0 @E@ INDI;1 NAME"
+  expect bond_in("{people};{couple};{second} Ed") == :half
+  expect bond_in("{people};{couple};{second} {each("", "//", "Unknown /?/", "N.N.")}") == :uncertain
+}
+
+test "siblings with no parents are still siblings" {
+  expect bond_in("{people};0 @F@ FAM;1 HUSB @VOID@;1 CHIL @C@;1 CHIL @D@") == :uncertain
+}
+
+test "only birth parents are counted" {
+  expect bond_in("{people};{couple};1 CHIL @D@") == :full
+  expect bond_in("{people};1 FAMC @F@;2 PEDI adopted;{couple};1 CHIL @D@") is none
+  expect bond_in("{people};{couple};1 CHIL @D@;2 _FREL Step;2 _MREL Natural") == :uncertain
+}
+
+test "a damaged file is refused with its line" {
+  expect refusal("oops") == "line 3: expected a level number"
+  expect refusal(couple) == "line 5: there's no person @B@"
+  expect refusal("0 @A@ INDI;0 @A@ INDI") == "line 4: @A@ is defined twice"
+  expect refusal("{people};{couple};1 CHIL @B@") == "Bob would be their own ancestor"
+}
+
+test "any lines are read or refused" (choices: List<u8>) {
+  all = "{people};{couple};1 CHIL @A@;1 HUSB @C@;2 PEDI foster;1 FAMC @F@;0;0 INDI;7 @"
+  pieces = all.split(';').list()
+  _ = refusal(choices.map(choice => pieces[choice % pieces.size]).join(";"))
+}
