@@ -2,11 +2,12 @@
 // correct chart, so this is only a heuristic.
 import random
 import ./rows { Block, Rows }
-import ./wiring { joint_of, partner_gap }
+import ./wiring { Wire, joint_of, partner_gap }
 
 const block_gap = 2
 const attempts = 12
 const sweeps = 6
+const tweaks_per_tag = 30
 
 fn block_width(chart: Rows, block: Block) -> Int {
   block.sum(id => chart.tags[id].width + partner_gap) - partner_gap
@@ -38,28 +39,59 @@ pub fn arranged(take chart: Rows, columns: Int) -> Rows {
         for row in reverse 0..chart.rows.size - 1 { align(edit chart, row, :children, width) }
       }
 
-      cost = untidiness(chart)
+      cost = untidiness(chart, 0, chart.rows.size - 1)
       if cost < lowest { (best, lowest) = (chart, cost) }
     }
 
     for edit row in chart.rows { rng.shuffle(edit row.blocks) }
   }
 
+  for _ in 0..tweaks_per_tag * best.tags.size { tweak(edit best, edit rng, width) }
   margin = best.tags.map(tag => tag.x).min() else 0
   for edit tag in best.tags { tag.x -= margin }
   best
 }
 
-fn untidiness(chart: Rows) -> Int {
+// Scores the lines below the rows from `first` to `last`.
+fn untidiness(chart: Rows, first: Int, last: Int) -> Int {
   var cost = 0
-  for row in 0..chart.rows.size {
+  for row in first..=last {
     below = wiring.below_row(chart, row)
-    cost += 60 * below.crossings
-      + 30 * below.lanes
-      + below.wires.sum(wire => wire.right - wire.left)
+    cost += 150 * below.crossings + 80 * below.lanes
+    cost += below.wires.sum(wire => 2 * (wire.right - wire.left) + imbalance(chart, wire))
   }
 
   cost
+}
+
+// How far a couple is from the middle of their children, and each line from the middle of its name.
+fn imbalance(chart: Rows, wire: Wire) -> Int {
+  var cost = (wire.joint - wire.drops.sum() / wire.drops.size).abs()
+  for at, child in wire.couple.children {
+    tag = chart.tags[child]
+    cost += 3 * ((2 * (wire.drops[at] - tag.x) + 1 - tag.width).abs() / 2)
+  }
+
+  is_lopsided = wire.drops.all(x => x < wire.joint) or wire.drops.all(x => x > wire.joint)
+  cost + if is_lopsided { 8 } else { 0 }
+}
+
+// Turns, swaps or nudges one block, and keeps the change if it helps.
+fn tweak(edit chart: Rows, edit rng: random.Rng, width: Int) {
+  row = rng.below(chart.rows.size)
+  var trial = chart, wanted = chart.rows[row].blocks.map(block => chart.tags[block[0]].x)
+  edit blocks = trial.rows[row].blocks
+  at = rng.below(blocks.size)
+  match rng.below(4) {
+    0 => blocks[at].reverse()
+    1 => blocks.swap(at, rng.below(blocks.size))
+    else => {}
+  }
+
+  wanted[at] += rng.between(-6, 6)
+  place(edit trial, row, wanted, width)
+  above = max(row - 1, 0)
+  if untidiness(trial, above, row) < untidiness(chart, above, row) { chart = trial }
 }
 
 type Toward = parents | children
