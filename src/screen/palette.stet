@@ -10,6 +10,7 @@ pub const in_doubt = Style { color: :yellow, italic: true, underline: true }
 pub const trail = Style { color: :yellow, bold: true }
 pub const right = Style { color: :green, bold: true }
 pub const wrong = Style { color: :red, bold: true }
+pub const plain = Style {}
 pub const strong = Style { bold: true }
 pub const muted = Style { dim: true }
 

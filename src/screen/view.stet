@@ -7,17 +7,36 @@ import ../legends { Finding }
 import ../questions { Chapter }
 import ../quiz { Mark, Turn }
 import ./feedback
+import ./guide
 import ./palette
 import ./tree { TreeView }
 
 const hop_time = 90ms
 const feedback_lines = 6
 
-pub type Screen { app: App, tree: TreeView }
+pub type Screen { app: App, tree: TreeView, is_guide_open: Bool = false }
 
 pub fn Screen.new(take app: App) -> Screen { Screen { app, tree: TreeView.new() } }
 
 pub fn Screen.show(edit self) {
+  // After some typing, a question mark is only the end of a hesitant answer.
+  ui.intercept_keys(event => {
+    toggles = match event {
+      :key(:char('?'), _) => @app.typed.is_empty()
+      :key(:escape | :enter, _) => @is_guide_open
+      else => false
+    }
+
+    if toggles { @is_guide_open = not @is_guide_open }
+    toggles
+  })
+
+  if not @is_guide_open { return @show_quiz() }
+  guide.show()
+  ui.label("Esc goes back to the quiz", style: palette.muted)
+}
+
+fn Screen.show_quiz(edit self) {
   edit app = @app
   ui.column(height: :fill, padding: (1, 0), () => {
     header(app)
@@ -82,7 +101,14 @@ fn question_area(edit app: App) {
 // `ui.key_help` would leave out Enter, since the input takes that key.
 fn key_line(app: App) {
   var runs = List<Run>()
-  for (key, action) in keys(app) + [("Esc", if app.typed.is_empty() { "quit" } else { "clear" })] {
+  var all = keys(app)
+  if app.typed.is_empty() {
+    all += [("?", "guide"), ("Esc", "quit")]
+  } else {
+    all.push(("Esc", "clear"))
+  }
+
+  for (key, action) in all {
     runs += [
       Run { text: key, style: palette.strong },
       Run { text: " {action}   ", style: palette.muted },

@@ -117,3 +117,11 @@ test "the arrows pan a tree that doesn't fit, and stop at its edge" {
   expect top.contains("to see more") and player.press("\x1b[B") != top
   expect player.press("\x1b[A") == top
 }
+
+test "? opens the guide, unless it ends an answer" {
+  var player = Player.new(App.new(none, 1))
+  page = player.press("?")
+  expect page.contains("third cousin") and not page.contains("…")
+  expect player.press("\x1b").contains("You are") and not player.session.has_quit()
+  expect player.press("aunt?").contains("aunt?")
+}
