@@ -69,7 +69,7 @@ fn legend_verdict(narrator: Narrator, turn: Turn, lit: Lit) {
   if turn.is_accepted {
     headed("✓ Right!", palette.right, finding)
   } else {
-    headed("✗", palette.wrong, finding)
+    headed("✗ Not so.", palette.wrong, finding)
   }
 
   solution(narrator, turn)

@@ -72,14 +72,14 @@ fn Drawn.corner(self, app: App, pan: (Int, Int)) -> (Int, Int) {
 }
 
 fn Drawn.show(edit self, app: App) {
-  // While the chart is narrow enough, left and right move the cursor in the answer.
-  is_wide = @chart.width > @space.columns
+  // Arrows that the chart has no use for move the cursor, or scroll a long explanation.
+  (is_wide, is_tall) = (@chart.width > @space.columns, @chart.height > @space.lines)
   ui.intercept_keys(event => {
     (across, down) = match event {
       :key(:left, :plain) if is_wide => (8, 0)
       :key(:right, :plain) if is_wide => (-8, 0)
-      :key(:up, :plain) => (0, 2)
-      :key(:down, :plain) => (0, -2)
+      :key(:up, :plain) if is_tall => (0, 2)
+      :key(:down, :plain) if is_tall => (0, -2)
       else => return false
     }
 

@@ -12,7 +12,9 @@ import ./palette
 import ./tree { TreeView }
 
 const hop_time = 90ms
-const feedback_lines = 6
+
+// This is fixed, so that a long question or explanation doesn't make the tree move.
+const question_lines = 8
 
 pub type Screen { app: App, tree: TreeView, is_guide_open: Bool = false }
 
@@ -45,7 +47,7 @@ fn Screen.show_quiz(edit self) {
       summary(edit app)
     } else {
       @tree.show(app)
-      question_area(edit app)
+      ui.column(height: :fixed(question_lines), () => question_area(edit app))
     }
 
     key_line(app)
@@ -86,12 +88,7 @@ fn question_area(edit app: App) {
   if is_judging(app.turn()) { choice_line(edit app) } else { answer_line(edit app) }
   if app.quiz.is_over() { return }
   ui.component("{app.quiz.at}", () => {
-    ui.scroll(
-      "feedback",
-      takes_focus: false,
-      height: :fixed(feedback_lines),
-      () => feedback.show(app),
-    )
+    ui.scroll("feedback", takes_focus: false, () => feedback.show(app))
   })
 
   if app.lit?.is_moving() == true and ui.every("trace", hop_time) { app.animate() }
