@@ -18,3 +18,25 @@
 6. Nobody is their own ancestor, or has more than two parents. A file that says so is refused.
 7. Every question can be answered from the tree, and the answer that the quiz gives is one that it
    would accept.
+
+## Other rules
+- A plain "sister" or "first cousin" covers half ones too, and those whose half or full is unknown.
+- An answer that hangs on a missing parent or an unrecorded sex is neither accepted nor counted as a
+  miss. Nor is one that can't be read, that's as loose as "ancestor", or that has a number over 999.
+- "Once removed" covers both the generation above and the one below.
+- "Double" needs the same counts up and down through two different pairs of siblings.
+- Aunts, uncles, nieces and nephews include those by marriage.
+- A chain is read literally, so your mother's daughter may be you.
+- A parent's spouse is proved to be a stepparent only if both birth parents are known.
+- Where two ways are asked for, any true answer makes the question right. The star takes two ways.
+- A legend gets one try. Other questions get any number.
+- The last term of an answer stays dark until Enter, unless a hint was taken or the question is over.
+- Questions are about blood relatives. One that the family has no example for is left out, and a
+  family with none at all is refused. The search for relatives connected twice tries 3,000 pairs.
+- Explanations look six generations back. Answers are followed however far they go.
+- A large family is drawn in part. Where an answer describes more people than a chart of about 40
+  can reach, the rest are counted under the tree.
+- Someone with three partners, or who marries across generations, is drawn twice and marked `*`.
+- In GEDCOM, only birth parents count, a couple is married unless the file says that they never
+  were, and divorces are ignored. A parent with no name, or one like "Unknown", never proves half
+  siblings, but children who share that one entry do share that parent.

@@ -25,7 +25,7 @@ const max_names = 6
 
 fn listed(take items: List<Text>, conjunction: Str) -> Text {
   if items.size > max_names {
-    others = "{items.size - max_names + 1} others"
+    others = "{(items.size - max_names + 1).with_commas()} others"
     items.truncate(max_names - 1)
     items.push(others)
   }

@@ -42,7 +42,7 @@ fn Reader.read_person(edit self, mention: Str) -> Entry {
   (name, sex) = split_sex(unicode.trim(mention))
   if name.is_empty() { fail @bad_line("a name is missing") }
   if name.find_in(punctuation) is not none {
-    fail @bad_line("expected a name such as Ann or Ann (f), but found {name}")
+    fail @bad_line("expected a name such as Ann or Ann (f), but found {unicode.truncate(name, 40)}")
   }
 
   key = unicode.name_key(name)

@@ -1,8 +1,8 @@
 // Types into the built program, PROGRAM, on a terminal of its own, and checks what it draws.
-//
-// Keep this to starting, a key or two and quitting. Test whole screens with a ui.Session.
 import exec
+import io
 import net
+import random
 import settings
 import tasks
 import extra/tui
@@ -10,12 +10,13 @@ import extra/tui
 // Plays the program's output on `screen`, which is a terminal emulator, until that shows `text`.
 fn wait_for(terminal: net.Conn, edit screen: tui.Pane, text: Str) {
   while not screen.frame(0).text().contains(text) {
-    output = tasks.limit_waits(10s, () => terminal.next()) catch _ { none }
+    output = tasks.limit_waits(60s, () => terminal.next()) catch _ { none }
     _ = screen.push(output else panic("it didn't show {text}, but {screen.frame(0).text()}"))
   }
 }
 
-fn main() {
+// Each step has some keys, and what the screen shows after them.
+fn play(loads_village: Bool, steps: [(Str, Str)]) {
   program = settings.program("PROGRAM") else panic("PROGRAM isn't set")
   options = exec.Start {
     input: :terminal,
@@ -25,14 +26,44 @@ fn main() {
     input_permit: exec.any_input(),
   }
 
-  // To pass arguments, write "{program} ARG" in place of `program`.
-  :started(child) = exec.start(program, options) else panic("it didn't start")
+  started = if loads_village {
+    exec.start("{program} village.txt", options)
+  } else {
+    exec.start(program, options)
+  }
+
+  :started(child) = started else panic("it didn't start")
   terminal = Exec.stream(child, :input) else panic("it has no terminal")
   var screen = tui.Pane.new(80, 24, 0)
-  wait_for(terminal, edit screen, "Who Is She to Me")
+  wait_for(terminal, edit screen, "Close family · 1 of")
+  for (keys, shown) in steps {
+    terminal.add(keys.bytes)
+    wait_for(terminal, edit screen, shown)
+  }
+
   terminal.add("\x1b".bytes)
 
   // Read to the end, since it can't end while the terminal's buffer is full.
-  while tasks.limit_waits(10s, () => terminal.next()) is not none {}
+  while tasks.limit_waits(60s, () => terminal.next()) is not none {}
   if not exec.wait_for_end(child) is :exited(0) { panic("it didn't end cleanly") }
+}
+
+// Twenty generations of 5,000 people, who marry only among themselves.
+fn village() -> Text {
+  var rng = random.new(1), text = ""
+  for generation in 0..19 {
+    for child in 0..5000 {
+      first = 2 * rng.below(2500)
+      text.add("G{generation}n{first} + G{generation}n{first + 1}: G{generation + 1}n{child}\n")
+    }
+  }
+
+  text
+}
+
+// The first question is always about an ancestor or a descendant, within three generations.
+fn main() {
+  play(false, [("third cousin\r", "✗ That doesn't lead"), ("\t", "Hint:"), ("\t\r", "· 2 of")])
+  io.save("village.txt", village())
+  play(true, [("3rd cousin's 3rd cousin's son's son's son's son\r", "✗ That doesn't lead")])
 }

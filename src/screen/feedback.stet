@@ -63,7 +63,7 @@ fn legend_verdict(narrator: Narrator, turn: Turn, lit: Lit) {
   finding = match lit.tracing.verdict(turn.question.them) {
     :proved => "The tree proves the legend."
     :doubtful(_) => "The records can't tell."
-    :not_shown => "The tree shows otherwise. {narrator.meaning(lit.answer, lit.tracing)}"
+    :not_shown => "The legend doesn't hold up. {narrator.meaning(lit.answer, lit.tracing)}"
   }
 
   if turn.is_accepted {
@@ -82,7 +82,7 @@ fn solution(narrator: Narrator, turn: Turn) {
     heading = if index == 0 {
       capitalized(term)
     } else if way.kinship == ways[0].kinship {
-      "Double {term}"
+      "The same again, which makes it double"
     } else {
       "Also {term}"
     }
