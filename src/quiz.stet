@@ -19,6 +19,10 @@ pub type Turn {
 }
   claim if @mark == :unaided { @is_accepted and not @has_missed and not @has_hint }
   claim if @mark is some(mark) { (mark is :missed) == not @is_accepted }
+  // A miss or a hint is never forgotten.
+  claim every method {
+    (@has_missed or not old @has_missed) and (@has_hint or not old @has_hint)
+  }
 
 pub fn Turn.new(take question: Question) -> Turn { Turn { question } }
 
@@ -26,10 +30,12 @@ pub fn Turn.answer(edit self, family: Family, answer: [Chain]) -> Tracing {
   require @mark is none
 
   // An answer is accepted just when the tracing that's shown proves it.
-  claim @is_accepted == (old @is_accepted or result.verdict(@question.them) is :proved)
+  claim @is_accepted
+    == (old @is_accepted
+      or (result.described.get(@question.them) is some(found) and found.doubt is none))
 
   // One that might be true is never held against the learner.
-  claim if result.described.has(@question.them) { @has_missed == old @has_missed }
+  claim @has_missed == (old @has_missed or not result.described.has(@question.them))
 
   traced = tracing.follow(family, @question.me, answer)
   match traced.verdict(@question.them) {
@@ -61,6 +67,8 @@ pub fn Turn.judge(edit self, family: Family, chosen: Finding) {
 // The first request gives a hint, and the second gives the answer away.
 pub fn Turn.ask_for_help(edit self) {
   require @mark is none
+
+  claim @has_hint
 
   if @has_hint { @finish() } else { @has_hint = true }
 }
