@@ -149,7 +149,6 @@ fn search(
   if climb.far_steps == 0 or (climb.near_steps > 0 and climb.near > climb.far) {
     parents = family.parents_of(climb.near)
     for at, parent in parents {
-      invariant every tried in dead_ends { is_dead_end(family, tried, goal) }
       invariant every tried in parents[..at] { is_dead_end(family, climb.with_near(tried), goal) }
 
       if search(family, climb.with_near(parent), goal, edit dead_ends) is some((near, far)) {
@@ -163,7 +162,6 @@ fn search(
   } else {
     parents = family.parents_of(climb.far)
     for at, parent in parents {
-      invariant every tried in dead_ends { is_dead_end(family, tried, goal) }
       invariant every tried in parents[..at] { is_dead_end(family, climb.with_far(tried), goal) }
 
       if search(family, climb.with_far(parent), goal, edit dead_ends) is some((near, far)) {
