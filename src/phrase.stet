@@ -1,5 +1,4 @@
 // Reads an answer: a term, a chain of them, or several chains joined by "and".
-import spelling
 import ./family { Bond, Sex }
 import ./terms { Blood, Chain, Cousins, Noun, Role, Term }
 import ./words
@@ -28,9 +27,8 @@ fn advice_on(word: Str) -> Text {
     return "“{word}” doesn't count the generations. Can you be more exact?"
   }
 
-  known = words.vocabulary()
-  match spelling.likely_meant(word, known) {
-    some(index) => "I don't know “{word}”. Did you mean “{known[index]}”?"
+  match words.likely_meant(word) {
+    some(meant) => "I don't know “{word}”. Did you mean “{meant}”?"
     none => "I don't know “{word}”. Try a term like aunt, or a chain like father's sister."
   }
 }

@@ -47,6 +47,8 @@ test "other terms read as their standard forms" {
 test "what can't be read gets advice" {
   for (typed, advice) in [
     ("neice", "Did you mean “niece”?"),
+    ("cosin", "Did you mean “cousin”?"),
+    ("unkle", "Did you mean “uncle”?"),
     ("zebra", "I don't know “zebra”. Try"),
     ("ancestor", "more exact"),
     ("", "End with a relative"),

@@ -95,3 +95,15 @@ pub fn split(typed: Str) -> List<Text> {
 
   found
 }
+
+// A word, and each way to drop one letter of it. Two words that are one slip apart share one.
+fn shortenings(word: Str) -> Set<List<Char>> {
+  letters = word.char_list()
+  Set.of(List.filled_by(letters.size, at => letters[..at] + letters[at + 1..]) + [letters])
+}
+
+pub fn likely_meant(typo: Str) -> Text? {
+  vocabulary().first_where(word => {
+    (word.size - typo.char_count()).abs() <= 1 and shortenings(word).has_any(shortenings(typo))
+  })
+}
