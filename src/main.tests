@@ -52,3 +52,12 @@ test "a file that's missing or impossible is reported, and no screen is drawn" {
   Fs.files["loop.txt"] = copy "Al: Al".bytes
   expect main() == 1 and Log.lines.any(line => line.contains(reason)) and Stdout.out.is_empty()
 }
+
+test "a text file that calls a parent unknown is refused, with what to write" {
+  father = each("Unknown", "n.n.", "Unknown Father (m)")
+  Env.arguments = ["ours.txt"]
+  Fs.files["ours.txt"] = copy "Ann (f) + Hal (m): Dora (f)\nAnn + {father}: Fay (f)".bytes
+  Stdin.after(1s, "\x1b")
+  expect main() == 1 and Stdout.out.is_empty()
+  expect Log.lines.any(line => line.contains("line 2") and line.contains("write ?"))
+}

@@ -1,3 +1,5 @@
+import ../family_text
+import ../gedcom
 import ../legends
 import ../terms
 
@@ -124,4 +126,43 @@ test "? opens the guide, unless it ends an answer" {
   expect page.contains("third cousin") and not page.contains("…")
   expect player.press("\x1b").contains("You are") and not player.session.has_quit()
   expect player.press("aunt?").contains("aunt?")
+}
+
+// The question is between Ann's daughters: Dora, by Hal Smith, and Fay, by a man of this name.
+fn sisters_in_gedcom(father: Str) -> Player {
+  file = """
+    0 HEAD
+    0 @A@ INDI;1 NAME Ann;1 SEX F
+    0 @H@ INDI;1 NAME Hal /Smith/;1 SEX M
+    0 @U@ INDI;1 NAME {father};1 SEX M
+    0 @D@ INDI;1 NAME Dora;1 SEX F
+    0 @F@ INDI;1 NAME Fay;1 SEX F
+    0 @1@ FAM;1 WIFE @A@;1 HUSB @H@;1 CHIL @D@
+    0 @2@ FAM;1 WIFE @A@;1 HUSB @U@;1 CHIL @F@
+    """
+  var player = Player.new(App.new(gedcom.parse(file.replace(";", "\n")), 1))
+  player.skip_to(:halves)
+  player
+}
+
+test "an unidentified father proves neither half nor full sisters, and costs no star" {
+  var player = sisters_in_gedcom(
+    each("Unknown /Smith/", "? /Smith/", "/Smith/", "[unk] /Smith/", "Unknown Father")
+  )
+  expect player.press("half-sister\r").contains("The tree can't prove that")
+  expect player.press("full sister\r").contains("The tree can't prove that")
+  expect player.press("sister\r").contains("✓ Yes!") and player.screen.app.turn().mark == :unaided
+}
+
+test "a father with a given name proves half-sisters" {
+  var player = sisters_in_gedcom(each("Ivo /Unknown/", "/Wang/ Wei", "Nnamdi /Obi/"))
+  expect player.press("half-sister\r").contains("✓ Yes!")
+}
+
+test "in a text file, a named father proves half-sisters and a question mark doesn't" {
+  (father, reply) = each(("?", "The tree can't prove that"), ("Nnamdi (m)", "✓ Yes!"))
+  family = family_text.parse("Ann (f) + Hal (m): Dora (f)\nAnn + {father}: Fay (f)")
+  var player = Player.new(App.new(family, 1))
+  player.skip_to(:halves)
+  expect player.press("half-sister\r").contains(reply)
 }
