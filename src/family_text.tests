@@ -1,4 +1,5 @@
-import ./fixtures { harbour, id_of, names_of }
+import random
+import ./fixtures { harbour, id_of, names_of, spelled_word }
 
 fn refusal(text: Str) -> Text {
   _ = parse(text) catch problem { return "{problem}" }
@@ -25,6 +26,33 @@ test "lines come in any order, and a name's case doesn't matter" {
 test "two question marks aren't taken for two people, or for one" {
   family = parse(each("Ann + ?: Cy\nAnn + ?: Di", "Ann + ?: Cy, Di", "? + ?: Cy, Di"))
   expect family.bond(id_of(family, "Cy"), id_of(family, "Di")) == :uncertain
+}
+
+test "a parent is refused just if the name begins with a word for unknown" (
+  seed: u32,
+  is_unknown: Bool,
+) {
+  var rng = random.new(seed), marks: List<Str> = ["", "", "[", ">", "--", ".", "“"]
+
+  // No name may have these, but an unknown parent should still get the advice.
+  if is_unknown { marks.extend(["(", ")", "?", ","]) }
+  for line in ["Bea + %: Di", "% & Bea: Di, Ed", "%: Di", "? + %: Di"] {
+    for rest in ["", " (m)", "(f)", " Father (m)", "\u{a0}Smith", " Unknown"] {
+      name = spelled_word(edit rng, is_unknown, marks) + rest
+      outcome = refusal("Al + Bea: Cy\n{line.replace("%", name)}")
+      if is_unknown {
+        expect outcome.starts_with("line 2: write ? for an unknown parent")
+      } else {
+        expect outcome == "accepted"
+      }
+    }
+  }
+}
+
+test "someone who's nobody's parent may be called Unknown" {
+  expect refusal(each("Al: Unknown", "Al + Unknown", "Al + Unknown: ")) == "accepted"
+  expect refusal("Al: Unknown\nUnknown: Cy")
+    == "line 2: write ? for an unknown parent, in place of Unknown"
 }
 
 test "an impossible family is refused" {

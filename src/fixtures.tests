@@ -15,6 +15,20 @@ pub fn names_of(family: Family, ids: [Id]) -> Text {
   ids.map(id => "{family.name(id)}").sorted().join(" ")
 }
 
+// Some of these come close to a word for unknown.
+const given_names: [Str] = ["Ivo", "Nnamdi", "Unkel", "Ann", "Funk", "N", "Unknowne", "Zoë", "伟"]
+const words_for_unknown: [Str] = ["Unknown", "Unk", "NN", "N.N."]
+
+// A given name or a word for unknown, in any case, and with any of `marks` around it.
+pub fn spelled_word(edit rng: random.Rng, is_unknown: Bool, marks: [Str]) -> Text {
+  words = if is_unknown { words_for_unknown } else { given_names }
+  letters = words[rng.below(words.size)].char_list().map(char => {
+    if rng.chance(0.5) { "{char}".upper_ascii() } else { "{char}".lower_ascii() }
+  })
+
+  "{marks[rng.below(marks.size)]}{letters.join("")}{marks[rng.below(marks.size)]}"
+}
+
 // A small family in which anyone may have children with anyone, and much is unrecorded.
 pub fn tangle(seed: Int, size: Int) -> Family {
   var rng = random.new(seed), family = Family.new()

@@ -1,5 +1,6 @@
+import random
 import ./family { Bond }
-import ./fixtures { id_of, names_of }
+import ./fixtures { id_of, names_of, spelled_word }
 
 // A semicolon stands for a line break.
 fn file(body: Str) -> Family {
@@ -28,10 +29,57 @@ test "names, sexes, marriages and children are read, in any order" {
   expect file("{people};{couple};1 NO MARR").spouses_of(ann).is_empty()
 }
 
+// Ann has Cy by Bob, and Di by a man of this name.
+fn bond_if_father_is(name: Str) -> Bond? {
+  bond_in("{people};{couple};0 @G@ FAM;1 WIFE @A@;1 HUSB @E@;1 CHIL @D@;0 @E@ INDI;1 NAME {name}")
+}
+
 test "a father who's entered as unknown doesn't prove half siblings" {
-  second = "0 @G@ FAM;1 WIFE @A@;1 HUSB @E@;1 CHIL @D@;0 @E@ INDI;1 NAME"
-  expect bond_in("{people};{couple};{second} Ed") == :half
-  expect bond_in("{people};{couple};{second} {each("", "//", "Unknown /?/", "N.N.")}") == :uncertain
+  expect bond_if_father_is("Ed") == :half
+  expect bond_if_father_is(each("", "//", "Unknown /?/", "N.N.")) == :uncertain
+}
+
+// The % is where the given name goes.
+const name_forms: [Str] = [
+  "%",
+  "% /Smith/",
+  "%/Smith/",
+  "% /Smith",
+  "% /Smith/ Jr",
+  "%/Smith/Jr",
+  "% /Unknown/",
+  "% //",
+  "/Wang/ %",
+  "/van der Berg/%",
+  "/Ruiz/ /Vega/ %",
+  "% Father",
+  "%\u{a0}Father",
+  "% Unknown /Lee/",
+]
+
+test "the given name alone says whether a father is identified" (seed: u32, is_unknown: Bool) {
+  var rng = random.new(seed)
+  for form in name_forms {
+    given = spelled_word(edit rng, is_unknown, ["", "", "?", "(", ")", "[", ">", "--", ",", "“"])
+    expect bond_if_father_is(form.replace("%", given))
+      == if is_unknown { :uncertain } else { :half }
+  }
+}
+
+test "a father whose given name is missing or only punctuation is unidentified" {
+  for surname in ["/Smith/", "/Smith", "/van der Berg/", "/Ruiz/ /Vega/"] {
+    expect bond_if_father_is(surname) == :uncertain
+  }
+
+  given = each("?", "(?)", "___", "--", "…")
+  for form in name_forms {
+    expect bond_if_father_is(form.replace("%", given)) == :uncertain
+  }
+}
+
+test "children who share one unidentified entry share that parent" {
+  father = "0 @E@ INDI;1 NAME {each("Unknown", "Unknown /Smith/", "/Smith/")}"
+  expect bond_in("{people};{father};0 @F@ FAM;1 WIFE @A@;1 HUSB @E@;1 CHIL @C@;1 CHIL @D@") == :full
 }
 
 test "siblings with no parents are still siblings" {
