@@ -12,7 +12,8 @@
    names. If the tree doesn't show it, it isn't.
 2. A cousin's degree and removal come from the exact number of generations from each of us up to
    an ancestor we share.
-3. A missing parent never makes two people half siblings, or full ones.
+3. A missing parent never makes two people half siblings, or full ones. An unknown or unidentified
+   parent never counts as proof that two children's parents differ.
 4. The tree lights up the people that my answer describes, and nobody else.
 5. The lines on the screen never join people who aren't joined in the family.
 6. Nobody is their own ancestor, or has more than two parents. A file that says so is refused.
@@ -38,5 +39,6 @@
   can reach, the rest are counted under the tree.
 - Someone with three partners, or who marries across generations, is drawn twice and marked `*`.
 - In GEDCOM, only birth parents count, a couple is married unless the file says that they never
-  were, and divorces are ignored. A parent with no name, or one like "Unknown", never proves half
-  siblings, but children who share that one entry do share that parent.
+  were, and divorces are ignored.
+- An unidentified person is drawn, and answers can reach them, but no question is about them.
+- In a text file, someone with no children may be called Unknown, and is taken for a known person.

@@ -25,15 +25,25 @@ fn Reader.read_household(edit self, line: Str) {
   var household = Household { is_married: couple.contains("+") }
   partners = couple.split_text(if household.is_married { "+" } else { "&" }).list()
   if partners.size > 2 { fail @bad_line("a line has room for one couple") }
+  children = offspring else ""
   for partner in partners {
+    if not children.is_blank() { @check_parent_is_known(partner) }
     if partner.trim() != "?" { household.parents.push(@read_person(partner)) }
   }
 
-  if offspring is some(children) and not children.is_blank() {
+  if not children.is_blank() {
     for child in children.split(',') { household.children.push_unique(@read_person(child)) }
   }
 
   @records.add_household(household) catch problem { fail @bad_line("{problem}") }
+}
+
+// A name always means one person, so "Unknown" would join all the children that it's written for.
+fn Reader.check_parent_is_known(self, mention: Str) {
+  (name, _) = split_sex(unicode.trim(mention))
+  if unicode.words(name) is [first, ..] and records.is_word_for_unknown(first) {
+    fail @bad_line("write ? for an unknown parent, in place of {unicode.truncate(name, 40)}")
+  }
 }
 
 const punctuation = ascii_set("+&:,()?")

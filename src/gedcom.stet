@@ -64,9 +64,19 @@ table sex_of(code: Str) -> Sex? {
   else => none
 }
 
-fn is_placeholder_word(word: Str) -> Bool {
-  unicode.lower(unicode.trim_where(word, char => unicode.is_punctuation_or_symbol(char)))[..] is ""
-    | "unknown" | "unk" | "nn" | "n.n"
+// Surnames go between slashes, and may come first, as in "/Wang/ Wei".
+fn given_name(name: Str) -> Str? {
+  parts = name.split('/').list()
+  for at in 0..parts.size by 2 {
+    if unicode.words(parts[at]) is [first, ..] { return first }
+  }
+
+  none
+}
+
+fn is_unidentified(name: Str) -> Bool {
+  given = given_name(name) else return true
+  given.chars.all(unicode.is_punctuation_or_symbol) or records.is_word_for_unknown(given)
 }
 
 fn is_not_by_birth(pedigree: Str) -> Bool {
@@ -81,7 +91,7 @@ fn Reader.read_person(edit self, node: Node) {
     name: if parts.is_empty() { "(unknown)" } else { parts.join(" ") },
     first_name: parts.first(),
     sex: sex_of(node.value_of("SEX")),
-    is_placeholder: parts.all(part => is_placeholder_word(part)),
+    is_placeholder: is_unidentified(node.value_of("NAME")),
   })
 
   @by_label[node.line.label] = entry

@@ -1,6 +1,7 @@
 // Collects what a file says, in any order, and turns it into a Family if it's a possible one.
 import graph
 import printf
+import unicode
 import ./family { Family, Person }
 
 pub type Impossible = own_ancestor(Text) | own_partner(Text) | third_parent(Text)
@@ -20,6 +21,11 @@ pub data BadLine { number: Int, reason: Text }
 
 pub BadLine is Shown {
   fn text(self) -> Text { "line {@number}: {@reason}" }
+}
+
+pub fn is_word_for_unknown(word: Str) -> Bool {
+  bare = unicode.trim_where(word, unicode.is_punctuation_or_symbol)
+  unicode.lower(bare)[..] is "unknown" | "unk" | "nn" | "n.n"
 }
 
 // A position in `Records.people`, which a Family orders differently.
