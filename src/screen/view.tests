@@ -166,3 +166,11 @@ test "in a text file, a named father proves half-sisters and a question mark doe
   player.skip_to(:halves)
   expect player.press("half-sister\r").contains(reply)
 }
+
+test "an unidentified father isn't proved to be a stepfather, since he could be the other man" {
+  var player = sisters_in_gedcom(each("Unknown", "Unknown /Smith/"))
+  expect player.press("").contains("You are Dora. Who is Fay to you?")
+  screen = player.press("stepfather's daughter\r")
+  expect screen.contains("The tree can't prove that") and screen.contains("is unidentified")
+  expect player.press("sister\r").contains("✓ Yes!") and player.screen.app.turn().mark == :unaided
+}
