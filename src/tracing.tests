@@ -1,3 +1,5 @@
+import random
+import ./family { Person }
 import ./family_text
 import ./fixtures { harbour, id_of, tangle }
 import ./model
@@ -123,4 +125,60 @@ test "a parent's spouse might be the parent who's missing" {
   expect lit(family, "Di", "stepmother") == "Eve?" and lit(family, "Di", "stepsister") == "Gwen?"
   expect lit(family, "Gwen", "stepsibling") == "Cy Di?"
   expect lit(family, "Di", "mother") == ""
+}
+
+// The family as a poorer record has it, in which some children's parents are new, unidentified
+// entries. The list says who each entry really is.
+fn with_parents_disguised(truth: Family, seed: Int) -> (Family, List<Id>) {
+  var rng = random.new(seed), recorded = Family.new(), really = List<Id>(), entries = List<Id>()
+  for id, person in truth.people {
+    var parents = person.parents.map(parent => entries[parent])
+    for at, parent in person.parents {
+      if rng.chance(0.7) { continue }
+      parents[at] = recorded.add(Person { name: "?", sex: truth.sex(parent), is_placeholder: true })
+      really.push(parent)
+    }
+
+    entries.push(recorded.add(Person { ..person, parents }))
+    really.push(id)
+  }
+
+  for a, one in really {
+    for b, other in really {
+      if truth.spouses_of(one).has(other) { recorded.marry(a, b) }
+    }
+  }
+
+  (recorded, really)
+}
+
+test "what's proved while parents are unidentified still holds once they're found" (seed: u32) {
+  truth = tangle(seed, 7)
+  (recorded, really) = with_parents_disguised(truth, seed)
+  for typed in [
+    "sibling",
+    "half sibling",
+    "full sibling",
+    "maternal half sibling",
+    "cousin",
+    "half cousin",
+    "double cousin",
+    "half aunt",
+    "niece",
+    "sibling-in-law",
+    "stepparent",
+    "stepchild",
+    "stepsibling",
+    "step grandparent",
+    "step grandchild",
+    "step cousin",
+  ] {
+    answer = phrase.parse(typed)
+    for me in 0..recorded.size() {
+      in_truth = follow(truth, really[me], answer)
+      for id, route in follow(recorded, me, answer).described {
+        if route.doubt is none { expect in_truth.verdict(really[id]) == :proved }
+      }
+    }
+  }
 }
