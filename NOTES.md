@@ -28,7 +28,8 @@
 - "Double" needs the same counts up and down through two different pairs of siblings.
 - Aunts, uncles, nieces and nephews include those by marriage.
 - A chain is read literally, so your mother's daughter may be you.
-- A parent's spouse is proved to be a stepparent only if both birth parents are known.
+- A parent's spouse is proved to be a stepparent only if that spouse and both birth parents are
+  identified.
 - Where two ways are asked for, any true answer makes the question right. The star takes two ways.
 - A legend gets one try. Other questions get any number.
 - The last term of an answer stays dark until Enter, unless a hint was taken or the question is over.

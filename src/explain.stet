@@ -81,6 +81,7 @@ pub fn Narrator.doubt(self, doubt: Doubt) -> Text {
     }
     :step_or_birth(child) =>
       "one of {@possessive(child)} parents is unknown, so the tie could be by birth."
+    :unidentified_stepparent(id) => "{@name(id)} is unidentified, so the tie could be by birth."
     :unknown_sex(id) =>
       "{@possessive(id)} sex isn't recorded. Words like parent, sibling and child don't need it."
   })

@@ -16,7 +16,11 @@ pub fn Hop.people(self) -> [Id; 2] {
 }
 
 // A gap in the records, which stops them from either proving or ruling out a description.
-pub type Doubt = half_or_full(Id, Id) | step_or_birth(child: Id) | unknown_sex(Id)
+pub type Doubt =
+  | half_or_full(Id, Id)
+  | step_or_birth(child: Id)
+  | unidentified_stepparent(Id)
+  | unknown_sex(Id)
 
 pub data Route { hops: List<Hop> = [], doubt: Doubt? = none }
 
@@ -156,15 +160,24 @@ fn spouses(family: Family, from: Id) -> Reached {
   )
 }
 
-// A parent's spouse could be the child's other parent, unless that one is known.
-fn step_doubt(family: Family, child: Id) -> Route {
+// A step tie could be one by birth, through a parent who's unknown.
+fn birth_doubt(family: Family, child: Id) -> Route {
   if family.has_both_parents(child) { Route {} } else { Route { doubt: :step_or_birth(child) } }
+}
+
+// A parent's spouse could be the child's other parent, unless both of those are identified.
+fn step_doubt(family: Family, child: Id, stepparent: Id) -> Route {
+  route = birth_doubt(family, child)
+  if not family.people[stepparent].is_placeholder { return route }
+  route.then(Route { doubt: :unidentified_stepparent(stepparent) })
 }
 
 fn stepparents(family: Family, from: Id) -> Reached {
   var reached: Reached = Map()
   for id, route in make_moves(family, start_at(from), [moves.by_blood(1, 0), :spouse]) {
-    if not family.parents_of(from).has(id) { reached[id] = route.then(step_doubt(family, from)) }
+    if not family.parents_of(from).has(id) {
+      reached[id] = route.then(step_doubt(family, from, id))
+    }
   }
 
   reached
@@ -173,7 +186,9 @@ fn stepparents(family: Family, from: Id) -> Reached {
 fn stepchildren(family: Family, from: Id) -> Reached {
   var reached: Reached = Map()
   for id, route in make_moves(family, start_at(from), [:spouse, moves.by_blood(0, 1)]) {
-    if not family.parents_of(id).has(from) { reached[id] = route.then(step_doubt(family, id)) }
+    if not family.parents_of(id).has(from) {
+      reached[id] = route.then(step_doubt(family, id, from))
+    }
   }
 
   reached
@@ -182,7 +197,7 @@ fn stepchildren(family: Family, from: Id) -> Reached {
 fn stepsiblings(family: Family, from: Id) -> Reached {
   var reached: Reached = Map()
   for id, route in make_moves(family, start_at(from), [:stepparent, moves.by_blood(0, 1)]) {
-    if family.bond(from, id) is none { reached[id] = route.then(step_doubt(family, id)) }
+    if family.bond(from, id) is none { reached[id] = route.then(birth_doubt(family, id)) }
   }
 
   reached
