@@ -28,6 +28,11 @@ test "a chain is told step by step, as far as it gets" {
     )
 }
 
+test "chains that are joined by “and” aren't told as one trail" {
+  expect account("Fay", "son's son and mother's daughter").1
+    == "son: nobody;  and mother: Ann  ›  daughter: Dora or you"
+}
+
 test "a term is told by what it counts" {
   expect account("Nell", "2nd cousin")
     == (

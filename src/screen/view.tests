@@ -1,4 +1,5 @@
 import ../family_text
+import ../fixtures { harbour }
 import ../gedcom
 import ../legends
 import ../terms
@@ -173,4 +174,28 @@ test "an unidentified father isn't proved to be a stepfather, since he could be 
   screen = player.press("stepfather's daughter\r")
   expect screen.contains("The tree can't prove that") and screen.contains("is unidentified")
   expect player.press("sister\r").contains("✓ Yes!") and player.screen.app.turn().mark == :unaided
+}
+
+test "a chain that stops at its first step shows where it stopped" {
+  var player = Player.new(App.new(none, 7))
+  expect player.press("").contains("You are Carl. Who is Rosa to you?")
+  screen = player.press("mother's brother's daughter\r")
+  expect player.screen.app.turn().has_missed
+  expect screen.contains("mother: nobody") and not screen.contains("That term goes")
+}
+
+test "after the question, a chain that stops at once is still told apart from a term" {
+  var player = Player.new(App.new(harbour(), 1))
+  expect player.press("\t\t").contains("You are Fay.")
+  expect player.press("son's son's daughter").contains("son: nobody")
+  expect player.press("\r").contains("son: nobody")
+  expect player.press("son").contains("That term goes 1 generation straight down.")
+  expect player.press("\r").contains("That term goes 1 generation straight down.")
+}
+
+test "a chain whose last term is still dark isn't explained as one term" {
+  var player = Player.new(App.new(none, 7))
+  expect player.press("mother's ").contains("That term goes 1 generation straight up.")
+  screen = player.press(each("brot", "brother"))
+  expect screen.contains("mother: nobody") and not screen.contains("That term goes")
 }
