@@ -1,4 +1,6 @@
+import ./family { Sex }
 import ./fixtures { harbour, id_of }
+import ./model
 import ./relatives
 
 fn account(me: Str, typed: Str) -> (Text, Text?) {
@@ -31,6 +33,43 @@ test "a chain is told step by step, as far as it gets" {
 test "chains that are joined by “and” aren't told as one trail" {
   expect account("Fay", "son's son and mother's daughter").1
     == "son: nobody;  and mother: Ann  ›  daughter: Dora or you"
+}
+
+type Steps = List<(model.Step, Sex?)> where 1 <= it.size <= 4
+
+fn chain_of(steps: Steps) -> Chain {
+  steps.map(((step, sex)) => Term { ..phrase.parse(step.name)[0][0], sex })
+}
+
+test "every chain of an answer is told, up to where the model's trail ends" (
+  person: u8,
+  first: Steps,
+  others: List<Steps>,
+) {
+  family = harbour()
+  me = person % family.size()
+  chains: List<Steps> = [first] + others.first_items(2)
+  typed = phrase.answer_text(chains.map(chain_of))
+  (meaning, working) = account(family.name(me), typed)
+  expect meaning.contains(typed)
+  if chains is [[(step, _)]] {
+    expect step is :spouse or working?.starts_with("That term goes") == true
+    return
+  }
+
+  trails = (working else "").split_text(";  and ").list()
+  expect trails.size == chains.size
+  for index, steps in chains {
+    var reached: List<Id> = [me], expected = List<(Text, Bool)>()
+    for at, (step, sex) in steps {
+      reached = model.after_step(family, reached, step, sex)
+      expected.push(("{chain_of(steps)[at]}", reached.is_empty()))
+      if reached.is_empty() { break }
+    }
+
+    told = trails[index].split_text("  ›  ")
+    expect told.map(step => ("{step.cut(':').0}", step.ends_with(": nobody"))) == expected
+  }
 }
 
 test "a term is told by what it counts" {
