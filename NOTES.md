@@ -19,6 +19,7 @@
 6. Nobody is their own ancestor, or has more than two parents. A file that says so is refused.
 7. Every question can be answered from the tree, and the answer that the quiz gives is one that it
    would accept.
+8. What the quiz says about my answer is true of the whole answer that I typed.
 
 ## Other rules
 - A plain "sister" or "first cousin" covers half ones too, and those whose half or full is unknown.
@@ -33,6 +34,8 @@
 - Where two ways are asked for, any true answer makes the question right. The star takes two ways.
 - A legend gets one try. Other questions get any number.
 - The last term of an answer stays dark until Enter, unless a hint was taken or the question is over.
+- A single term is explained by its count of generations. A longer answer, even while it's being
+  typed, is explained by who is at each step, and each of its chains stops at the first "nobody".
 - Questions are about blood relatives. One that the family has no example for is left out, and a
   family with none at all is refused. The search for relatives connected twice tries 3,000 pairs.
 - Explanations look six generations back. Answers are followed however far they go.

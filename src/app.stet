@@ -63,6 +63,11 @@ fn App.previewed(self) -> Answer? {
   readable(plain[..try plain.find_last('\'')])
 }
 
+// Whether more has been typed than is lit.
+pub fn App.is_previewing_part(self) -> Bool {
+  @lit is some(lit) and lit.origin is :typing and readable(@typed) != lit.answer
+}
+
 fn readable(typed: Str) -> Answer? {
   phrase.parse(typed) catch _ { none }
 }

@@ -48,11 +48,22 @@ pub fn Narrator.meaning(self, answer: [Chain], traced: Tracing) -> Text {
 }
 
 // Says how it got there: by the people along a chain, or by what a single term counts.
-pub fn Narrator.working(self, traced: Tracing) -> Text? {
-  if traced.stages is [only] { return definition(only.chain[0]) }
-  steps =
-    traced.stages.map(stage => "{stage.chain[stage.chain.size - 1]}: {@people(stage.reached)}")
-  steps.join("  ›  ")
+pub fn Narrator.working(self, answer: [Chain], traced: Tracing) -> Text? {
+  if answer is [[only]] { definition(only) } else { @trail(traced) }
+}
+
+// Names the people at each step of each chain, as far as it gets.
+pub fn Narrator.trail(self, traced: Tracing) -> Text {
+  var text = ""
+  for index, stage in traced.stages {
+    if index > 0 {
+      text.add(if stage.chain.size == 1 { ";  and " } else { "  ›  " })
+    }
+
+    text.add("{stage.chain[stage.chain.size - 1]}: {@people(stage.reached)}")
+  }
+
+  text
 }
 
 fn generations(count: Int) -> Text { count.with_noun("generation", "generations") }

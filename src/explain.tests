@@ -8,7 +8,7 @@ fn account(me: Str, typed: Str) -> (Text, Text?) {
   narrator = Narrator { family, me: id_of(family, me) }
   answer = phrase.parse(typed)
   traced = tracing.follow(family, narrator.me, answer)
-  (narrator.meaning(answer, traced), narrator.working(traced))
+  (narrator.meaning(answer, traced), narrator.working(answer, traced))
 }
 
 fn reasons(me: Str, them: Str) -> Text {

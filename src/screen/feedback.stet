@@ -15,6 +15,7 @@ pub fn show(app: App) {
     some(lit) if lit.origin is :judged and turn.question.task is :judge(_, _) =>
       legend_verdict(narrator, turn, lit)
     some(lit) if lit.origin is :judged => verdict(narrator, turn, lit)
+    some(lit) if app.is_previewing_part() => trail_so_far(narrator, lit)
     some(lit) => meaning(narrator, lit, "›", palette.trail)
     none if turn.mark is not none => solution(narrator, turn)
     none if turn.has_hint => hint(narrator, turn)
@@ -29,7 +30,15 @@ fn headed(heading: Str, style: Style, text: Str) {
 
 fn meaning(narrator: Narrator, lit: Lit, heading: Str, style: Style) {
   headed(heading, style, narrator.meaning(lit.answer, lit.tracing))
-  if narrator.working(lit.tracing) is some(working) { ui.text(working, style: palette.muted) }
+  if narrator.working(lit.answer, lit.tracing) is some(working) {
+    ui.text(working, style: palette.muted)
+  }
+}
+
+// A first term's count of generations would be false of the longer answer that it begins.
+fn trail_so_far(narrator: Narrator, lit: Lit) {
+  headed("›", palette.trail, narrator.meaning(lit.answer, lit.tracing))
+  ui.text(narrator.trail(lit.tracing), style: palette.muted)
 }
 
 fn verdict(narrator: Narrator, turn: Turn, lit: Lit) {
