@@ -107,6 +107,21 @@ test "one key settles a legend, and just one of the three is right" {
   expect earned.count(mark => mark == :unaided) == 1 and earned.count(mark => mark == :missed) == 2
 }
 
+fn at_question(seed: Int, number: Int) -> Player {
+  var player = Player.new(App.new(none, seed))
+  for _ in 1..number { _ = player.press("\t\t\r") }
+  player
+}
+
+test "missing a true legend doesn't seem to deny it" {
+  var player = at_question(7, 12)
+  question = player.press("").words().list().join(" ")
+  expect question.contains("You are Ned.") and question.contains("Earl is your full brother.")
+  (keys, heading) =
+    each(("n", "✗ You missed this one."), ("\t\t", "✗ You missed this one."), ("y", "✓ Right!"))
+  expect player.press(keys).contains("{heading} The tree proves the legend.")
+}
+
 test "an invented family is shown whole on a screen of 80 by 24" {
   var player = Player.new(App.new(none, each(0..20)))
   player.skip_to(each(Chapter.close_family, Chapter.legends))
