@@ -122,6 +122,23 @@ test "missing a true legend doesn't seem to deny it" {
   expect player.press(keys).contains("{heading} The tree proves the legend.")
 }
 
+table told(finding: Finding) -> Str {
+  :confirmed => "The tree proves the legend."
+  :mistaken  => "The legend doesn't hold up."
+  :open      => "The records can't tell."
+}
+
+test "a legend's heading speaks of the learner, and the rest of the legend" {
+  // A round's four legends have every finding among them.
+  var player = at_question(1, each(10..=13))
+  question = player.screen.app.turn().question
+  :judge(_, said) = question.task else panic("it's a legend")
+  truth = legends.finding(player.screen.app.family, question.me, question.them, said)
+  keys = each("y", "n", "c", "\ty", "\t\t")
+  heading = if keys.ends_with("{truth.key}") { "✓ Right!" } else { "✗ You missed this one." }
+  expect player.press(keys).contains("{heading} {told(truth)}")
+}
+
 test "an invented family is shown whole on a screen of 80 by 24" {
   var player = Player.new(App.new(none, each(0..20)))
   player.skip_to(each(Chapter.close_family, Chapter.legends))
