@@ -78,7 +78,7 @@ fn legend_verdict(narrator: Narrator, turn: Turn, lit: Lit) {
   if turn.is_accepted {
     headed("✓ Right!", palette.right, finding)
   } else {
-    headed("✗ Not so.", palette.wrong, finding)
+    headed("✗ You missed this one.", palette.wrong, finding)
   }
 
   solution(narrator, turn)

@@ -107,14 +107,9 @@ test "one key settles a legend, and just one of the three is right" {
   expect earned.count(mark => mark == :unaided) == 1 and earned.count(mark => mark == :missed) == 2
 }
 
-fn at_question(seed: Int, number: Int) -> Player {
-  var player = Player.new(App.new(none, seed))
-  for _ in 1..number { _ = player.press("\t\t\r") }
-  player
-}
-
 test "missing a true legend doesn't seem to deny it" {
-  var player = at_question(7, 12)
+  var player = Player.new(App.new(none, 7))
+  for _ in 1..12 { _ = player.press("\t\t\r") }
   question = player.press("").words().list().join(" ")
   expect question.contains("You are Ned.") and question.contains("Earl is your full brother.")
   (keys, heading) =
@@ -129,14 +124,20 @@ table told(finding: Finding) -> Str {
 }
 
 test "a legend's heading speaks of the learner, and the rest of the legend" {
-  // A round's four legends have every finding among them.
-  var player = at_question(1, each(10..=13))
-  question = player.screen.app.turn().question
-  :judge(_, said) = question.task else panic("it's a legend")
-  truth = legends.finding(player.screen.app.family, question.me, question.them, said)
   keys = each("y", "n", "c", "\ty", "\t\t")
-  heading = if keys.ends_with("{truth.key}") { "✓ Right!" } else { "✗ You missed this one." }
-  expect player.press(keys).contains("{heading} {told(truth)}")
+  var player = Player.new(App.new(none, 1)), met = Set<Finding>()
+  player.skip_to(:legends)
+  loop {
+    question = player.screen.app.turn().question
+    :judge(_, said) = question.task else break
+    truth = legends.finding(player.screen.app.family, question.me, question.them, said)
+    heading = if keys.ends_with("{truth.key}") { "✓ Right!" } else { "✗ You missed this one." }
+    expect player.press(keys).contains("{heading} {told(truth)}")
+    met.add(truth)
+    _ = player.press("\r")
+  }
+
+  expect met == Set.of(Finding.all)
 }
 
 test "an invented family is shown whole on a screen of 80 by 24" {
