@@ -1,11 +1,12 @@
 # Notes
 
 ## Open questions
-- **When is a legend false?** Every tree runs out of parents somewhere, so almost any two people
-  could be distant cousins through people that nobody recorded. The quiz judges only the recorded
-  lines. "Can't tell" is for a recorded connection whose half or full hangs on a missing parent.
-- **Is a bare "cousin" right for a second cousin?** Here it means first cousin, since degrees are
-  what the quiz teaches.
+- **Can an unidentified man be one of his own recorded brothers?** Here the children that a file
+  lists are different people. So if Unknown Smith and Hal are both entered as Walt's sons, their
+  daughters are first cousins, even where they share a mother and half or full stays in doubt.
+- **Should an unfinished answer with "of" or "and" be previewed?** A preview reads up to the last
+  apostrophe, and names the words that it traced. So `daughter of my mother's brother` shows
+  "your mother's daughter" until Enter, which traces the whole answer.
 
 ## Rules that must always hold
 1. If what I type is true of the two people, it's accepted, whichever of their relationships it
@@ -23,8 +24,18 @@
 
 ## Other rules
 - A plain "sister" or "first cousin" covers half ones too, and those whose half or full is unknown.
-- An answer that hangs on a missing parent or an unrecorded sex is neither accepted nor counted as a
-  miss. Nor is one that can't be read, that's as loose as "ancestor", or that has a number over 999.
+- A bare "cousin" means first cousin.
+- A chain follows only recorded parents, so `father's child` is a miss for a sister whose father is
+  unknown.
+- An answer that reaches the person along recorded lines is neither accepted nor a miss if it hangs
+  on one of these doubts. No other gap in the records spares a miss.
+  - Half or full, where two siblings share one parent and another is unknown or unidentified.
+  - Step or birth, where the child has an unknown or unidentified parent, or the stepparent is
+    unidentified.
+  - A word that gives a sex, for someone whose sex isn't recorded.
+- An answer isn't a miss if it can't be read, is as loose as "ancestor", or has a number over 999.
+- A legend is judged on the recorded lines. "Can't tell" is for a recorded connection whose half or
+  full hangs on an unknown or unidentified parent.
 - "Once removed" covers both the generation above and the one below.
 - "Double" needs the same counts up and down through two different pairs of siblings.
 - Aunts, uncles, nieces and nephews include those by marriage.
@@ -33,6 +44,7 @@
   identified.
 - Where two ways are asked for, any true answer makes the question right. The star takes two ways.
 - A legend gets one try. Other questions get any number.
+- After a wrong choice on a legend, or giving up on one, the heading is "✗ You missed this one."
 - The last term of an answer stays dark until Enter, unless a hint was taken or the question is over.
 - A single term is explained by its count of generations. A longer answer, even while it's being
   typed, is explained by who is at each step, and each of its chains stops at the first "nobody".

@@ -42,6 +42,11 @@ test "half-sister isn't accepted or punished when a parent is missing" {
   expect mark_after(question, ["half-sister", "sister"]) == :unaided
 }
 
+test "a chain through an unknown parent is a miss, and so is “cousin” for a second cousin" {
+  expect mark_after(question_on("Kit", "Lena"), ["father's child", "sister"]) == :helped
+  expect mark_after(question_on("Nell", "Kit"), ["cousin", "second cousin"]) == :helped
+}
+
 test "every answer that the quiz would give is accepted" (seed: u32, is_invented: Bool) {
   var rng = random.new(seed)
   family = if is_invented { invent.new_family(edit rng) } else { tangle(seed, 12) }
