@@ -25,6 +25,20 @@ pub type Family {
     every parent in person.parents { parent < id }
   }
   claim every person in @people { is_at_most_a_pair(person.parents) }
+  claim @children.size == @people.size and @spouses.size == @people.size
+  // Someone's children are exactly the people who have them as a parent.
+  claim every parent, children in @children {
+    every child in children { child < @people.size and @people[child].parents.has(parent) }
+  }
+  claim every child, person in @people {
+    every parent in person.parents { @children[parent].has(child) }
+  }
+  // A marriage is between two people, and each is the other's spouse.
+  claim every id, spouses in @spouses {
+    every spouse in spouses {
+      spouse != id and spouse < @people.size and @spouses[spouse].has(id)
+    }
+  }
 
 fn is_at_most_a_pair(ids: [Id]) -> Bool { ids.size < 2 or (ids.size == 2 and ids[0] != ids[1]) }
 
@@ -33,6 +47,9 @@ pub fn Family.new() -> Family { Family {} }
 pub fn Family.add(edit self, take person: Person) -> Id {
   require every parent in person.parents { parent < @people.size }
   require is_at_most_a_pair(person.parents)
+
+  claim result == old @people.size and @people == old @people + [person]
+  claim @spouses[..result] == old @spouses and @spouses[result].is_empty()
 
   id = @people.size
   for parent in person.parents { @children[parent].push(id) }
@@ -44,6 +61,15 @@ pub fn Family.add(edit self, take person: Person) -> Id {
 
 pub fn Family.marry(edit self, a: Id, b: Id) {
   require a != b
+
+  // These two are married, and no other marriage is made or lost.
+  claim @people == old @people
+  claim every id in 0..@people.size {
+    every other: Id {
+      @spouses[id].has(other)
+        == ((old @spouses)[id].has(other) or (id == a and other == b) or (id == b and other == a))
+    }
+  }
 
   @spouses[a].push_unique(b)
   @spouses[b].push_unique(a)
