@@ -1,6 +1,7 @@
 // A slow, plain account of kinship, which tries every line of ancestors. It reads only what was
 // recorded, so that it shares no mistake with the code that it checks.
 import ./family { Bond, Family, Id, Person, Sex }
+import ./terms { Blood, Term }
 
 pub data Relationship { up: Int, down: Int, bond: Bond, siblings: (Id, Id)? }
 
@@ -20,23 +21,36 @@ fn bond_under(people: [Person], ancestor: Id, a: Id, b: Id) -> Bond {
   if people[ours].is_placeholder or people[theirs].is_placeholder { :uncertain } else { :half }
 }
 
-pub fn relationships(people: [Person], from: Id, to: Id) -> List<Relationship> {
-  var found = List<Relationship>()
+// A line from each of two people. They end at the same ancestor, and share nobody else.
+pub data Lines { ours: List<Id>, theirs: List<Id> }
+
+pub fn lines_between(people: [Person], from: Id, to: Id) -> List<Lines> {
+  var found = List<Lines>()
   their_lines = lines_from(people, to)
   for ours in lines_from(people, from) {
     for theirs in their_lines {
-      (up, down) = (ours.size - 1, theirs.size - 1)
-      if ours[up] != theirs[down] or ours.count(id => theirs.has(id)) > 1 { continue }
-      if up == 0 or down == 0 {
-        found.push_unique(Relationship { up, down, bond: :same_person, siblings: none })
-      } else {
-        (a, b) = (ours[up - 1], theirs[down - 1])
-        bond = bond_under(people, ours[up], a, b)
-        found.push_unique(Relationship { up, down, bond, siblings: (a, b) })
+      if ours.last() == theirs.last() and ours.count(id => theirs.has(id)) == 1 {
+        found.push(Lines { ours, theirs })
       }
     }
   }
 
+  found
+}
+
+pub fn Lines.relationship(self, people: [Person]) -> Relationship {
+  (up, down) = (@ours.size - 1, @theirs.size - 1)
+  if up == 0 or down == 0 {
+    return Relationship { up, down, bond: :same_person, siblings: none }
+  }
+
+  (a, b) = (@ours[up - 1], @theirs[down - 1])
+  Relationship { up, down, bond: bond_under(people, @ours[up], a, b), siblings: (a, b) }
+}
+
+pub fn relationships(people: [Person], from: Id, to: Id) -> List<Relationship> {
+  var found = List<Relationship>()
+  for lines in lines_between(people, from, to) { found.push_unique(lines.relationship(people)) }
   found
 }
 
@@ -78,4 +92,159 @@ pub fn is_by_marriage(family: Family, from: Id, to: Id, up: Int, down: Int) -> B
   up >= 2 and down == 1 and family.spouses_of(to).any(spouse => {
     relationships(family.people, from, spouse).any(way => (way.up, way.down) == (up, down))
   })
+}
+
+// How well the records support a description. A chain is as good as its worst step, and a term as
+// good as its best meaning.
+pub type Support = Int
+pub const unsupported = 0
+pub const in_doubt = 1
+pub const certain = 2
+
+fn support(is_possible: Bool, is_sure: Bool = true) -> Support {
+  if not is_possible { unsupported } else if is_sure { certain } else { in_doubt }
+}
+
+// A family, with the relationships between every two of its people worked out once.
+pub type Kin { family: Family, ways: List<List<List<Relationship>>> }
+
+pub fn Kin.new(family: Family) -> Kin {
+  size = family.people.size
+  ways =
+    List.filled_by(size, from => List.filled_by(size, to => relationships(family.people, from, to)))
+  Kin { family, ways }
+}
+
+// The best support for going by way of any one person.
+fn Kin.by_way_of(self, first: fn(Id) -> Support, second: fn(Id) -> Support) -> Support {
+  var best = unsupported
+  for id in 0..@ways.size {
+    there = first(id)
+    if there > best { best = max(best, min(there, second(id))) }
+  }
+
+  best
+}
+
+fn Kin.of_sex(self, id: Id, sex: Sex?) -> Support {
+  recorded = @family.people[id].sex
+  if sex is none or recorded == sex { certain } else { support(recorded is none, is_sure: false) }
+}
+
+fn Kin.married(self, a: Id, b: Id) -> Support { support(@family.spouses_of(a).has(b)) }
+
+fn Kin.related(self, from: Id, to: Id, up: Int, down: Int) -> Support {
+  support(@ways[from][to].any(way => way.up == up and way.down == down))
+}
+
+fn bond_support(way: Relationship, blood: Blood) -> Support {
+  if (way.up, way.down) != (blood.up, blood.down) { return unsupported }
+  if blood.bond is none or blood.bond == way.bond { return certain }
+  support(way.bond is :uncertain, is_sure: false)
+}
+
+fn Kin.by_birth(self, from: Id, to: Id, blood: Blood) -> Support {
+  best_first = @ways[from][to].map(way => bond_support(way, blood)).sorted().reversed()
+  enough_ways = best_first.get(if blood.is_double { 1 } else { 0 }) else unsupported
+  if blood.side is none or enough_ways == unsupported { return enough_ways }
+  on_that_side = lines_between(@family.people, from, to).map(lines => {
+    fit = bond_support(lines.relationship(@family.people), blood)
+    if fit == unsupported { fit } else { min(fit, @of_sex(lines.ours[1], blood.side)) }
+  })
+
+  min(enough_ways, on_that_side.max() else unsupported)
+}
+
+fn Kin.by_blood_term(self, from: Id, to: Id, blood: Blood) -> Support {
+  can_marry_in = blood.bond is none and not blood.is_double
+  otherwise = if blood.up > 1 and blood.down > 1 {
+    @by_birth(from, to, Blood { ..blood, up: blood.down, down: blood.up })
+  } else if can_marry_in and blood.up > 1 and blood.down == 1 {
+    @by_way_of(id => @married(id, to), id => @by_birth(from, id, blood))
+  } else if can_marry_in and blood.up == 1 and blood.down > 1 and blood.side is none {
+    @spouses_relative(from, to, 1, blood.down)
+  } else {
+    unsupported
+  }
+
+  max(@by_birth(from, to, blood), otherwise)
+}
+
+// A spouse's descendants are step-relatives, and not in-laws.
+fn Kin.spouses_relative(self, from: Id, to: Id, up: Int, down: Int) -> Support {
+  if up == 0 { return unsupported }
+  @by_way_of(id => @married(from, id), id => @related(id, to, up, down))
+}
+
+fn Kin.in_law(self, from: Id, to: Id, up: Int, down: Int) -> Support {
+  either_way = max(@spouses_relative(from, to, up, down), @spouses_relative(to, from, down, up))
+  if (up, down) != (1, 1) { return either_way }
+  max(either_way, @by_way_of(id => @married(to, id), id => @spouses_relative(from, id, 1, 1)))
+}
+
+fn Kin.knows_parents(self, id: Id) -> Bool {
+  people = @family.people
+  people[id].parents is [a, b] and not people[a].is_placeholder and not people[b].is_placeholder
+}
+
+fn Kin.stepparent(self, child: Id, to: Id) -> Support {
+  parents = @family.people[child].parents
+  support(
+    not parents.has(to) and @family.spouses_of(to).any(spouse => parents.has(spouse)),
+    is_sure: @knows_parents(child) and not @family.people[to].is_placeholder,
+  )
+}
+
+fn Kin.stepsiblings(self, a: Id, b: Id) -> Support {
+  (ours, theirs) = (@family.people[a].parents, @family.people[b].parents)
+  support(
+    not ours.any(parent => theirs.has(parent))
+      and ours.any(parent => @family.spouses_of(parent).any(spouse => theirs.has(spouse))),
+    is_sure: @knows_parents(a) and @knows_parents(b),
+  )
+}
+
+// The line up from `from` goes through a stepparent, in place of one of its parents.
+fn Kin.stepparents_relative(self, from: Id, to: Id, up: Int, down: Int) -> Support {
+  if up == 0 or (up == 1 and down > 0) { return unsupported }
+  max(
+    @by_way_of(id => @stepparent(from, id), id => @related(id, to, up - 1, down)),
+    @by_way_of(id => @related(from, id, 1, 0), id => @stepparents_relative(id, to, up - 1, down)),
+  )
+}
+
+fn Kin.step_relative(self, from: Id, to: Id, up: Int, down: Int) -> Support {
+  either_way =
+    max(@stepparents_relative(from, to, up, down), @stepparents_relative(to, from, down, up))
+  if up == 0 or down == 0 { return either_way }
+  below_stepsiblings = @by_way_of(
+    a => @related(from, a, up - 1, 0),
+    a => {
+      @by_way_of(b => @related(to, b, down - 1, 0), b => @stepsiblings(a, b))
+    },
+  )
+
+  max(either_way, below_stepsiblings)
+}
+
+pub fn Kin.by_term(self, from: Id, to: Id, term: Term) -> Support {
+  in_role = match term.role {
+    :blood(blood) => @by_blood_term(from, to, blood)
+    :spouse => @married(from, to)
+    :in_law(up, down) => @in_law(from, to, up, down)
+    :step(up, down) => @step_relative(from, to, up, down)
+  }
+
+  min(in_role, @of_sex(to, term.sex))
+}
+
+// The support for each person being at the end of the chain.
+pub fn Kin.by_chain(self, from: Id, chain: [Term]) -> List<Support> {
+  var reached = List.filled_by(@ways.size, id => support(id == from))
+  for term in chain {
+    reached =
+      List.filled_by(@ways.size, to => @by_way_of(id => reached[id], id => @by_term(id, to, term)))
+  }
+
+  reached
 }

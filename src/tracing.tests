@@ -2,7 +2,7 @@ import random
 import ./family { Person }
 import ./family_text
 import ./fixtures { harbour, id_of, tangle }
-import ./model
+import ./model { Kin, Support }
 import ./phrase
 
 // The people who are lit, with a question mark after any who are in doubt.
@@ -116,6 +116,59 @@ test "in-laws and step-relatives are reached through a marriage" {
     ("Dora", "stepsister", ""),
   ] {
     expect lit(harbour(), me, typed) == expected
+  }
+}
+
+fn supports(family: Family, me: Id, answer: [Chain]) -> List<Support> {
+  tracing = follow(family, me, answer)
+  List.filled_by(family.size(), id => match tracing.verdict(id) {
+    :proved => model.certain
+    :doubtful(_) => model.in_doubt
+    :not_shown => model.unsupported
+  })
+}
+
+// The first of these terms that isn't traced as the model has it, and from whom.
+fn first_mismatch(family: Family, typed: [Text]) -> Text? {
+  kin = Kin.new(family)
+  for term in typed {
+    answer = phrase.parse(term)
+    for me in 0..family.size() {
+      if supports(family, me, answer) != kin.by_chain(me, answer[0]) {
+        return "{family.name(me)}'s {term}"
+      }
+    }
+  }
+
+  none
+}
+
+const plain_terms: [Str] = [
+  "mother", "grandparent", "great-grandparent", "son", "grandchild", "great-grandchild", "sibling",
+  "aunt", "great-uncle", "niece", "great-nephew", "cousin", "second cousin",
+]
+
+test "in-laws and step-relatives are those that the model finds" (seed: u32) {
+  typed = plain_terms.flat_map(term => ["{term}-in-law", "step {term}"])
+  expect first_mismatch(tangle(seed, 10), typed) is none
+}
+
+const mixed_terms: [Str] = [
+  "parent", "child", "spouse", "sibling", "mother", "son", "half sibling", "full sibling", "aunt",
+  "cousin", "stepparent", "stepchild", "stepsibling", "sibling-in-law",
+]
+
+test "chains of any terms, joined by “and”, carry their doubts as the model does" (seed: u32) {
+  var rng = random.new(seed)
+  family = tangle(seed, 10)
+  kin = Kin.new(family)
+  for me in 0..family.size() {
+    chains = List.filled_by(2, _ => rng.sample(mixed_terms, rng.between(1, 3)).join("'s "))
+    answer = phrase.parse(chains.join(" and "))
+    (first, second) = (kin.by_chain(me, answer[0]), kin.by_chain(me, answer[1]))
+    expect supports(family, me, answer[..1]) == first
+    expect supports(family, me, answer)
+      == List.filled_by(family.size(), id => min(first[id], second[id]))
   }
 }
 
