@@ -227,12 +227,17 @@ fn Kin.step_relative(self, from: Id, to: Id, up: Int, down: Int) -> Support {
   max(either_way, below_stepsiblings)
 }
 
+// A cousin's name doesn't say which of the two is further from the ancestor.
+fn either_removal(up: Int, down: Int, judge: fn(Int, Int) -> Support) -> Support {
+  if up > 1 and down > 1 { max(judge(up, down), judge(down, up)) } else { judge(up, down) }
+}
+
 pub fn Kin.by_term(self, from: Id, to: Id, term: Term) -> Support {
   in_role = match term.role {
     :blood(blood) => @by_blood_term(from, to, blood)
     :spouse => @married(from, to)
-    :in_law(up, down) => @in_law(from, to, up, down)
-    :step(up, down) => @step_relative(from, to, up, down)
+    :in_law(up, down) => either_removal(up, down, (a, b) => @in_law(from, to, a, b))
+    :step(up, down) => either_removal(up, down, (a, b) => @step_relative(from, to, a, b))
   }
 
   min(in_role, @of_sex(to, term.sex))

@@ -11,16 +11,21 @@ pub fn meanings(role: Role) -> Meanings {
   match role {
     :blood(blood) => blood_meanings(blood)
     :spouse => [[:spouse]]
+    :in_law(up, down) if is_removed_cousin(up, down) =>
+      in_law_meanings(up, down) + in_law_meanings(down, up)
     :in_law(up, down) => in_law_meanings(up, down)
+    :step(up, down) if is_removed_cousin(up, down) =>
+      step_meanings(up, down) + step_meanings(down, up)
     :step(up, down) => step_meanings(up, down)
   }
 }
 
+// Any kind of cousin can be removed in either direction.
+fn is_removed_cousin(up: Size, down: Size) -> Bool { min(up, down) >= 2 and up != down }
+
 fn blood_meanings(blood: Blood) -> Meanings {
   var all: Meanings = [[:blood(blood)]]
-
-  // A cousin can be removed in either direction.
-  if min(blood.up, blood.down) >= 2 and blood.up != blood.down {
+  if is_removed_cousin(blood.up, blood.down) {
     all.push([:blood(Blood { ..blood, up: blood.down, down: blood.up })])
   }
 

@@ -119,6 +119,15 @@ test "in-laws and step-relatives are reached through a marriage" {
   }
 }
 
+test "a cousin by marriage or a step-cousin can be removed in either direction" {
+  expect lit(harbour(), "Kit", "first cousin once removed by marriage") == "Meg"
+  expect lit(harbour(), "Hope", "first cousin once removed by marriage") == "Omar"
+  expect lit(harbour(), "Meg", "first cousin once removed by marriage") == "Kit Lena"
+  family = family_text.parse("Al + Bea: Cy, Di\nCy: Ed\nEd: Flo\nDi + Gil\nGil & Hana: Ian")
+  expect lit(family, "Flo", "step first cousin once removed") == "Ian"
+  expect lit(family, "Ian", "step first cousin once removed") == "Flo"
+}
+
 fn supports(family: Family, me: Id, answer: [Chain]) -> List<Support> {
   tracing = follow(family, me, answer)
   List.filled_by(family.size(), id => match tracing.verdict(id) {
@@ -144,8 +153,21 @@ fn first_mismatch(family: Family, typed: [Text]) -> Text? {
 }
 
 const plain_terms: [Str] = [
-  "mother", "grandparent", "great-grandparent", "son", "grandchild", "great-grandchild", "sibling",
-  "aunt", "great-uncle", "niece", "great-nephew", "cousin", "second cousin",
+  "mother",
+  "grandparent",
+  "great-grandparent",
+  "son",
+  "grandchild",
+  "great-grandchild",
+  "sibling",
+  "aunt",
+  "great-uncle",
+  "niece",
+  "great-nephew",
+  "cousin",
+  "second cousin",
+  "cousin once removed",
+  "cousin twice removed",
 ]
 
 test "in-laws and step-relatives are those that the model finds" (seed: u32) {
