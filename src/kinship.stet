@@ -37,12 +37,26 @@ fn Kinship.steps(self, generations: Size) -> Int {
   if @bond is :same_person { generations } else { generations - 1 }
 }
 
-spec fn is_line(family: Family, line: [Id], start: Id, steps: Int) -> Bool {
+// Which of the recorded births a link may go by.
+pub type Lane =
+  | anywhere
+  | through(child: Id, parent: Id)  // It can't go to this child's other parent.
+
+pub fn Lane.allows(self, child: Id, parent: Id) -> Bool {
+  match self {
+    :anywhere => true
+    :through(from, to) => child != from or parent == to
+  }
+}
+
+spec fn is_line(family: Family, lane: Lane, line: [Id], start: Id, steps: Int) -> Bool {
   steps >= 0
     and line.size == steps + 1
     and line[0] == start
     and (every id in line { id < family.people.size })
-    and (every at in 1..line.size { family.people[line[at - 1]].parents.has(line[at]) })
+    and (every at in 1..line.size {
+      family.people[line[at - 1]].parents.has(line[at]) and lane.allows(line[at - 1], line[at])
+    })
 }
 
 // Two lines that crossed lower down would make sisters their own cousins.
@@ -58,18 +72,22 @@ spec fn are_apart(near: [Id], far: [Id]) -> Bool {
 data Climb { near: Id, near_steps: Size, far: Id, far_steps: Size }
 
 // What the lines have to end at. `besides` rules out one pair of tops.
-data Goal { bond: Bond, besides: (Id, Id)? }
+data Goal { bond: Bond, besides: (Id, Id)?, lane: Lane }
 
 fn Goal.is_met(self, family: Family, a: Id, b: Id) -> Bool {
   require a < family.people.size and b < family.people.size
 
-  family.bond(a, b) == @bond and @besides != (a, b)
+  family.bond(a, b) == @bond
+    and @besides != (a, b)
+    and (a == b or family.parents_of(a).any(parent => {
+      family.parents_of(b).has(parent) and @lane.allows(a, parent) and @lane.allows(b, parent)
+    }))
 }
 
 // The definition of a blood relationship, which the search is proved against.
 spec fn joins(family: Family, near: [Id], far: [Id], climb: Climb, goal: Goal) -> Bool {
-  is_line(family, near, climb.near, climb.near_steps)
-    and is_line(family, far, climb.far, climb.far_steps)
+  is_line(family, goal.lane, near, climb.near, climb.near_steps)
+    and is_line(family, goal.lane, far, climb.far, climb.far_steps)
     and are_apart(near, far)
     and goal.is_met(family, near[near.size - 1], far[far.size - 1])
 }
@@ -83,12 +101,13 @@ pub fn find_link(
   from: Id,
   to: Id,
   kinship: Kinship,
+  lane: Lane = :anywhere,
   besides: (Id, Id)? = none,
 ) -> Link? {
   require from < family.people.size and to < family.people.size
 
   spec climb = kinship.climb(from, to)
-  spec goal = Goal { bond: kinship.bond, besides }
+  spec goal = Goal { bond: kinship.bond, besides, lane }
 
   // A link that's found is real, and has exactly the generations that were asked for.
   claim if result is some(link) {
@@ -108,7 +127,7 @@ pub fn find_link(
   (near, far) = try search(
     family,
     kinship.climb(from, to),
-    Goal { bond: kinship.bond, besides },
+    Goal { bond: kinship.bond, besides, lane },
     edit dead_ends,
   )
   Link { near, far, kinship }
@@ -149,8 +168,11 @@ fn search(
   if climb.far_steps == 0 or (climb.near_steps > 0 and climb.near > climb.far) {
     parents = family.parents_of(climb.near)
     for at, parent in parents {
-      invariant every tried in parents[..at] { is_dead_end(family, climb.with_near(tried), goal) }
+      invariant every tried in parents[..at] {
+        if goal.lane.allows(climb.near, tried) { is_dead_end(family, climb.with_near(tried), goal) }
+      }
 
+      if not goal.lane.allows(climb.near, parent) { continue }
       if search(family, climb.with_near(parent), goal, edit dead_ends) is some((near, far)) {
         return ([climb.near] + near, far)
       }
@@ -162,8 +184,11 @@ fn search(
   } else {
     parents = family.parents_of(climb.far)
     for at, parent in parents {
-      invariant every tried in parents[..at] { is_dead_end(family, climb.with_far(tried), goal) }
+      invariant every tried in parents[..at] {
+        if goal.lane.allows(climb.far, tried) { is_dead_end(family, climb.with_far(tried), goal) }
+      }
 
+      if not goal.lane.allows(climb.far, parent) { continue }
       if search(family, climb.with_far(parent), goal, edit dead_ends) is some((near, far)) {
         return (near, [climb.far] + far)
       }
@@ -195,6 +220,7 @@ proof fn near_step(family: Family, near: [Id], far: [Id], climb: Climb, goal: Go
   require climb.near_steps > 0
   claim if joins(family, near, far, climb, goal) {
     family.people[climb.near].parents.has(near[1])
+      and goal.lane.allows(climb.near, near[1])
       and joins(family, near[1..], far, climb.with_near(near[1]), goal)
   }
 }
@@ -203,6 +229,7 @@ proof fn far_step(family: Family, near: [Id], far: [Id], climb: Climb, goal: Goa
   require climb.far_steps > 0
   claim if joins(family, near, far, climb, goal) {
     family.people[climb.far].parents.has(far[1])
+      and goal.lane.allows(climb.far, far[1])
       and joins(family, near, far[1..], climb.with_far(far[1]), goal)
   }
 }

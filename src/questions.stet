@@ -66,7 +66,13 @@ fn with_any_bond(counts: [(Size, Size)]) -> List<Kinship> {
 }
 
 fn identified_relatives(family: Family, me: Id, kinship: Kinship) -> List<Id> {
-  links = relatives.with_kinship(family, me, kinship, id => not family.people[id].is_placeholder)
+  links = relatives.with_kinship(
+    family,
+    me,
+    kinship,
+    :anywhere,
+    id => not family.people[id].is_placeholder,
+  )
   links.map(link => link.relative())
 }
 

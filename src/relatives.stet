@@ -1,35 +1,42 @@
 // Lists all the people who have one kinship, and all the kinships that two people have.
 import ./family { Family, Id }
-import ./kinship { Kinship, Link, find_link, kinships }
+import ./kinship { Kinship, Lane, Link, find_link, kinships }
 
-// Takes `steps` steps from each of `people`, and returns everyone that they end at.
-fn walk(take people: Set<Id>, steps: Int, next: fn(Id) -> List<Id>) -> Set<Id> {
-  for _ in 0..steps {
-    var reached = Set<Id>()
-    for person in people { reached.extend(next(person)) }
-    people = reached
+fn ancestors(family: Family, person: Id, generations: Size, lane: Lane = :anywhere) -> Set<Id> {
+  var people = Set.of([person])
+  for _ in 0..generations {
+    var above = Set<Id>()
+    for child in people {
+      for parent in family.parents_of(child) {
+        if lane.allows(child, parent) { above.add(parent) }
+      }
+    }
+
+    people = above
   }
 
   people
 }
 
-fn ancestors(family: Family, person: Id, generations: Int) -> Set<Id> {
-  walk(Set.of([person]), generations, id => family.parents_of(id))
-}
+fn descendants(family: Family, take people: Set<Id>, generations: Size) -> Set<Id> {
+  for _ in 0..generations {
+    var below = Set<Id>()
+    for parent in people { below.extend(family.children_of(parent)) }
+    people = below
+  }
 
-fn descendants(family: Family, take people: Set<Id>, generations: Int) -> Set<Id> {
-  walk(people, generations, id => family.children_of(id))
+  people
 }
 
 // Everyone at the right distance, even if the way down runs into the way up.
-fn candidates(family: Family, from: Id, kinship: Kinship) -> Set<Id> {
+fn candidates(family: Family, from: Id, kinship: Kinship, lane: Lane) -> Set<Id> {
   if kinship.bond is :same_person {
-    return descendants(family, ancestors(family, from, kinship.up), kinship.down)
+    return descendants(family, ancestors(family, from, kinship.up, lane), kinship.down)
   }
 
   var siblings = Set<Id>()
-  for top in ancestors(family, from, kinship.up - 1) {
-    for other in descendants(family, ancestors(family, top, 1), 1) {
+  for top in ancestors(family, from, kinship.up - 1, lane) {
+    for other in descendants(family, ancestors(family, top, 1, lane), 1) {
       if family.bond(top, other) == kinship.bond { siblings.add(other) }
     }
   }
@@ -42,10 +49,11 @@ pub fn with_kinship(
   family: Family,
   from: Id,
   kinship: Kinship,
+  lane: Lane,
   is_wanted: fn(Id) -> Bool,
 ) -> List<Link> {
-  wanted = candidates(family, from, kinship).keys().filter(is_wanted)
-  wanted.filter_map(to => find_link(family, from, to, kinship))
+  wanted = candidates(family, from, kinship, lane).keys().filter(is_wanted)
+  wanted.filter_map(to => find_link(family, from, to, kinship, lane))
 }
 
 // The same kinship again through another pair of siblings, as double cousins have.

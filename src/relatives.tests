@@ -30,7 +30,8 @@ test "the people with a kinship are those that a search of everyone finds" (seed
   for up in 0..5 {
     for down in 0..5 {
       for kinship in kinships(up, down) {
-        found = with_kinship(family, from, kinship, _ => true).map(link => link.relative())
+        found =
+          with_kinship(family, from, kinship, :anywhere, _ => true).map(link => link.relative())
         for to in 0..family.size() {
           expect found.has(to) == (find_link(family, from, to, kinship) is not none)
         }

@@ -1,7 +1,7 @@
 // Follows an answer across the tree, to the people that it describes. The same tracing lights the
 // tree and judges the answer, so the two can't disagree.
 import ./family { Bond, Family, Id, Sex }
-import ./kinship { Link, kinships }
+import ./kinship { Lane, Link, find_link, kinships }
 import ./moves { Move }
 import ./relatives
 import ./terms { Blood, Chain, Term }
@@ -41,14 +41,19 @@ fn offer(edit reached: Reached, id: Id, take route: Route) {
   if not is_proved(reached, id) { reached[id] = route }
 }
 
+fn offer_all(edit reached: Reached, so_far: Route, onward: Reached) {
+  for id, route in onward { offer(edit reached, id, so_far.then(route)) }
+}
+
 // Up from the first person, through the shared ancestors, and down to the second.
-pub fn hops_of(family: Family, link: Link) -> List<Hop> {
+pub fn hops_of(family: Family, link: Link, lane: Lane = :anywhere) -> List<Hop> {
   var hops = List<Hop>()
   for at in 1..link.near.size { hops.push(:birth(link.near[at - 1], link.near[at])) }
   (ours, theirs) = link.tops()
   if ours != theirs {
+    ancestors = link.ancestors(family).filter(ancestor => lane.allows(ours, ancestor))
     for sibling in [ours, theirs] {
-      for ancestor in link.ancestors(family) { hops.push(:birth(sibling, ancestor)) }
+      for ancestor in ancestors { hops.push(:birth(sibling, ancestor)) }
     }
   }
 
@@ -79,7 +84,7 @@ table fit(said: Bond?, recorded: Bond) -> Fit {
   _           | _          => :no
 }
 
-fn route_along(family: Family, link: Link, said: Bond?) -> Route {
+fn route_along(family: Family, link: Link, said: Bond?, lane: Lane = :anywhere) -> Route {
   require fit(said, link.kinship.bond) != :no
 
   // Half or full is only taken as proved where that's the link's own bond.
@@ -87,67 +92,88 @@ fn route_along(family: Family, link: Link, said: Bond?) -> Route {
     == (said is none or (said == link.kinship.bond and said != :uncertain))
 
   (ours, theirs) = link.tops()
-  var route = Route { hops: hops_of(family, link) }
+  var route = Route { hops: hops_of(family, link, lane) }
   if fit(said, link.kinship.bond) is :perhaps { route.doubt = :half_or_full(ours, theirs) }
   route
 }
 
-// This ignores `blood.side`.
-fn on_either_side(family: Family, from: Id, blood: Blood, is_wanted: fn(Id) -> Bool) -> Reached {
-  var routes = Map<Id, List<Route>>()
+// This ignores `blood.side` and `blood.is_double`.
+fn by_one_link(
+  family: Family,
+  from: Id,
+  blood: Blood,
+  lane: Lane,
+  is_wanted: fn(Id) -> Bool,
+) -> Reached {
+  var reached: Reached = Map()
   for kinship in kinships(blood.up, blood.down) {
     if fit(blood.bond, kinship.bond) is :no { continue }
-    for link in relatives.with_kinship(family, from, kinship, is_wanted) {
-      edit found = routes.get_or_insert(link.relative(), [])
-      found.push(route_along(family, link, blood.bond))
-      if blood.is_double and relatives.twin_of(family, link) is some(twin) {
-        found.push(route_along(family, twin, blood.bond))
-      }
-    }
-  }
-
-  var reached: Reached = Map()
-  for id, found in routes {
-    match found.sorted_by(route => route.doubt is not none) {
-      [surest, ..] if not blood.is_double => reached[id] = surest
-      [surest, second, ..] => reached[id] = surest.then(second)
-      else => {}
+    for link in relatives.with_kinship(family, from, kinship, lane, is_wanted) {
+      offer(edit reached, link.relative(), route_along(family, link, blood.bond, lane))
     }
   }
 
   reached
 }
 
-// A maternal aunt is an aunt who's also the mother's sister.
-fn by_blood(family: Family, from: Id, blood: Blood, is_wanted: fn(Id) -> Bool) -> Reached {
-  either = on_either_side(family, from, blood, is_wanted)
-  if blood.side is none { return either }
-
-  var reached: Reached = Map()
-  parents = on_either_side(family, from, Blood { up: 1, down: 0 }, _ => true)
-  onward = Blood {
-    up: blood.up - 1,
-    down: blood.down,
-    bond: if blood.up > 1 { blood.bond } else { none },
+// A maternal aunt's link starts at the mother. This ignores `blood.is_double`.
+fn on_its_side(family: Family, from: Id, blood: Blood, is_wanted: fn(Id) -> Bool) -> Reached {
+  if blood.side is none {
+    return by_one_link(family, from, blood, :anywhere, is_wanted)
   }
 
-  for parent, first in of_sex(family, parents, blood.side) {
-    for id, rest in on_either_side(family, parent, onward, id => either.has(id)) {
-      whole = either[id]
-      proof_of_term = if blood.is_double { whole } else { Route { doubt: whole.doubt } }
-      offer(edit reached, id, first.then(rest).then(proof_of_term))
-    }
+  var reached: Reached = Map()
+  for parent in family.parents_of(from) {
+    side = sex_doubt(family, parent, blood.side) else continue
+    offer_all(
+      edit reached,
+      side,
+      by_one_link(family, from, blood, :through(from, parent), is_wanted),
+    )
   }
 
   reached
+}
+
+// `kinships` lists the uncertain bond last, so a link that's in doubt is only a last resort.
+fn surest_link(family: Family, from: Id, to: Id, blood: Blood, besides: (Id, Id)?) -> Link? {
+  for kinship in kinships(blood.up, blood.down) {
+    if fit(blood.bond, kinship.bond) is :no { continue }
+    if find_link(family, from, to, kinship, :anywhere, besides) is some(link) { return link }
+  }
+
+  none
+}
+
+fn by_two_links(family: Family, from: Id, to: Id, blood: Blood) -> Route? {
+  first = try surest_link(family, from, to, blood, none)
+  second = try surest_link(family, from, to, blood, first.tops())
+  route_along(family, first, blood.bond).then(route_along(family, second, blood.bond))
+}
+
+fn by_blood(family: Family, from: Id, blood: Blood, is_wanted: fn(Id) -> Bool) -> Reached {
+  once = on_its_side(family, from, blood, is_wanted)
+  if not blood.is_double { return once }
+  var twice: Reached = Map()
+  for id, route in once {
+    both = by_two_links(family, from, id, blood) else continue
+    twice[id] = if blood.side is none { both } else { route.then(both) }
+  }
+
+  twice
+}
+
+// This is none for someone of the other sex.
+fn sex_doubt(family: Family, id: Id, sex: Sex?) -> Route? {
+  if sex is none or family.sex(id) == sex { return Route {} }
+  if family.sex(id) is none { Route { doubt: :unknown_sex(id) } } else { none }
 }
 
 fn of_sex(family: Family, take reached: Reached, sex: Sex?) -> Reached {
   if sex is none { return reached }
   var kept: Reached = Map()
   for id, route in reached {
-    if family.sex(id) == sex { kept[id] = route }
-    if family.sex(id) is none { kept[id] = route.then(Route { doubt: :unknown_sex(id) }) }
+    kept[id] = route.then(sex_doubt(family, id, sex) else continue)
   }
 
   kept
@@ -215,7 +241,7 @@ fn advance(family: Family, starts: Reached, move: Move) -> Reached {
       :stepsibling => stepsiblings(family, from)
     }
 
-    for id, route in found { offer(edit reached, id, so_far.then(route)) }
+    offer_all(edit reached, so_far, found)
   }
 
   reached

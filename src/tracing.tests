@@ -175,6 +175,59 @@ test "in-laws and step-relatives are those that the model finds" (seed: u32) {
   expect first_mismatch(tangle(seed, 10), typed) is none
 }
 
+const terms_with_a_side: [Str] = [
+  "parent",
+  "grandparent",
+  "sibling",
+  "half sibling",
+  "niece",
+  "half niece",
+  "full nephew",
+  "aunt",
+  "half uncle",
+  "cousin",
+  "half cousin",
+  "double cousin",
+  "cousin once removed",
+  "cousin twice removed",
+  "second cousin once removed",
+]
+
+test "maternal and paternal relatives are those that the model finds" (seed: u32) {
+  typed = terms_with_a_side.flat_map(term => ["maternal {term}", "paternal {term}"])
+  expect first_mismatch(tangle(seed, 10), typed) is none
+}
+
+test "half and maternal have to be true of the same line" {
+  // Cy's half-brother has a child with Cy's sister, whose father is unknown.
+  family = family_text.parse("Al (m) + Bea (f): Cy\nAl & Di: Ed\nBea: Flo\nEd + Flo: Gwen (f)")
+  expect lit(family, "Cy", each("paternal half-niece", "maternal niece")) == "Gwen"
+  expect lit(family, "Cy", "maternal half-niece") == "Gwen?"
+}
+
+test "a mother's relative isn't a maternal one if that line comes back through her child" {
+  // Me's parents are first cousins, and Me marries a second cousin on Dad's other side.
+  family = family_text.parse("""
+    Top: Al, Bo
+    Other: Cy, Di
+    Al: Mum (f)
+    Bo + Cy: Dad (m)
+    Di: Ed
+    Ed: Flo
+    Mum + Dad: Me
+    Me + Flo: Kid
+    """)
+  expect lit(family, "Me", "paternal second cousin once removed") == "Kid"
+  expect lit(family, "Me", "maternal second cousin once removed") == ""
+}
+
+test "a maternal sibling's trail leaves out the father" {
+  family = harbour()
+  (dora, eli, ann) = (id_of(family, "Dora"), id_of(family, "Eli"), id_of(family, "Ann"))
+  expect follow(family, dora, phrase.parse("maternal brother")).described[eli].hops
+    == [Hop.birth(dora, ann), Hop.birth(eli, ann)]
+}
+
 const mixed_terms: [Str] = [
   "parent", "child", "spouse", "sibling", "mother", "son", "half sibling", "full sibling", "aunt",
   "cousin", "stepparent", "stepchild", "stepsibling", "sibling-in-law",
