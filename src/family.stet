@@ -83,6 +83,10 @@ pub fn Family.parents_of(self, id: Id) -> [Id] { @people[id].parents }
 pub fn Family.children_of(self, id: Id) -> [Id] { @children[id] }
 pub fn Family.spouses_of(self, id: Id) -> [Id] { @spouses[id] }
 
+pub spec fn Family.is_parent(self, parent: Id, child: Id) -> Bool {
+  child < @people.size and @people[child].parents.has(parent)
+}
+
 pub fn Family.has_both_parents(self, id: Id) -> Bool {
   @parents_of(id).count(parent => not @people[parent].is_placeholder) == 2
 }

@@ -49,7 +49,14 @@ pub fn Lane.allows(self, child: Id, parent: Id) -> Bool {
   }
 }
 
-spec fn is_line(family: Family, lane: Lane, line: [Id], start: Id, steps: Int) -> Bool {
+// Whether the tops of two lines are one person, or can both go on to the same parent.
+fn Lane.connects(self, family: Family, a: Id, b: Id) -> Bool {
+  a == b or family.parents_of(a).any(parent => {
+    family.parents_of(b).has(parent) and @allows(a, parent) and @allows(b, parent)
+  })
+}
+
+pub spec fn is_line(family: Family, lane: Lane, line: [Id], start: Id, steps: Int) -> Bool {
   steps >= 0
     and line.size == steps + 1
     and line[0] == start
@@ -68,6 +75,24 @@ spec fn are_apart(near: [Id], far: [Id]) -> Bool {
   }
 }
 
+// The definition of a blood relationship, which the search and all that uses it are proved against.
+pub spec fn is_link(family: Family, link: Link, from: Id, to: Id, lane: Lane) -> Bool {
+  opaque
+
+  claim if result {
+    from < family.people.size
+      and to < family.people.size
+      and link.near.first() == from
+      and link.far.first() == to
+  }
+
+  is_line(family, lane, link.near, from, link.kinship.steps(link.kinship.up))
+    and is_line(family, lane, link.far, to, link.kinship.steps(link.kinship.down))
+    and are_apart(link.near, link.far)
+    and family.bond(link.tops().0, link.tops().1) == link.kinship.bond
+    and lane.connects(family, link.tops().0, link.tops().1)
+}
+
 // Where each of the two lines has got to, and how many steps it has left.
 data Climb { near: Id, near_steps: Size, far: Id, far_steps: Size }
 
@@ -77,14 +102,10 @@ data Goal { bond: Bond, besides: (Id, Id)?, lane: Lane }
 fn Goal.is_met(self, family: Family, a: Id, b: Id) -> Bool {
   require a < family.people.size and b < family.people.size
 
-  family.bond(a, b) == @bond
-    and @besides != (a, b)
-    and (a == b or family.parents_of(a).any(parent => {
-      family.parents_of(b).has(parent) and @lane.allows(a, parent) and @lane.allows(b, parent)
-    }))
+  family.bond(a, b) == @bond and @besides != (a, b) and @lane.connects(family, a, b)
 }
 
-// The definition of a blood relationship, which the search is proved against.
+// The part of `is_link` that's left for a search to find.
 spec fn joins(family: Family, near: [Id], far: [Id], climb: Climb, goal: Goal) -> Bool {
   is_line(family, goal.lane, near, climb.near, climb.near_steps)
     and is_line(family, goal.lane, far, climb.far, climb.far_steps)
@@ -106,12 +127,9 @@ pub fn find_link(
 ) -> Link? {
   require from < family.people.size and to < family.people.size
 
-  spec climb = kinship.climb(from, to)
-  spec goal = Goal { bond: kinship.bond, besides, lane }
-
   // A link that's found is real, and has exactly the generations that were asked for.
   claim if result is some(link) {
-    link.kinship == kinship and joins(family, link.near, link.far, climb, goal)
+    link.kinship == kinship and is_link(family, link, from, to, lane) and besides != link.tops()
   }
 
   claim if result is some(link) {
@@ -121,7 +139,13 @@ pub fn find_link(
   }
 
   // No link is missed, however many others join the same two people.
-  claim if result is none { is_dead_end(family, climb, goal) }
+  claim every link: Link {
+    if link.kinship == kinship
+        and is_link(family, link, from, to, lane)
+        and besides != link.tops() {
+      result is not none
+    }
+  }
 
   var dead_ends = Set<Climb>()
   (near, far) = try search(

@@ -1,47 +1,130 @@
 // Lists all the people who have one kinship, and all the kinships that two people have.
-import ./family { Family, Id }
-import ./kinship { Kinship, Lane, Link, find_link, kinships }
+import ./family { Bond, Family, Id }
+import ./kinship { Kinship, Lane, Link, find_link, is_line, is_link, kinships }
 
-fn ancestors(family: Family, person: Id, generations: Size, lane: Lane = :anywhere) -> Set<Id> {
-  var people = Set.of([person])
-  for _ in 0..generations {
-    var above = Set<Id>()
-    for child in people {
-      for parent in family.parents_of(child) {
-        if lane.allows(child, parent) { above.add(parent) }
+fn parents(family: Family, people: Set<Id>, lane: Lane) -> Set<Id> {
+  claim every child: Id, parent: Id {
+    if people.has(child) and family.is_parent(parent, child) and lane.allows(child, parent) {
+      result.has(parent)
+    }
+  }
+
+  var found = Set<Id>()
+  for person in people {
+    invariant every child: Id, parent: Id {
+      if people.has(child) and family.is_parent(parent, child) and lane.allows(child, parent) {
+        _rest.has(child) or found.has(parent)
       }
     }
 
-    people = above
+    found.extend(family.parents_of(person).filter(parent => lane.allows(person, parent)))
+  }
+
+  found
+}
+
+fn children(family: Family, people: Set<Id>) -> Set<Id> {
+  claim every child: Id, parent: Id {
+    if people.has(parent) and family.is_parent(parent, child) { result.has(child) }
+  }
+
+  var found = Set<Id>()
+  for person in people {
+    invariant every child: Id, parent: Id {
+      if people.has(parent) and family.is_parent(parent, child) {
+        _rest.has(parent) or found.has(child)
+      }
+    }
+
+    found.extend(family.children_of(person))
+  }
+
+  found
+}
+
+fn ancestors(family: Family, person: Id, generations: Size, lane: Lane = :anywhere) -> Set<Id> {
+  claim every line: [Id], steps: Size {
+    if generations <= steps and is_line(family, lane, line, person, steps) {
+      result.has(line[generations])
+    }
+  }
+
+  var people = Set.of([person])
+  for done in 0..generations {
+    invariant every line: [Id], steps: Size {
+      if done <= steps and is_line(family, lane, line, person, steps) { people.has(line[done]) }
+    }
+
+    people = parents(family, people, lane)
   }
 
   people
 }
 
-fn descendants(family: Family, take people: Set<Id>, generations: Size) -> Set<Id> {
-  for _ in 0..generations {
-    var below = Set<Id>()
-    for parent in people { below.extend(family.children_of(parent)) }
-    people = below
+fn descendants(family: Family, tops: Set<Id>, generations: Size) -> Set<Id> {
+  claim every line: [Id], person: Id, lane: Lane {
+    if is_line(family, lane, line, person, generations) and tops.has(line[generations]) {
+      result.has(person)
+    }
+  }
+
+  var people = copy tops
+  for done in 0..generations {
+    invariant every line: [Id], person: Id, lane: Lane {
+      if is_line(family, lane, line, person, generations) and tops.has(line[generations]) {
+        people.has(line[generations - done])
+      }
+    }
+
+    people = children(family, people)
   }
 
   people
+}
+
+spec fn are_siblings(family: Family, a: Id, b: Id, bond: Bond, lane: Lane) -> Bool {
+  a < family.people.size
+    and b < family.people.size
+    and family.bond(a, b) == bond
+    and any parent in family.people[a].parents {
+      family.is_parent(parent, b) and lane.allows(a, parent)
+    }
+}
+
+fn siblings(family: Family, people: Set<Id>, bond: Bond, lane: Lane) -> Set<Id> {
+  claim every a: Id, b: Id {
+    if people.has(a) and are_siblings(family, a, b, bond, lane) { result.has(b) }
+  }
+
+  var found = Set<Id>()
+  for person in people {
+    invariant every a: Id, b: Id {
+      if people.has(a) and are_siblings(family, a, b, bond, lane) { _rest.has(a) or found.has(b) }
+    }
+
+    others = children(family, parents(family, Set.of([person]), lane))
+    prove every b: Id {
+      if are_siblings(family, person, b, bond, lane) { others.has(b) }
+    }
+
+    found.extend(others.keys().filter(other => family.bond(person, other) == bond))
+  }
+
+  found
 }
 
 // Everyone at the right distance, even if the way down runs into the way up.
 fn candidates(family: Family, from: Id, kinship: Kinship, lane: Lane) -> Set<Id> {
+  claim every link: Link, to: Id {
+    if link.kinship == kinship and is_link(family, link, from, to, lane) { result.has(to) }
+  }
+
   if kinship.bond is :same_person {
     return descendants(family, ancestors(family, from, kinship.up, lane), kinship.down)
   }
 
-  var siblings = Set<Id>()
-  for top in ancestors(family, from, kinship.up - 1, lane) {
-    for other in descendants(family, ancestors(family, top, 1, lane), 1) {
-      if family.bond(top, other) == kinship.bond { siblings.add(other) }
-    }
-  }
-
-  descendants(family, siblings, kinship.down - 1)
+  tops = ancestors(family, from, kinship.up - 1, lane)
+  descendants(family, siblings(family, tops, kinship.bond, lane), kinship.down - 1)
 }
 
 // A link to each wanted person who has this kinship to `from`.
@@ -52,8 +135,32 @@ pub fn with_kinship(
   lane: Lane,
   is_wanted: fn(Id) -> Bool,
 ) -> List<Link> {
-  wanted = candidates(family, from, kinship, lane).keys().filter(is_wanted)
-  wanted.filter_map(to => find_link(family, from, to, kinship, lane))
+  claim every link in result {
+    link.kinship == kinship
+      and link.far.size > 0
+      and is_link(family, link, from, link.relative(), lane)
+  }
+
+  claim every link: Link, to: Id {
+    if link.kinship == kinship and is_link(family, link, from, to, lane) and is_wanted(to) {
+      any found in result { found.relative() == to }
+    }
+  }
+
+  var links = List<Link>()
+  people = candidates(family, from, kinship, lane)
+  for candidate in people {
+    invariant every link: Link, to: Id {
+      if link.kinship == kinship and is_link(family, link, from, to, lane) and is_wanted(to) {
+        _rest.has(to) or any found in links { found.relative() == to }
+      }
+    }
+
+    if not is_wanted(candidate) { continue }
+    links.push(find_link(family, from, candidate, kinship, lane) else continue)
+  }
+
+  links
 }
 
 // The same kinship again through another pair of siblings, as double cousins have.
