@@ -1,10 +1,11 @@
 // Follows an answer across the tree, to the people that it describes. The same tracing lights the
 // tree and judges the answer, so the two can't disagree.
 import ./family { Bond, Family, Id, Sex }
-import ./kinship { Lane, Link, find_link, kinships }
+import ./kinship { Lane, Link, find_link, is_link, kinships }
 import ./moves { Move }
 import ./relatives
 import ./terms { Blood, Chain, Term }
+import ./truth { Standard }
 
 // One line on the tree. A marriage has the lower id first.
 pub type Hop = birth(child: Id, parent: Id) | marriage(Id, Id)
@@ -24,6 +25,8 @@ pub type Doubt =
 
 pub data Route { hops: List<Hop> = [], doubt: Doubt? = none }
 
+spec fn Route.meets(self, standard: Standard) -> Bool { @doubt is none or standard is :possible }
+
 fn Route.then(self, next: Route) -> Route {
   claim (result.doubt is none) == (@doubt is none and next.doubt is none)
 
@@ -32,17 +35,40 @@ fn Route.then(self, next: Route) -> Route {
 
 pub type Reached = Map<Id, Route>
 
+pub spec fn reaches(reached: Reached, id: Id, standard: Standard) -> Bool {
+  reached.get(id) is some(route) and route.meets(standard)
+}
+
 fn is_proved(reached: Reached, id: Id) -> Bool {
   reached.get(id) is some(route) and route.doubt is none
 }
 
 // One sure route is enough, whatever doubts there are about the others.
 fn offer(edit reached: Reached, id: Id, take route: Route) {
+  claim every to: Id, standard: Standard {
+    reaches(reached, to, standard)
+      == (reaches(old reached, to, standard) or (to == id and route.meets(standard)))
+  }
+
   if not is_proved(reached, id) { reached[id] = route }
 }
 
 fn offer_all(edit reached: Reached, so_far: Route, onward: Reached) {
-  for id, route in onward { offer(edit reached, id, so_far.then(route)) }
+  claim every to: Id, standard: Standard {
+    reaches(reached, to, standard)
+      == (reaches(old reached, to, standard)
+        or (so_far.meets(standard) and reaches(onward, to, standard)))
+  }
+
+  for id, route in onward {
+    invariant every to: Id, standard: Standard {
+      reaches(reached, to, standard)
+        == (reaches(old reached, to, standard)
+          or (so_far.meets(standard) and reaches(onward, to, standard) and not _rest.has(to)))
+    }
+
+    offer(edit reached, id, so_far.then(route))
+  }
 }
 
 // Up from the first person, through the shared ancestors, and down to the second.
@@ -97,6 +123,32 @@ fn route_along(family: Family, link: Link, said: Bond?, lane: Lane = :anywhere) 
   route
 }
 
+// A route to the far end of each link.
+fn along_links(family: Family, links: [Link], blood: Blood, lane: Lane) -> Reached {
+  proved require every link in links {
+    link.far.size > 0 and truth.fits(link.kinship, blood, :possible)
+  }
+
+  claim every to: Id, standard: Standard {
+    reaches(result, to, standard) == any link in links {
+      link.far[0] == to and truth.fits(link.kinship, blood, standard)
+    }
+  }
+
+  var reached: Reached = Map()
+  for at, next in links {
+    invariant every to: Id, standard: Standard {
+      reaches(reached, to, standard) == any link in links[..at] {
+        link.far[0] == to and truth.fits(link.kinship, blood, standard)
+      }
+    }
+
+    offer(edit reached, next.relative(), route_along(family, next, blood.bond, lane))
+  }
+
+  reached
+}
+
 // This ignores `blood.side` and `blood.is_double`.
 fn by_one_link(
   family: Family,
@@ -105,12 +157,31 @@ fn by_one_link(
   lane: Lane,
   is_wanted: fn(Id) -> Bool,
 ) -> Reached {
-  var reached: Reached = Map()
-  for kinship in kinships(blood.up, blood.down) {
-    if fit(blood.bond, kinship.bond) is :no { continue }
-    for link in relatives.with_kinship(family, from, kinship, lane, is_wanted) {
-      offer(edit reached, link.relative(), route_along(family, link, blood.bond, lane))
+  claim every to: Id, standard: Standard {
+    if is_wanted(to) {
+      reaches(result, to, standard) == truth.has_link(family, from, to, blood, lane, standard)
     }
+  }
+
+  var reached: Reached = Map()
+  options = kinships(blood.up, blood.down)
+  for at, kinship in options {
+    invariant every to: Id, standard: Standard {
+      if reaches(reached, to, standard) { truth.has_link(family, from, to, blood, lane, standard) }
+    }
+
+    invariant every link: Link, to: Id, standard: Standard {
+      if is_link(family, link, from, to, lane)
+          and truth.fits(link.kinship, blood, standard)
+          and options[..at].has(link.kinship)
+          and is_wanted(to) {
+        reaches(reached, to, standard)
+      }
+    }
+
+    if fit(blood.bond, kinship.bond) is :no { continue }
+    links = relatives.with_kinship(family, from, kinship, lane, is_wanted)
+    offer_all(edit reached, Route {}, along_links(family, links, blood, lane))
   }
 
   reached
@@ -118,18 +189,31 @@ fn by_one_link(
 
 // A maternal aunt's link starts at the mother. This ignores `blood.is_double`.
 fn on_its_side(family: Family, from: Id, blood: Blood, is_wanted: fn(Id) -> Bool) -> Reached {
+  claim every to: Id, standard: Standard {
+    if is_wanted(to) {
+      reaches(result, to, standard) == truth.has_link_on_side(family, from, to, blood, standard)
+    }
+  }
+
   if blood.side is none {
     return by_one_link(family, from, blood, :anywhere, is_wanted)
   }
 
   var reached: Reached = Map()
-  for parent in family.parents_of(from) {
+  parents = family.parents_of(from)
+  for at, parent in parents {
+    invariant every to: Id, standard: Standard {
+      if is_wanted(to) {
+        reaches(reached, to, standard) == any tried in parents[..at] {
+          truth.has_sex(family, tried, blood.side, standard)
+            and truth.has_link(family, from, to, blood, :through(from, tried), standard)
+        }
+      }
+    }
+
     side = sex_doubt(family, parent, blood.side) else continue
-    offer_all(
-      edit reached,
-      side,
-      by_one_link(family, from, blood, :through(from, parent), is_wanted),
-    )
+    found = by_one_link(family, from, blood, :through(from, parent), is_wanted)
+    offer_all(edit reached, side, found)
   }
 
   reached
@@ -137,7 +221,30 @@ fn on_its_side(family: Family, from: Id, blood: Blood, is_wanted: fn(Id) -> Bool
 
 // `kinships` lists the uncertain bond last, so a link that's in doubt is only a last resort.
 fn surest_link(family: Family, from: Id, to: Id, blood: Blood, besides: (Id, Id)?) -> Link? {
-  for kinship in kinships(blood.up, blood.down) {
+  claim if result is some(link) {
+    is_link(family, link, from, to, :anywhere)
+      and truth.fits(link.kinship, blood, :possible)
+      and besides != link.tops()
+  }
+
+  claim every link: Link, standard: Standard {
+    if is_link(family, link, from, to, :anywhere)
+        and truth.fits(link.kinship, blood, standard)
+        and besides != link.tops() {
+      result is some(found) and truth.fits(found.kinship, blood, standard)
+    }
+  }
+
+  options = kinships(blood.up, blood.down)
+  for at, kinship in options {
+    invariant every link: Link {
+      if is_link(family, link, from, to, :anywhere)
+          and truth.fits(link.kinship, blood, :possible)
+          and besides != link.tops() {
+        not options[..at].has(link.kinship)
+      }
+    }
+
     if fit(blood.bond, kinship.bond) is :no { continue }
     if find_link(family, from, to, kinship, :anywhere, besides) is some(link) { return link }
   }
@@ -146,18 +253,39 @@ fn surest_link(family: Family, from: Id, to: Id, blood: Blood, besides: (Id, Id)
 }
 
 fn by_two_links(family: Family, from: Id, to: Id, blood: Blood) -> Route? {
+  claim every standard: Standard {
+    (result is some(route) and route.meets(standard))
+      == truth.has_two_links(family, from, to, blood, standard)
+  }
+
   first = try surest_link(family, from, to, blood, none)
   second = try surest_link(family, from, to, blood, first.tops())
   route_along(family, first, blood.bond).then(route_along(family, second, blood.bond))
 }
 
 fn by_blood(family: Family, from: Id, blood: Blood, is_wanted: fn(Id) -> Bool) -> Reached {
+  claim every to: Id, standard: Standard {
+    if is_wanted(to) {
+      reaches(result, to, standard) == truth.is_blood(family, from, to, blood, standard)
+    }
+  }
+
   once = on_its_side(family, from, blood, is_wanted)
   if not blood.is_double { return once }
   var twice: Reached = Map()
   for id, route in once {
+    invariant every to: Id, standard: Standard {
+      reaches(twice, to, standard)
+        == (reaches(once, to, standard)
+          and not _rest.has(to)
+          and truth.has_two_links(family, from, to, blood, standard))
+    }
+
     both = by_two_links(family, from, id, blood) else continue
-    twice[id] = if blood.side is none { both } else { route.then(both) }
+
+    // With no side, the first of the two links is the one that was found already.
+    side = if blood.side is none { Route { doubt: route.doubt } } else { route }
+    offer(edit twice, id, side.then(both))
   }
 
   twice
@@ -165,6 +293,10 @@ fn by_blood(family: Family, from: Id, blood: Blood, is_wanted: fn(Id) -> Bool) -
 
 // This is none for someone of the other sex.
 fn sex_doubt(family: Family, id: Id, sex: Sex?) -> Route? {
+  claim every standard: Standard {
+    (result is some(route) and route.meets(standard)) == truth.has_sex(family, id, sex, standard)
+  }
+
   if sex is none or family.sex(id) == sex { return Route {} }
   if family.sex(id) is none { Route { doubt: :unknown_sex(id) } } else { none }
 }
