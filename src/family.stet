@@ -87,6 +87,10 @@ pub spec fn Family.is_parent(self, parent: Id, child: Id) -> Bool {
   child < @people.size and @people[child].parents.has(parent)
 }
 
+pub spec fn Family.are_married(self, a: Id, b: Id) -> Bool {
+  a < @spouses.size and @spouses[a].has(b)
+}
+
 pub fn Family.has_both_parents(self, id: Id) -> Bool {
   @parents_of(id).count(parent => not @people[parent].is_placeholder) == 2
 }

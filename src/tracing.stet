@@ -312,6 +312,10 @@ fn of_sex(family: Family, take reached: Reached, sex: Sex?) -> Reached {
 }
 
 fn spouses(family: Family, from: Id) -> Reached {
+  claim every to: Id, standard: Standard {
+    reaches(result, to, standard) == family.are_married(from, to)
+  }
+
   Map.of(
     family.spouses_of(from),
     id => (id, Route { hops: [:marriage(min(from, id), max(from, id))] }),
@@ -320,6 +324,8 @@ fn spouses(family: Family, from: Id) -> Reached {
 
 // A step tie could be one by birth, through a parent who's unknown.
 fn birth_doubt(family: Family, child: Id) -> Route {
+  claim (result.doubt is none) == truth.knows_both_parents(family, child)
+
   if family.has_both_parents(child) { Route {} } else { Route { doubt: :step_or_birth(child) } }
 }
 
@@ -331,10 +337,20 @@ fn step_doubt(family: Family, child: Id, stepparent: Id) -> Route {
 }
 
 fn stepparents(family: Family, from: Id) -> Reached {
+  claim every to: Id, standard: Standard {
+    reaches(result, to, standard) == truth.is_stepparent(family, from, to, standard)
+  }
+
   var reached: Reached = Map()
-  for id, route in make_moves(family, start_at(from), [moves.by_blood(1, 0), :spouse]) {
+  partners = advance(family, parents(family, from), :spouse)
+  for id, route in partners {
+    invariant every to: Id, standard: Standard {
+      reaches(reached, to, standard)
+        == (not _rest.has(to) and truth.is_stepparent(family, from, to, standard))
+    }
+
     if not family.parents_of(from).has(id) {
-      reached[id] = route.then(step_doubt(family, from, id))
+      offer(edit reached, id, route.then(step_doubt(family, from, id)))
     }
   }
 
@@ -342,10 +358,20 @@ fn stepparents(family: Family, from: Id) -> Reached {
 }
 
 fn stepchildren(family: Family, from: Id) -> Reached {
+  claim every to: Id, standard: Standard {
+    reaches(result, to, standard) == truth.is_stepparent(family, to, from, standard)
+  }
+
   var reached: Reached = Map()
-  for id, route in make_moves(family, start_at(from), [:spouse, moves.by_blood(0, 1)]) {
+  theirs = children(family, spouses(family, from))
+  for id, route in theirs {
+    invariant every to: Id, standard: Standard {
+      reaches(reached, to, standard)
+        == (not _rest.has(to) and truth.is_stepparent(family, to, from, standard))
+    }
+
     if not family.parents_of(id).has(from) {
-      reached[id] = route.then(step_doubt(family, id, from))
+      offer(edit reached, id, route.then(step_doubt(family, id, from)))
     }
   }
 
@@ -353,17 +379,69 @@ fn stepchildren(family: Family, from: Id) -> Reached {
 }
 
 fn stepsiblings(family: Family, from: Id) -> Reached {
+  claim every to: Id, standard: Standard {
+    reaches(result, to, standard) == truth.is_stepsibling(family, from, to, standard)
+  }
+
   var reached: Reached = Map()
-  for id, route in make_moves(family, start_at(from), [:stepparent, moves.by_blood(0, 1)]) {
-    if family.bond(from, id) is none { reached[id] = route.then(birth_doubt(family, id)) }
+  theirs = children(family, stepparents(family, from))
+  for id, route in theirs {
+    invariant every to: Id, standard: Standard {
+      reaches(reached, to, standard)
+        == (not _rest.has(to) and truth.is_stepsibling(family, from, to, standard))
+    }
+
+    if family.bond(from, id) is none {
+      offer(edit reached, id, route.then(birth_doubt(family, id)))
+    }
   }
 
   reached
 }
 
+fn parents(family: Family, from: Id) -> Reached {
+  claim every to: Id, standard: Standard {
+    reaches(result, to, standard) == family.is_parent(to, from)
+  } by {
+    truth.one_generation(family, to, from, standard)
+  }
+
+  by_blood(family, from, Blood { up: 1, down: 0 }, _ => true)
+}
+
+fn children(family: Family, starts: Reached) -> Reached {
+  claim every to: Id, standard: Standard {
+    reaches(result, to, standard) == any from: Id {
+      reaches(starts, from, standard) and family.is_parent(from, to)
+    }
+  }
+
+  prove every from: Id, to: Id, standard: Standard {
+    truth.is_move(family, from, to, moves.by_blood(0, 1), standard) == family.is_parent(from, to)
+  } by {
+    truth.one_generation(family, from, to, standard)
+  }
+
+  advance(family, starts, moves.by_blood(0, 1))
+}
+
 fn advance(family: Family, starts: Reached, move: Move) -> Reached {
+  claim every to: Id, standard: Standard {
+    reaches(result, to, standard) == any start: Id {
+      reaches(starts, start, standard) and truth.is_move(family, start, to, move, standard)
+    }
+  }
+
   var reached: Reached = Map()
   for from, so_far in starts {
+    invariant every to: Id, standard: Standard {
+      reaches(reached, to, standard) == any start: Id {
+        reaches(starts, start, standard)
+          and not _rest.has(start)
+          and truth.is_move(family, start, to, move, standard)
+      }
+    }
+
     found = match move {
       // Without skipping those already proved, a cousin's cousin takes minutes in a large family.
       :blood(blood) => by_blood(family, from, blood, id => not is_proved(reached, id))

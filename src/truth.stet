@@ -1,6 +1,7 @@
 // Defines when an answer is true of two people. Nothing here runs: tracing is proved against it.
 import ./family { Family, Id, Sex }
 import ./kinship { Kinship, Lane, Link, is_link }
+import ./moves { Move }
 import ./terms { Blood }
 
 // What's `sure` is proved by the records. What's `possible` runs along recorded lines too, but may
@@ -76,4 +77,70 @@ pub spec fn has_two_links(
 pub spec fn is_blood(family: Family, from: Id, to: Id, blood: Blood, standard: Standard) -> Bool {
   has_link_on_side(family, from, to, blood, standard)
     and (not blood.is_double or has_two_links(family, from, to, blood, standard))
+}
+
+// A parent's spouse could be the other birth parent, unless all three are identified.
+pub spec fn is_stepparent(family: Family, child: Id, to: Id, standard: Standard) -> Bool {
+  (any parent: Id {
+    family.is_parent(parent, child) and family.are_married(parent, to)
+  })
+    and not family.is_parent(to, child)
+    and (standard is :possible or (knows_both_parents(family, child) and is_identified(family, to)))
+}
+
+pub spec fn is_stepsibling(family: Family, from: Id, to: Id, standard: Standard) -> Bool {
+  (any parent: Id {
+    is_stepparent(family, from, parent, standard) and family.is_parent(parent, to)
+  })
+    and not (any parent: Id {
+      family.is_parent(parent, from) and family.is_parent(parent, to)
+    })
+    and (standard is :possible or knows_both_parents(family, to))
+}
+
+spec fn is_identified(family: Family, id: Id) -> Bool {
+  family.people.get(id) is some(person) and not person.is_placeholder
+}
+
+pub spec fn knows_both_parents(family: Family, id: Id) -> Bool {
+  family.people.get(id) is some(person)
+    and person.parents is [a, b]
+    and is_identified(family, a)
+    and is_identified(family, b)
+}
+
+pub spec fn is_move(family: Family, from: Id, to: Id, move: Move, standard: Standard) -> Bool {
+  opaque
+  match move {
+    :blood(blood) => is_blood(family, from, to, blood, standard)
+    :spouse => family.are_married(from, to)
+    :stepparent => is_stepparent(family, from, to, standard)
+    :stepchild => is_stepparent(family, to, from, standard)
+    :stepsibling => is_stepsibling(family, from, to, standard)
+  }
+}
+
+// A link of one generation is a recorded birth.
+pub proof fn one_generation(family: Family, parent: Id, child: Id, standard: Standard) {
+  claim is_blood(family, child, parent, Blood { up: 1, down: 0 }, standard)
+    == family.is_parent(parent, child)
+  claim is_blood(family, parent, child, Blood { up: 0, down: 1 }, standard)
+    == family.is_parent(parent, child)
+
+  if family.is_parent(parent, child) {
+    up = Link {
+      near: [child, parent],
+      far: [parent],
+      kinship: Kinship { up: 1, down: 0, bond: :same_person },
+    }
+
+    down = Link {
+      near: [parent],
+      far: [child, parent],
+      kinship: Kinship { up: 0, down: 1, bond: :same_person },
+    }
+
+    prove is_link(family, up, child, parent, :anywhere)
+    prove is_link(family, down, parent, child, :anywhere)
+  }
 }
