@@ -302,10 +302,22 @@ fn sex_doubt(family: Family, id: Id, sex: Sex?) -> Route? {
 }
 
 fn of_sex(family: Family, take reached: Reached, sex: Sex?) -> Reached {
+  claim every to: Id, standard: Standard {
+    reaches(result, to, standard)
+      == (reaches(reached, to, standard) and truth.has_sex(family, to, sex, standard))
+  }
+
   if sex is none { return reached }
   var kept: Reached = Map()
   for id, route in reached {
-    kept[id] = route.then(sex_doubt(family, id, sex) else continue)
+    invariant every to: Id, standard: Standard {
+      reaches(kept, to, standard)
+        == (reaches(reached, to, standard)
+          and not _rest.has(to)
+          and truth.has_sex(family, to, sex, standard))
+    }
+
+    if sex_doubt(family, id, sex) is some(doubt) { offer(edit kept, id, route.then(doubt)) }
   }
 
   kept
@@ -457,17 +469,52 @@ fn advance(family: Family, starts: Reached, move: Move) -> Reached {
   reached
 }
 
-fn start_at(id: Id) -> Reached { Map.of_pairs([(id, Route {})]) }
+fn start_at(id: Id) -> Reached {
+  claim every to: Id, standard: Standard { reaches(result, to, standard) == (to == id) }
 
-fn make_moves(family: Family, take reached: Reached, sequence: [Move]) -> Reached {
-  for move in sequence { reached = advance(family, reached, move) }
+  Map.of_pairs([(id, Route {})])
+}
+
+fn make_moves(family: Family, starts: Reached, sequence: [Move]) -> Reached {
+  claim every to: Id, standard: Standard {
+    reaches(result, to, standard) == any start: Id {
+      reaches(starts, start, standard) and truth.are_moves(family, start, to, sequence, standard)
+    }
+  }
+
+  var reached = copy starts
+  for at, move in sequence {
+    invariant every to: Id, standard: Standard {
+      reaches(reached, to, standard) == any start: Id {
+        reaches(starts, start, standard)
+          and truth.are_moves(family, start, to, sequence[..at], standard)
+      }
+    }
+
+    reached = advance(family, reached, move)
+  }
+
   reached
 }
 
 fn follow_term(family: Family, starts: Reached, term: Term) -> Reached {
+  claim every to: Id, standard: Standard {
+    reaches(result, to, standard) == any start: Id {
+      reaches(starts, start, standard) and truth.is_term(family, start, to, term, standard)
+    }
+  }
+
   var reached: Reached = Map()
-  for meaning in moves.meanings(term.role) {
-    for id, route in make_moves(family, copy starts, meaning) { offer(edit reached, id, route) }
+  meanings = moves.meanings(term.role)
+  for at, meaning in meanings {
+    invariant every to: Id, standard: Standard {
+      reaches(reached, to, standard) == any start: Id {
+        reaches(starts, start, standard)
+          and any tried in meanings[..at] { truth.are_moves(family, start, to, tried, standard) }
+      }
+    }
+
+    offer_all(edit reached, Route {}, make_moves(family, starts, meaning))
   }
 
   of_sex(family, reached, term.sex)
@@ -478,16 +525,51 @@ pub data Stage { chain: Chain, reached: Reached }
 
 pub data Tracing { stages: List<Stage> = [], described: Reached = Map() }
 
+// Adds a stage for each term, up to the first that reaches nobody.
+fn follow_chain(family: Family, me: Id, chain: [Term], edit stages: List<Stage>) -> Reached {
+  proved require every stage in stages { ends_chain(family, me, stage.chain, stage.reached) }
+  claim every stage in stages { ends_chain(family, me, stage.chain, stage.reached) }
+  claim ends_chain(family, me, chain, result)
+
+  var reached = start_at(me)
+  for at, term in chain {
+    invariant ends_chain(family, me, chain[..at], reached)
+    invariant every stage in stages { ends_chain(family, me, stage.chain, stage.reached) }
+
+    reached = follow_term(family, reached, term)
+    prove ends_chain(family, me, chain[..at + 1], reached)
+    stages.push(Stage { chain: chain[..at + 1], reached })
+    if reached.is_empty() {
+      proof truth.stays_cold(family, me, chain, at + 1, :sure)
+      proof truth.stays_cold(family, me, chain, at + 1, :possible)
+      break
+    }
+  }
+
+  reached
+}
+
+spec fn ends_chain(family: Family, me: Id, chain: [Term], reached: Reached) -> Bool {
+  every to: Id, standard: Standard {
+    reaches(reached, to, standard) == truth.is_chain(family, me, to, chain, standard)
+  }
+}
+
+// It has everyone that the answer describes and nobody else, and so has each stage on the way.
+pub spec fn Tracing.is_of(self, family: Family, me: Id, answer: [Chain]) -> Bool {
+  (every to: Id, standard: Standard {
+    reaches(@described, to, standard) == truth.describes(family, me, to, answer, standard)
+  }) and every stage in @stages { ends_chain(family, me, stage.chain, stage.reached) }
+}
+
 pub fn follow(family: Family, me: Id, answer: [Chain]) -> Tracing {
+  claim result.is_of(family, me, answer)
+
   var tracing = Tracing {}
   for index, chain in answer {
-    var reached = start_at(me)
-    for at, term in chain {
-      reached = follow_term(family, reached, term)
-      tracing.stages.push(Stage { chain: chain[..at + 1], reached })
-      if reached.is_empty() { break }
-    }
+    invariant tracing.is_of(family, me, answer[..index])
 
+    reached = follow_chain(family, me, chain, edit tracing.stages)
     tracing.described = if index == 0 { reached } else { in_both(tracing.described, reached) }
   }
 
@@ -495,6 +577,11 @@ pub fn follow(family: Family, me: Id, answer: [Chain]) -> Tracing {
 }
 
 fn in_both(first: Reached, second: Reached) -> Reached {
+  claim every to: Id, standard: Standard {
+    reaches(result, to, standard)
+      == (reaches(first, to, standard) and reaches(second, to, standard))
+  }
+
   Map.of_pairs(first.filter_map((id, route) => (id, route.then(try second.get(id)))))
 }
 

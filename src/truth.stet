@@ -2,7 +2,7 @@
 import ./family { Family, Id, Sex }
 import ./kinship { Kinship, Lane, Link, is_link }
 import ./moves { Move }
-import ./terms { Blood }
+import ./terms { Blood, Chain, Term }
 
 // What's `sure` is proved by the records. What's `possible` runs along recorded lines too, but may
 // hang on a sex or a parent that they leave out.
@@ -117,6 +117,57 @@ pub spec fn is_move(family: Family, from: Id, to: Id, move: Move, standard: Stan
     :stepparent => is_stepparent(family, from, to, standard)
     :stepchild => is_stepparent(family, to, from, standard)
     :stepsibling => is_stepsibling(family, from, to, standard)
+  }
+}
+
+pub spec fn are_moves(
+  family: Family,
+  from: Id,
+  to: Id,
+  sequence: [Move],
+  standard: Standard,
+) -> Bool {
+  last = sequence.last() else return from == to
+  any between: Id {
+    are_moves(family, from, between, sequence[..sequence.size - 1], standard)
+      and is_move(family, between, to, last, standard)
+  }
+}
+
+// Tracing uses the same list of meanings, so that list is only tested.
+pub spec fn is_term(family: Family, from: Id, to: Id, term: Term, standard: Standard) -> Bool {
+  opaque
+  has_sex(family, to, term.sex, standard)
+    and any meaning in moves.meanings(term.role) { are_moves(family, from, to, meaning, standard) }
+}
+
+pub spec fn is_chain(family: Family, from: Id, to: Id, chain: [Term], standard: Standard) -> Bool {
+  last = chain.last() else return from == to
+  any between: Id {
+    is_chain(family, from, between, chain[..chain.size - 1], standard)
+      and is_term(family, between, to, last, standard)
+  }
+}
+
+pub spec fn describes(
+  family: Family,
+  me: Id,
+  them: Id,
+  answer: [Chain],
+  standard: Standard,
+) -> Bool {
+  opaque
+  answer.size > 0 and every chain in answer { is_chain(family, me, them, chain, standard) }
+}
+
+// A chain that has reached nobody never reaches anyone.
+pub proof fn stays_cold(family: Family, from: Id, chain: [Term], done: Int, standard: Standard) {
+  require 0 <= done <= chain.size
+  require every to: Id { not is_chain(family, from, to, chain[..done], standard) }
+  claim every to: Id { not is_chain(family, from, to, chain, standard) }
+
+  if done < chain.size {
+    stays_cold(family, from, chain[..chain.size - 1], done, standard)
   }
 }
 
