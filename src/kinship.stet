@@ -27,6 +27,11 @@ pub data Link { near: List<Id>, far: List<Id>, kinship: Kinship }
 pub fn Link.relative(self) -> Id { @far[0] }
 pub fn Link.tops(self) -> (Id, Id) { (@near[@near.size - 1], @far[@far.size - 1]) }
 
+// Lines that differ only below their tops make one way of being related.
+pub fn Link.is_same_way(self, other: Link) -> Bool {
+  @kinship == other.kinship and @tops() == other.tops()
+}
+
 pub fn Link.ancestors(self, family: Family) -> List<Id> {
   (a, b) = @tops()
   if a == b { [a] } else { family.shared_parents(a, b) }
@@ -41,11 +46,13 @@ fn Kinship.steps(self, generations: Size) -> Int {
 pub type Lane =
   | anywhere
   | through(child: Id, parent: Id)  // It can't go to this child's other parent.
+  | along(births: List<(Id, Id)>)   // Each is a child and a parent.
 
 pub fn Lane.allows(self, child: Id, parent: Id) -> Bool {
   match self {
     :anywhere => true
     :through(from, to) => child != from or parent == to
+    :along(births) => births.has((child, parent))
   }
 }
 

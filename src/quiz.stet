@@ -1,7 +1,9 @@
 // The rules of a round: what's accepted, and what earns a star.
 import ./family { Family }
+import ./kinship { Lane, Link }
 import ./legends { Finding }
 import ./questions { Question }
+import ./relatives
 import ./terms { Chain }
 import ./tracing { Tracing }
 
@@ -13,8 +15,8 @@ pub type Turn {
   pub readonly has_missed: Bool = false,
   pub readonly has_hint: Bool = false,
   pub readonly is_accepted: Bool = false,
-  // Positions in `question.ways`.
-  pub readonly ways_named: List<Size> = [],
+  // These needn't be among `question.ways`, which leaves some out.
+  pub readonly ways_named: List<Link> = [],
   pub readonly mark: Mark? = none,
 }
   claim if @mark == :unaided { @is_accepted and not @has_missed and not @has_hint }
@@ -41,9 +43,8 @@ pub fn Turn.answer(edit self, family: Family, answer: [Chain]) -> Tracing {
   match traced.verdict(@question.them) {
     :proved => {
       @is_accepted = true
-      route = traced.described[@question.them]
-      for index, way in @question.ways {
-        if route.follows(family, way) { @ways_named.push_unique(index) }
+      for lane in traced.lanes_to(@question.them, answer) {
+        add_ways(edit @ways_named, family, @question, lane)
       }
 
       if @question.task is not :name_two or @ways_named.size >= 2 { @finish() }
@@ -53,6 +54,13 @@ pub fn Turn.answer(edit self, family: Family, answer: [Chain]) -> Tracing {
   }
 
   traced
+}
+
+fn add_ways(edit named: List<Link>, family: Family, question: Question, lane: Lane) {
+  ways = relatives.ways_between(family, question.me, question.them, relatives.all_generations, lane)
+  for way in ways {
+    if not named.any(other => other.is_same_way(way)) { named.push(way) }
+  }
 }
 
 // With only three choices, a legend gets one try.

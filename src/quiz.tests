@@ -1,11 +1,13 @@
 import random
+import ./family { Id }
+import ./family_text
 import ./fixtures { harbour, id_of, tangle }
 import ./invent
+import ./model
 import ./phrase
-import ./relatives
+import ./terms { Noun }
 
-fn question_on(me: Str, them: Str) -> Question {
-  family = harbour()
+fn question_on(me: Str, them: Str, family: Family = harbour()) -> Question {
   (from, to) = (id_of(family, me), id_of(family, them))
   Question {
     chapter: :cousins,
@@ -15,14 +17,10 @@ fn question_on(me: Str, them: Str) -> Question {
   }
 }
 
-fn mark_after(question: Question, inputs: [Str]) -> Mark? {
+fn mark_after(question: Question, inputs: [Str], family: Family = harbour()) -> Mark? {
   var turn = Turn.new(question)
   for input in inputs {
-    if input == "help" {
-      turn.ask_for_help()
-    } else {
-      _ = turn.answer(harbour(), phrase.parse(input))
-    }
+    if input == "help" { turn.ask_for_help() } else { _ = turn.answer(family, phrase.parse(input)) }
   }
 
   turn.mark
@@ -77,4 +75,122 @@ test "the same way twice, or a detour, is accepted but isn't a second way" {
   expect mark_after(question, ["father's brother's daughter", again]) is none
   expect mark_after(question, [again, "double cousin"]) == :unaided
   expect mark_after(question, [again, "help", "help"]) == :helped
+}
+
+test "any two of three ways earn the star, though the explanation lists only two" {
+  // Three of Me's grandparents each have a sibling who's a grandparent of Her.
+  family = family_text.parse("""
+    A: Al (m), Abe (m)
+    B: Bea (f), Bess (f)
+    C: Cy (m), Cal (m)
+    Al + Bea: Dad (m)
+    Cy: Mum (f)
+    Abe + Bess: Pa (m)
+    Cal: Ma (f)
+    Dad + Mum: Me
+    Pa + Ma: Her (f)
+    """)
+  ways: [Str] = [
+    "father's father's brother's son's daughter",
+    "father's mother's sister's son's daughter",
+    "mother's father's brother's daughter's daughter",
+  ]
+  (one, other) = (each(ways), each(ways))
+  question = Question { ..question_on("Me", "Her", family), task: :name_two }
+  expect mark_after(question, [one, other], family)
+    == if one == other { none } else { Mark.unaided }
+}
+
+test "two lines up to the same siblings are one way, and either line names it" {
+  // Me's parents are first cousins, through Al. Her is Al's niece, and Dad's half-sister.
+  family = family_text.parse("""
+    Top: Al (m), Bea (f)
+    Al: Cleo (f), Dot (f)
+    Cleo + Ed (m): Dad (m)
+    Dot: Mum (f)
+    Dad + Mum: Me
+    Bea + Ed: Her (f)
+    """)
+  question = Question { ..question_on("Me", "Her", family), task: :name_two }
+  (by_dad, by_mum) =
+    ("father's grandfather's sister's daughter", "mother's grandfather's sister's daughter")
+  expect mark_after(question, ["aunt", each(by_dad, by_mum)], family) == :unaided
+  expect mark_after(question, [by_dad, by_mum], family) is none
+}
+
+test "pieces of two joined chains don't add up to a way that neither names" {
+  // Both chains go five generations up to Her, and they pass Ed at different points.
+  family = family_text.parse("""
+    Her (f): Al (m), Bo (m)
+    Bo: Di (f)
+    Al + Di: Ed (m)
+    Ed: Dad (m), Flo (f)
+    Flo: Mum (f)
+    Dad + Mum: Me
+    """)
+  question = Question { ..question_on("Me", "Her", family), task: :name_two }
+  typed =
+    "father's father's mother's father's mother and mother's mother's father's father's mother"
+  expect mark_after(question, [typed], family) is none
+  expect mark_after(question, [typed, "great-great-grandmother"], family) == :unaided
+}
+
+// Spells two lines out as parents and children, unless other people on the way fit those words too.
+fn spelled_out(family: Family, lines: model.Lines) -> Text? {
+  path = lines.ours + lines.theirs.reversed()[1..]
+  var words = List<Text>(), ends: List<Id> = [path[0]]
+  for at in 1..path.size {
+    (is_up, sex) = (at < lines.ours.size, family.sex(path[at]))
+    words.push(if is_up { Noun.parent.word(sex) } else { Noun.child.word(sex) })
+    ends = ends.flat_map(id => {
+      next = if is_up { family.parents_of(id) } else { family.children_of(id) }
+      next.filter(other => sex is none or family.sex(other) == sex)
+    })
+  }
+
+  if ends.count(id => id == lines.theirs[0]) == 1 { words.join("'s ") } else { none }
+}
+
+test "two chains earn the star just when the model takes them for different ways" (seed: u32) {
+  var rng = random.new(seed)
+  family = tangle(seed, 10)
+  me = 9
+  for them in 0..me {
+    spelled = model.lines_between(family.people, me, them).filter_map(lines => {
+      (try spelled_out(family, lines), lines.relationship(family.people))
+    })
+
+    tried = rng.sample(spelled, min(spelled.size, 4))
+    for (one, first_way) in tried {
+      question = Question { ..question_on("P{me}", "P{them}", family), task: :name_two }
+      for (other, second_way) in tried {
+        expected: Mark? = if first_way == second_way { none } else { :unaided }
+        expect mark_after(question, [one, other], family) == expected
+        expect mark_after(question, ["{one} and {other}"], family) == expected
+      }
+    }
+  }
+}
+
+test "a term names one way that it's true of, and its double names two" (seed: u32) {
+  family = tangle(seed, 10)
+  me = 9
+  for them in 0..me {
+    truths = model.relationships(family.people, me, them)
+    for way in relatives.ways_between(family, me, them, 6) {
+      question = Question { ..question_on("P{me}", "P{them}", family), task: :name_two }
+      term = terms.term_for(way.kinship, none)
+      var turn = Turn.new(question)
+      _ = turn.answer(family, [[term]])
+      expect turn.ways_named.map(named => (named.kinship.up, named.kinship.down))
+        == [(way.kinship.up, way.kinship.down)]
+      alike = truths.count(other => {
+        (other.up, other.down, other.bond) == (way.kinship.up, way.kinship.down, way.kinship.bond)
+      })
+
+      if alike >= 2 {
+        expect mark_after(question, ["double {term}"], family) == :unaided
+      }
+    }
+  }
 }

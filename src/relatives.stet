@@ -163,25 +163,42 @@ pub fn with_kinship(
   links
 }
 
-// The same kinship again through another pair of siblings, as double cousins have.
-pub fn twin_of(family: Family, link: Link) -> Link? {
-  find_link(family, link.near[0], link.relative(), link.kinship, besides: link.tops())
+// The person, their parents, their grandparents and so on, until there are no more.
+fn ancestry(family: Family, person: Id, generations: Size, lane: Lane) -> List<Set<Id>> {
+  var levels = List<Set<Id>>(), level = Set.of([person])
+  while levels.size <= generations and not level.is_empty() {
+    levels.push(level)
+    level = parents(family, level, lane)
+  }
+
+  levels
 }
 
+// A link of this kinship, and another through a second pair of siblings, as double cousins have.
+fn at_most_two(family: Family, from: Id, to: Id, kinship: Kinship, lane: Lane) -> List<Link> {
+  link = find_link(family, from, to, kinship, lane) else return []
+  twin = find_link(family, from, to, kinship, lane, besides: link.tops()) else return [link]
+  [link, twin]
+}
+
+pub const all_generations: Size = 1 << 56
+
 // The ways that two people are related through ancestors at most `generations` above them, closest
-// first. A kinship is listed twice if it has a twin.
-pub fn ways_between(family: Family, from: Id, to: Id, generations: Size) -> List<Link> {
-  ours = List.filled_by(generations + 1, up => ancestors(family, from, up))
-  theirs = List.filled_by(generations + 1, down => ancestors(family, to, down))
+// first. No kinship is listed more than twice.
+pub fn ways_between(
+  family: Family,
+  from: Id,
+  to: Id,
+  generations: Size,
+  lane: Lane = :anywhere,
+) -> List<Link> {
+  ours = ancestry(family, from, generations, lane)
+  theirs = ancestry(family, to, generations, lane)
   var ways = List<Link>()
-  for up in 0..=generations {
-    for down in 0..=generations {
+  for up in 0..ours.size {
+    for down in 0..theirs.size {
       if not ours[up].has_any(theirs[down]) { continue }
-      for kinship in kinships(up, down) {
-        link = find_link(family, from, to, kinship) else continue
-        ways.push(link)
-        if twin_of(family, link) is some(twin) { ways.push(twin) }
-      }
+      for kinship in kinships(up, down) { ways += at_most_two(family, from, to, kinship, lane) }
     }
   }
 

@@ -87,17 +87,8 @@ pub fn hops_of(family: Family, link: Link, lane: Lane = :anywhere) -> List<Hop> 
   hops
 }
 
-pub fn Route.follows(self, family: Family, link: Link) -> Bool {
-  (ours, theirs) = link.tops()
-  lines = [link.near, link.far]
-  if not lines.all(line => every at in 1..line.size { @hops.has(:birth(line[at - 1], line[at])) }) {
-    return false
-  }
-
-  // A chain such as "grandmother's son" passes through just one of the two ancestors.
-  ours == theirs or link.ancestors(family).any(ancestor => {
-    @hops.has(:birth(ours, ancestor)) and @hops.has(:birth(theirs, ancestor))
-  })
+fn Route.lane(self) -> Lane {
+  :along(@hops.filter_map(hop => if hop is :birth(child, parent) { (child, parent) } else { none }))
 }
 
 type Fit = yes | perhaps | no
@@ -590,6 +581,16 @@ pub type Verdict = proved | doubtful(Doubt) | not_shown
 pub fn Tracing.verdict(self, id: Id) -> Verdict {
   route = @described.get(id) else return :not_shown
   if route.doubt is some(doubt) { :doubtful(doubt) } else { :proved }
+}
+
+// The births that each chain of the answer went by to reach someone. They're kept apart, since
+// pieces of two chains could add up to a way that neither of them names.
+pub fn Tracing.lanes_to(self, id: Id, answer: [Chain]) -> List<Lane> {
+  @stages.filter_map(stage => if answer.has(stage.chain) {
+    stage.reached.get(id)?.lane()
+  } else {
+    none
+  })
 }
 
 // The people described or, if there are none, the last ones reached before the trail went cold.

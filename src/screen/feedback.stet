@@ -54,11 +54,13 @@ fn verdict(narrator: Narrator, turn: Turn, lit: Lit) {
 }
 
 fn ask_for_more(narrator: Narrator, turn: Turn) {
-  index = turn.ways_named.first()
+  way = turn.ways_named.first()
     else return ui.text("Now name two lines that go straight up to a shared ancestor, and down.")
-  way = turn.question.ways[index]
   headed("{capitalized(narrator.term(way))}:", palette.strong, narrator.counts(way))
-  has_twin = turn.question.ways.count(other => narrator.term(other) == narrator.term(way)) > 1
+  has_twin = turn.question.ways.any(other => {
+    not other.is_same_way(way) and narrator.term(other) == narrator.term(way)
+  })
+
   advice = if has_twin {
     "It has the same term, so spell it out as a chain."
   } else {

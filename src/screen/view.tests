@@ -95,6 +95,27 @@ fn Player.skip_to(edit self, chapter: Chapter) {
   while @screen.app.turn().question.chapter != chapter { _ = @press("\t\t\r") }
 }
 
+test "after one way of two, the quiz says which it was, and how to name the other" {
+  (text, typed, told, advice) = each(
+    (
+      "Al + Bea: Cleo, Dot\nEd + Cleo: Fay\nEd + Dot: Gwen",
+      "half sibling",
+      "Half-sibling: It's 1 generation up to Ed,",
+      "Can you name it?",
+    ),
+    (
+      "Al: Cleo, Dot\nBo: Ed, Fred\nEd + Cleo: Fay\nFred + Dot: Gwen",
+      "cousin",
+      "First cousin: It's 2 generations up to",
+      "It has the same term",
+    ),
+  )
+  var player = Player.new(App.new(family_text.parse(text), 1))
+  player.skip_to(:two_ways)
+  screen = player.press("{typed}\r")
+  expect screen.contains(told) and screen.contains("There's another way. {advice}")
+}
+
 test "one key settles a legend, and just one of the three is right" {
   seed = each(0..4)
   earned = Finding.all.map(finding => {
