@@ -23,6 +23,7 @@ pub fn kinships(up: Size, down: Size) -> List<Kinship> {
 // The evidence for a kinship: a line from each person up through a parent, a grandparent and so on.
 // The lines end at two siblings, or meet if one person is the other's ancestor.
 pub data Link { near: List<Id>, far: List<Id>, kinship: Kinship }
+  where near.size > 0 and far.size > 0
 
 pub fn Link.relative(self) -> Id { @far[0] }
 pub fn Link.tops(self) -> (Id, Id) { (@near[@near.size - 1], @far[@far.size - 1]) }

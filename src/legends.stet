@@ -3,6 +3,7 @@ import ./family { Family, Id }
 import ./kinship { Link }
 import ./terms { Blood, Term }
 import ./tracing
+import ./truth
 
 pub table Finding | key: Char | label: Str {
   confirmed       | 'y'       | "the tree proves it"
@@ -10,7 +11,23 @@ pub table Finding | key: Char | label: Str {
   open            | 'c'       | "can't tell"
 }
 
+pub spec fn Finding.is_right(self, family: Family, me: Id, them: Id, term: Term) -> Bool {
+  is_sure = truth.is_term(family, me, them, term, :sure)
+  is_possible = truth.is_term(family, me, them, term, :possible)
+  match self {
+    :confirmed => is_sure
+    :open => is_possible and not is_sure
+    :mistaken => not is_possible
+  }
+}
+
 pub fn finding(family: Family, me: Id, them: Id, term: Term) -> Finding {
+  claim every choice: Finding {
+    (choice == result) == choice.is_right(family, me, them, term)
+  }
+
+  proof truth.one_term(family, me, them, term, :sure)
+  proof truth.one_term(family, me, them, term, :possible)
   match tracing.follow(family, me, [[term]]).verdict(them) {
     :proved => :confirmed
     :doubtful(_) => :open

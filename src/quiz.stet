@@ -1,11 +1,12 @@
 // The rules of a round: what's accepted, and what earns a star.
-import ./family { Family }
-import ./kinship { Lane, Link }
+import ./family { Family, Id }
+import ./kinship { Lane, Link, is_link }
 import ./legends { Finding }
 import ./questions { Question }
 import ./relatives
 import ./terms { Chain }
 import ./tracing { Tracing }
+import ./truth
 
 pub type Mark = unaided | helped | missed
 
@@ -21,32 +22,77 @@ pub type Turn {
 }
   claim if @mark == :unaided { @is_accepted and not @has_missed and not @has_hint }
   claim if @mark is some(mark) { (mark is :missed) == not @is_accepted }
+  // A star for two ways takes two different ones.
+  claim if @mark == :unaided and @question.task is :name_two { @ways_named.size >= 2 }
+  claim are_different(@ways_named)
+  claim every method { @question == old @question }
   // A miss or a hint is never forgotten.
   claim every method {
     (@has_missed or not old @has_missed) and (@has_hint or not old @has_hint)
   }
 
-pub fn Turn.new(take question: Question) -> Turn { Turn { question } }
+spec fn are_different(ways: [Link]) -> Bool {
+  every later in 0..ways.size {
+    every earlier in 0..later {
+      ways[earlier].kinship != ways[later].kinship or ways[earlier].tops() != ways[later].tops()
+    }
+  }
+}
+
+pub fn Turn.new(take question: Question) -> Turn {
+  claim result.question == question and result.mark is none and result.ways_named.is_empty()
+  claim not (result.has_missed or result.has_hint or result.is_accepted)
+
+  Turn { question }
+}
 
 pub fn Turn.answer(edit self, family: Family, answer: [Chain]) -> Tracing {
   require @mark is none
 
-  // An answer is accepted just when the tracing that's shown proves it.
-  claim @is_accepted
-    == (old @is_accepted
-      or (result.described.get(@question.them) is some(found) and found.doubt is none))
+  spec me = old @question.me
+  spec them = old @question.them
+  spec is_true = truth.describes(family, me, them, answer, :sure)
+
+  // The tracing is of this answer, from the person who's asked.
+  claim result.is_of(family, me, answer)
+
+  // An answer is accepted just when it's true, which is when the tracing that's shown proves it.
+  claim @is_accepted == (old @is_accepted or is_true)
+  claim is_true == (result.described.get(them) is some(found) and found.doubt is none)
 
   // One that might be true is never held against the learner.
-  claim @has_missed == (old @has_missed or not result.described.has(@question.them))
+  claim @has_missed == (old @has_missed or not truth.describes(family, me, them, answer, :possible))
+  claim @has_hint == old @has_hint
+
+  // A true answer ends the question once enough ways are named, and earns a star if it's unaided.
+  claim (@mark is not none)
+    == (is_true and (@question.task is not :name_two or @ways_named.size >= 2))
+  claim if @mark is not none and not old @has_missed and not @has_hint { @mark == :unaided }
+
+  // A way is only counted if it's real and lies along a true answer's trail. Each of those is
+  // counted, until there are two.
+  claim (old @ways_named).is_prefix_of(@ways_named)
+  claim every way in @ways_named {
+    (old @ways_named).has(way)
+      or (is_true
+        and any lane in result.lanes_to(them, answer) { is_link(family, way, me, them, lane) })
+  }
+
+  claim every lane in result.lanes_to(them, answer) {
+    if is_true { has_counted(@ways_named, family, me, them, lane) }
+  }
 
   traced = tracing.follow(family, @question.me, answer)
   match traced.verdict(@question.them) {
     :proved => {
       @is_accepted = true
-      for lane in traced.lanes_to(@question.them, answer) {
-        add_ways(edit @ways_named, family, @question, lane)
-      }
-
+      add_ways(
+        edit @ways_named,
+        family,
+        @question.me,
+        @question.them,
+        traced.lanes_to(@question.them, answer),
+      )
       if @question.task is not :name_two or @ways_named.size >= 2 { @finish() }
     }
     :doubtful(_) => {}
@@ -56,16 +102,62 @@ pub fn Turn.answer(edit self, family: Family, answer: [Chain]) -> Tracing {
   traced
 }
 
-fn add_ways(edit named: List<Link>, family: Family, question: Question, lane: Lane) {
-  ways = relatives.ways_between(family, question.me, question.them, relatives.all_generations, lane)
-  for way in ways {
-    if not named.any(other => other.is_same_way(way)) { named.push(way) }
+spec fn has_counted(named: [Link], family: Family, me: Id, them: Id, lane: Lane) -> Bool {
+  named.size >= 2 or every link: Link {
+    if is_link(family, link, me, them, lane) {
+      any way in named { way.is_same_way(link) }
+    }
+  }
+}
+
+fn add_ways(edit named: List<Link>, family: Family, me: Id, them: Id, lanes: [Lane]) {
+  proved require are_different(named)
+  claim are_different(named) and (old named).is_prefix_of(named)
+  claim every way in named {
+    (old named).has(way) or any lane in lanes { is_link(family, way, me, them, lane) }
+  }
+
+  claim every lane in lanes { has_counted(named, family, me, them, lane) }
+
+  for at, lane in lanes {
+    invariant are_different(named) and (old named).is_prefix_of(named)
+    invariant every way in named {
+      (old named).has(way) or any tried in lanes { is_link(family, way, me, them, tried) }
+    }
+
+    invariant every tried in lanes[..at] { has_counted(named, family, me, them, tried) }
+
+    add_new(edit named, relatives.ways_between(family, me, them, relatives.all_generations, lane))
+  }
+}
+
+fn add_new(edit named: List<Link>, ways: [Link]) {
+  proved require are_different(named)
+  claim are_different(named) and (old named).is_prefix_of(named)
+  claim every way in named { (old named).has(way) or ways.has(way) }
+  claim every way in ways {
+    any other in named { other.is_same_way(way) }
+  }
+
+  for at, next in ways {
+    invariant are_different(named) and (old named).is_prefix_of(named)
+    invariant every way in named { (old named).has(way) or ways.has(way) }
+    invariant every way in ways[..at] {
+      any other in named { other.is_same_way(way) }
+    }
+
+    if not named.any(other => other.is_same_way(next)) { named.push(next) }
   }
 }
 
 // With only three choices, a legend gets one try.
 pub fn Turn.judge(edit self, family: Family, chosen: Finding) {
   require @mark is none
+
+  claim @question.task is :judge(_, term)
+    and @is_accepted == chosen.is_right(family, @question.me, @question.them, term)
+  claim @mark is not none and @has_hint == old @has_hint and @has_missed == old @has_missed
+  claim if @is_accepted and not @has_missed and not @has_hint { @mark == :unaided }
 
   :judge(_, said) = @question.task else panic("only a legend is judged")
   @is_accepted = chosen == legends.finding(family, @question.me, @question.them, said)
@@ -76,12 +168,17 @@ pub fn Turn.judge(edit self, family: Family, chosen: Finding) {
 pub fn Turn.ask_for_help(edit self) {
   require @mark is none
 
-  claim @has_hint
+  claim @has_hint and (@mark is not none) == old @has_hint
+  claim @is_accepted == old @is_accepted
+    and @has_missed == old @has_missed
+    and @ways_named == old @ways_named
 
   if @has_hint { @finish() } else { @has_hint = true }
 }
 
 fn Turn.finish(edit self) {
+  proved require @question.task is not :name_two or @ways_named.size >= 2 or @has_hint
+
   @mark = if not @is_accepted {
     :missed
   } else if @has_missed or @has_hint {

@@ -136,9 +136,7 @@ pub fn with_kinship(
   is_wanted: fn(Id) -> Bool,
 ) -> List<Link> {
   claim every link in result {
-    link.kinship == kinship
-      and link.far.size > 0
-      and is_link(family, link, from, link.relative(), lane)
+    link.kinship == kinship and is_link(family, link, from, link.relative(), lane)
   }
 
   claim every link: Link, to: Id {

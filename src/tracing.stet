@@ -116,9 +116,7 @@ fn route_along(family: Family, link: Link, said: Bond?, lane: Lane = :anywhere) 
 
 // A route to the far end of each link.
 fn along_links(family: Family, links: [Link], blood: Blood, lane: Lane) -> Reached {
-  proved require every link in links {
-    link.far.size > 0 and truth.fits(link.kinship, blood, :possible)
-  }
+  proved require every link in links { truth.fits(link.kinship, blood, :possible) }
 
   claim every to: Id, standard: Standard {
     reaches(result, to, standard) == any link in links {

@@ -160,6 +160,12 @@ pub spec fn describes(
   answer.size > 0 and every chain in answer { is_chain(family, me, them, chain, standard) }
 }
 
+pub proof fn one_term(family: Family, me: Id, them: Id, term: Term, standard: Standard) {
+  claim describes(family, me, them, [[term]], standard) == is_term(family, me, them, term, standard)
+
+  prove is_chain(family, me, me, [], standard)
+}
+
 // A chain that has reached nobody never reaches anyone.
 pub proof fn stays_cold(family: Family, from: Id, chain: [Term], done: Int, standard: Standard) {
   require 0 <= done <= chain.size
