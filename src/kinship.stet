@@ -59,6 +59,11 @@ pub fn Lane.allows(self, child: Id, parent: Id) -> Bool {
 
 // Whether the tops of two lines are one person, or can both go on to the same parent.
 fn Lane.connects(self, family: Family, a: Id, b: Id) -> Bool {
+  require a < family.people.size and b < family.people.size
+
+  claim never panics
+  claim if self is :anywhere { result == (family.bond(a, b) is not none) }
+
   a == b or family.parents_of(a).any(parent => {
     family.parents_of(b).has(parent) and @allows(a, parent) and @allows(b, parent)
   })
