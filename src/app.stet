@@ -7,6 +7,7 @@ import ./phrase { Answer }
 import ./questions
 import ./quiz { Quiz, Turn }
 import ./tracing { Tracing }
+import ./truth
 
 pub type Origin =
   | typing
@@ -29,6 +30,12 @@ pub type App {
   pub readonly lit: Lit? = none,
   pub readonly advice: Text? = none,
 }
+  // What's lit is never left over from another answer, question or family.
+  claim if @lit is some(lit) { is_current(lit, @family, @quiz) }
+
+spec fn is_current(lit: Lit, family: Family, quiz: Quiz) -> Bool {
+  quiz.turns.get(quiz.at) is some(turn) and lit.tracing.is_of(family, turn.question.me, lit.answer)
+}
 
 pub data NothingToAsk {}
 
@@ -48,6 +55,7 @@ pub fn App.new(take loaded: Family?, seed: Int) -> App {
 pub fn App.turn(self) -> read Turn { @quiz.turn() }
 
 pub fn App.play_again(edit self) {
+  @clear()
   if @is_invented { @family = Frozen.of(invent.new_family(edit @rng)) }
   @quiz = Quiz.new(questions.choose(@family, edit @rng))
 }
@@ -89,6 +97,8 @@ fn App.trace_answer(edit self, answer: Answer, origin: Origin) {
 
 // A chain that grows carries on from where it had got to.
 fn App.light(edit self, take next: Lit) {
+  proved require is_current(next, @family, @quiz)
+
   if @lit is some(last)
       and last.origin is :typing
       and last.tracing.stages.size < next.tracing.stages.size {
@@ -103,6 +113,19 @@ pub fn App.animate(edit self) {
 }
 
 pub fn App.enter(edit self) {
+  // The whole of what was typed is lit, and is judged if the question is open.
+  spec before = old @turn()
+  claim if not (old @typed).is_blank() and phrase.parse(old @typed) returns said {
+    @lit?.answer == said
+      and @turn().is_accepted
+        == (before.is_accepted
+          or (before.mark is none
+            and truth.describes(@family, before.question.me, before.question.them, said, :sure)))
+  }
+
+  // What can't be read costs nothing.
+  claim if phrase.parse(old @typed) fails _ { @quiz.turns == old @quiz.turns }
+
   is_open = @turn().mark is none
   if @typed.is_blank() {
     if not is_open {

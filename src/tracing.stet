@@ -546,6 +546,7 @@ spec fn ends_chain(family: Family, me: Id, chain: [Term], reached: Reached) -> B
 
 // It has everyone that the answer describes and nobody else, and so has each stage on the way.
 pub spec fn Tracing.is_of(self, family: Family, me: Id, answer: [Chain]) -> Bool {
+  opaque
   (every to: Id, standard: Standard {
     reaches(@described, to, standard) == truth.describes(family, me, to, answer, standard)
   }) and every stage in @stages { ends_chain(family, me, stage.chain, stage.reached) }
