@@ -1,5 +1,5 @@
-// The spec's three rules, in terms of recorded parents alone. Tracing is proved against truth.stet,
-// so these catch a mistake that the code shares with those definitions.
+// What the quiz promises a learner. The spec's three rules are put in terms of recorded parents
+// alone, so they catch a mistake that tracing shares with its definitions in truth.stet.
 import ./family { Bond, Family, Id }
 import ./kinship { Kinship, Lane, Link, is_link }
 import ./terms { Blood, Term }
@@ -101,6 +101,20 @@ pub proof fn a_missing_parent_proves_nothing(family: Family, me: Id, them: Id, b
   by_birth(family, me, them, blood, :sure)
   prove me < family.people.size and them < family.people.size
   prove family.bond(me, them) == :half or family.bond(me, them) == :full
+}
+
+// The term that the quiz gives for a way is one that it accepts.
+pub proof fn its_own_answer_is_accepted(family: Family, me: Id, them: Id, way: Link) {
+  require is_link(family, way, me, them, :anywhere)
+
+  spec term = terms.term_for(way.kinship, family.sex(them))
+  claim truth.describes(family, me, them, [[term]], :sure)
+
+  if term.role is :blood(blood) {
+    by_birth(family, me, them, blood, :sure)
+    truth.one_term(family, me, them, Term { role: term.role }, :sure)
+    truth.one_term(family, me, them, term, :sure)
+  }
 }
 
 // A blood term covers whoever is born to it. For siblings and cousins, it covers nobody else.

@@ -1,7 +1,7 @@
 // Chooses the pairs of people to ask about, from the easiest to the hardest.
 import random
 import ./family { Bond, Family, Id }
-import ./kinship { Kinship, Link }
+import ./kinship { Kinship, Link, is_link }
 import ./legends { Finding }
 import ./relatives
 import ./terms { Term }
@@ -20,6 +20,15 @@ pub type Task = name_one | name_two | judge(source: Text, said: Term)
 pub data Question { chapter: Chapter, me: Id, them: Id, ways: List<Link>, task: Task = :name_one }
   where ways.size > 0
 
+spec fn Question.has_real_ways(self, family: Family) -> Bool {
+  opaque
+  every way in @ways { is_link(family, way, @me, @them, :anywhere) }
+}
+
+spec fn are_real(questions: [Question], family: Family) -> Bool {
+  every question in questions { question.has_real_ways(family) }
+}
+
 // How far back an explanation looks. Answers are followed however far they go.
 const explained_generations = 6
 
@@ -30,6 +39,8 @@ type Picker { rng: random.Rng, people: List<Id>, questions: List<Question> = [] 
 
 // A question that the family has no example for is left out.
 pub fn choose(family: Family, edit rng: random.Rng) -> List<Question> {
+  claim are_real(result, family)
+
   people = family.everyone().keys().filter(id => not family.people[id].is_placeholder)
   var picker = Picker { rng: random.new(rng.next()), people }
   picker.ask(family, :close_family, either_way(:same_person, [(2, 0), (3, 0)]))
@@ -77,11 +88,15 @@ fn identified_relatives(family: Family, me: Id, kinship: Kinship) -> List<Id> {
 }
 
 fn Picker.ask(edit self, family: Family, chapter: Chapter, take options: List<Kinship>) {
+  claim if are_real(old @questions, family) { are_real(@questions, family) }
+
   if @find(family, chapter, options) is some(question) { @questions.push(question) }
 }
 
 // A tree that follows only one parent of each child has cousins too.
 fn Picker.ask_unless_half(edit self, family: Family, chapter: Chapter, counts: [(Size, Size)]) {
+  claim if are_real(old @questions, family) { are_real(@questions, family) }
+
   asked = @questions.size
   @ask(family, chapter, either_way(:full, counts))
   if @questions.size == asked { @ask(family, chapter, either_way(:uncertain, counts)) }
@@ -98,6 +113,8 @@ fn Picker.find(
   chapter: Chapter,
   take options: List<Kinship>,
 ) -> Question? {
+  claim if result is some(question) { question.has_real_ways(family) }
+
   @rng.shuffle(edit @people)
   var shortlist = List<Question>()
   for me in @people {
@@ -116,6 +133,8 @@ fn Picker.find(
 
 // There's one with each finding and one more, so that the last can't be found by elimination.
 fn Picker.tell_legends(edit self, family: Family) {
+  claim if are_real(old @questions, family) { are_real(@questions, family) }
+
   var findings: List<Finding> = [:confirmed, :mistaken, :open, Finding.all[@rng.below(3)]]
   @rng.shuffle(edit findings)
   sources = @rng.sample(legends.sources, findings.size)
@@ -123,6 +142,8 @@ fn Picker.tell_legends(edit self, family: Family) {
 }
 
 fn Picker.tell_legend(edit self, family: Family, source: Str, wanted: Finding) {
+  claim if are_real(old @questions, family) { are_real(@questions, family) }
+
   var subjects = with_any_bond([(1, 1), (2, 2)]) + either_way(:full, [(3, 2), (3, 3)])
   @rng.shuffle(edit subjects)
   for subject in subjects {
@@ -140,6 +161,8 @@ fn Picker.tell_legend(edit self, family: Family, source: Str, wanted: Finding) {
 const max_pairs_tried = 3000
 
 fn Picker.ask_two_ways(edit self, family: Family, counts: [(Size, Size)]) {
+  claim if are_real(old @questions, family) { are_real(@questions, family) }
+
   var options = with_any_bond(counts), tried = 0
   @rng.shuffle(edit options)
   @rng.shuffle(edit @people)

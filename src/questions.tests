@@ -1,5 +1,7 @@
 import ./family_text
+import ./fixtures { tangle }
 import ./invent
+import ./model
 import ./terms
 
 fn questions_on(text: Str) -> List<Question> {
@@ -38,4 +40,20 @@ test "an invented family has a legend with each finding" (seed: u32) {
   })
 
   expect findings.size == 4 and Set.of(findings).size == 3
+}
+
+test "a question is about two identified people, who have two ways if it asks for them" (
+  seed: u32,
+) {
+  var rng = random.new(seed)
+  family = tangle(seed, 12)
+  for question in choose(family, edit rng) {
+    expect question.me != question.them
+    expect not family.people[question.me].is_placeholder
+      and not family.people[question.them].is_placeholder
+    needed = if question.task is :name_two { 2 } else { 1 }
+    expect question.ways.size >= needed
+    expect model.relationships(family.people, question.me, question.them).size >= needed
+    expect question.ways.map(way => way.kinship.up + way.kinship.down).is_sorted()
+  }
 }
