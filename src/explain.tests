@@ -89,6 +89,20 @@ test "a relationship is explained by its counts and its parents" {
     .ends_with("A parent is unknown for Lena, so you and Lena could be half or full siblings.")
 }
 
+test "a removed cousin's count may be reversed, and an aunt's may not" {
+  expect account("Kit", "1C1R").1
+    == "That term goes up 3 generations and down 2 on another branch, or the reverse."
+  expect account("Kit", "aunt").1 == "That term goes up 2 generations and down 1 on another branch."
+}
+
+test "a doubt says whose record has the gap" {
+  family = harbour()
+  (lena, kit) = (id_of(family, "Lena"), id_of(family, "Kit"))
+  narrator = Narrator { family, me: kit }
+  expect narrator.doubt(:step_or_birth(lena)).starts_with("One of Lena's parents is unknown")
+  expect narrator.doubt(:unknown_sex(kit)).starts_with("Your sex isn't recorded.")
+}
+
 test "a long list is cut short" {
   expect listed(List.filled_by(8, n => "{n}"), "or") == "0, 1, 2, 3, 4 or 3 others"
 }

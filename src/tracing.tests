@@ -247,6 +247,44 @@ test "chains of any terms, joined by “and”, carry their doubts as the model 
   }
 }
 
+fn is_recorded(family: Family, hop: Hop) -> Bool {
+  match hop {
+    :birth(child, parent) => family.people[child].parents.has(parent)
+    :marriage(a, b) => a < b and family.spouses_of(a).has(b)
+  }
+}
+
+fn is_real_gap(people: [Person], doubt: Doubt) -> Bool {
+  match doubt {
+    :half_or_full(a, b) => people[a].parents.count(parent => people[b].parents.has(parent)) == 1
+      and [a, b].any(child => is_real_gap(people, :step_or_birth(child)))
+    :step_or_birth(child) => people[child].parents.count(id => not people[id].is_placeholder) < 2
+    :unidentified_stepparent(id) => people[id].is_placeholder
+    :unknown_sex(id) => people[id].sex is none
+  }
+}
+
+test "a trail grows from me along recorded lines, and its doubt is a real gap" (seed: u32) {
+  var rng = random.new(seed)
+  family = tangle(seed, 10)
+  vocabulary = mixed_terms + ["maternal cousin", "paternal sibling", "double cousin", "step cousin"]
+  for me in 0..family.size() {
+    for length in 1..=3 {
+      typed = rng.sample(vocabulary, length).join(if rng.chance(0.8) { "'s " } else { " and " })
+      for id, route in follow(family, me, phrase.parse(typed)).described {
+        var drawn = Set.of([Id(me)])
+        for hop in route.hops {
+          expect is_recorded(family, hop) and hop.people().any(person => drawn.has(person))
+          drawn.extend(hop.people())
+        }
+
+        expect drawn.has(id)
+        if route.doubt is some(doubt) { expect is_real_gap(family.people, doubt) }
+      }
+    }
+  }
+}
+
 test "a parent's spouse might be the parent who's missing" {
   family = family_text.parse("Al (m) & Bea: Cy\nAl: Di\nAl + Eve (f)\nEve & Fred: Gwen (f)")
   expect lit(family, "Cy", "stepmother") == "Eve" and lit(family, "Cy", "stepsister") == "Gwen"

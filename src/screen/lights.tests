@@ -1,3 +1,4 @@
+import ../family_text
 import ../terms
 
 fn after_answering(seed: Int, typed: Str) -> App {
@@ -16,6 +17,19 @@ test "the underlined names are exactly those that the answer describes" (seed: u
   underlined = for_app(app).names.filter_map((id, style) => if style.underline { id } else { none })
   expect Set.of(underlined)
     == Set.of(app.lit?.tracing.described.keys() else panic("it was answered"))
+}
+
+test "someone who's in doubt isn't lit as found" {
+  var app = App.new(family_text.parse("Al: Bo, Cy"), 1)
+  while app.turn().question.chapter != :halves {
+    for _ in 0..2 { app.ask_for_help() }
+    app.enter()
+  }
+
+  app.set_typed("half sibling")
+  app.enter()
+  while app.lit?.is_moving() == true { app.animate() }
+  expect for_app(app).names[app.turn().question.them] == Style { ..palette.in_doubt, reverse: true }
 }
 
 test "the trail is drawn a hop at a time" {
