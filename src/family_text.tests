@@ -1,5 +1,5 @@
 import random
-import ./fixtures { harbour, id_of, names_of, spelled_word }
+import ./fixtures { facts_of, harbour, id_of, names_of, spelled_word, tangle }
 
 fn refusal(text: Str) -> Text {
   _ = parse(text) catch problem { return "{problem}" }
@@ -21,6 +21,22 @@ test "lines come in any order, and a name's case doesn't matter" {
   family = parse("Zoë: Cy\r\nAl + Bea: ZOË (F)")
   expect family.size() == 4 and family.sex(id_of(family, "Zoë")) == :female
   expect names_of(family, family.parents_of(id_of(family, "Zoë"))) == "Al Bea"
+}
+
+test "any family that's written out reads back the same" (seed: u32) {
+  var rng = random.new(seed), lines = List<Text>()
+  family = tangle(seed, 12)
+  for id, person in family.people {
+    lines.push(if person.sex is some(sex) { "P{id} ({sex.name[..1]})" } else { "P{id}" })
+    couple = person.parents.map(parent => "P{parent}") + ["?", "?"]
+    lines.push("{couple[0]} & {couple[1]}: P{id}")
+    for spouse in family.spouses_of(id) {
+      if spouse < id { lines.push("P{id} + P{spouse}") }
+    }
+  }
+
+  rng.shuffle(edit lines)
+  expect facts_of(parse(lines.join("\n"))) == facts_of(family)
 }
 
 test "two question marks aren't taken for two people, or for one" {

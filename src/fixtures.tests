@@ -48,3 +48,14 @@ pub fn tangle(seed: Int, size: Int) -> Family {
 
   family
 }
+
+// All that a family says about parents, spouses and sexes, whatever order its people are in.
+pub fn facts_of(family: Family) -> List<Text> {
+  List
+    .filled_by(family.size(), id => {
+      (parents, spouses) =
+        (names_of(family, family.parents_of(id)), names_of(family, family.spouses_of(id)))
+      "{family.name(id)}, {family.sex(id)?.name else "?"}, born to {parents}, married to {spouses}"
+    })
+    .sorted()
+}

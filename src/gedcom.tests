@@ -1,6 +1,6 @@
 import random
 import ./family { Bond }
-import ./fixtures { id_of, names_of, spelled_word }
+import ./fixtures { facts_of, id_of, names_of, spelled_word, tangle }
 
 // A semicolon stands for a line break.
 fn file(body: Str) -> Family {
@@ -27,6 +27,29 @@ test "names, sexes, marriages and children are read, in any order" {
   expect names_of(family, family.spouses_of(ann)) == "Bob"
   expect names_of(family, family.children_of(ann)) == "Cy"
   expect file("{people};{couple};1 NO MARR").spouses_of(ann).is_empty()
+}
+
+test "any family that's written out reads back the same, with any line endings" (seed: u32) {
+  var rng = random.new(seed), entries = List<Text>()
+  family = tangle(seed, 12)
+  for id, person in family.people {
+    sex = (person.sex?.name else "unknown")[..1].upper_ascii()
+    entries.push("0 @{id}@ INDI;1 NAME P{id};1 SEX {sex}")
+    parents = person.parents.map(parent => "{parent}") + ["VOID", "VOID"]
+    unmarried = if rng.chance(0.5) { "_NMR" } else { "NO MARR" }
+    entries.push(
+      "0 @F{id}@ FAM;1 HUSB @{parents[0]}@;1 WIFE @{parents[1]}@;1 CHIL @{id}@;1 {unmarried}"
+    )
+    for spouse in family.spouses_of(id) {
+      if spouse < id {
+        entries.push("0 @M{id}_{spouse}@ FAM;1 HUSB @{id}@;1 WIFE @{spouse}@")
+      }
+    }
+  }
+
+  rng.shuffle(edit entries)
+  text = "0 HEAD;{entries.join(";")};0 TRLR".replace(";", each("\n", "\r\n", "\r"))
+  expect facts_of(parse(text)) == facts_of(family)
 }
 
 // Ann has Cy by Bob, and Di by a man of this name.
@@ -90,6 +113,8 @@ test "only birth parents are counted" {
   expect bond_in("{people};{couple};1 CHIL @D@") == :full
   expect bond_in("{people};1 FAMC @F@;2 PEDI adopted;{couple};1 CHIL @D@") is none
   expect bond_in("{people};{couple};1 CHIL @D@;2 _FREL Step;2 _MREL Natural") == :uncertain
+  adopted = "2 _FREL Adopted;2 _MREL Adopted"
+  expect bond_in("{people};{couple};{adopted};1 CHIL @D@;{adopted}") is none
 }
 
 test "a damaged file is refused with its line" {
@@ -97,6 +122,9 @@ test "a damaged file is refused with its line" {
   expect refusal(couple) == "line 5: there's no person @B@"
   expect refusal("0 @A@ INDI;0 @A@ INDI") == "line 4: @A@ is defined twice"
   expect refusal("{people};{couple};1 CHIL @B@") == "Bob would be their own ancestor"
+  expect refusal("{people};{couple};1 HUSB @D@") == "line 12: a family has room for one couple"
+  expect refusal("{people};{couple};0 @G@ FAM;1 WIFE @D@;1 CHIL @C@")
+    == "line 16: Cy would have more than two parents"
 }
 
 test "any lines are read or refused" (choices: List<u8>) {
