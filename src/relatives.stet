@@ -161,6 +161,33 @@ pub fn with_kinship(
   links
 }
 
+// The same kinship again through another pair of siblings, as double cousins have.
+pub spec fn are_twins(family: Family, one: Link, other: Link, from: Id, to: Id) -> Bool {
+  is_link(family, one, from, to, :anywhere)
+    and is_link(family, other, from, to, :anywhere)
+    and one.kinship == other.kinship
+    and one.tops() != other.tops()
+}
+
+pub fn twins_of(family: Family, from: Id, links: [Link]) -> List<Link> {
+  proved require every link in links { is_link(family, link, from, link.relative(), :anywhere) }
+  claim every twin in result {
+    any link in links { are_twins(family, link, twin, from, twin.relative()) }
+  }
+
+  claim every link in links {
+    every twin: Link {
+      if are_twins(family, link, twin, from, link.relative()) {
+        any found in result { found.relative() == link.relative() }
+      }
+    }
+  }
+
+  links.filter_map(
+    link => find_link(family, from, link.relative(), link.kinship, besides: link.tops())
+  )
+}
+
 spec fn is_above(family: Family, lane: Lane, person: Id, generations: Int, ancestor: Id) -> Bool {
   if generations <= 0 { return ancestor == person }
   any child: Id {

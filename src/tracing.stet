@@ -1,7 +1,7 @@
 // Follows an answer across the tree, to the people that it describes. The same tracing lights the
 // tree and judges the answer, so the two can't disagree.
 import ./family { Bond, Family, Id, Sex }
-import ./kinship { Lane, Link, find_link, is_link, kinships }
+import ./kinship { Kinship, Lane, Link, is_link, kinships }
 import ./moves { Move }
 import ./relatives
 import ./terms { Blood, Chain, Term }
@@ -208,48 +208,102 @@ fn on_its_side(family: Family, from: Id, blood: Blood, is_wanted: fn(Id) -> Bool
   reached
 }
 
-// `kinships` lists the uncertain bond last, so a link that's in doubt is only a last resort.
-fn surest_link(family: Family, from: Id, to: Id, blood: Blood, besides: (Id, Id)?) -> Link? {
-  claim if result is some(link) {
-    is_link(family, link, from, to, :anywhere)
-      and truth.fits(link.kinship, blood, :possible)
-      and besides != link.tops()
-  }
-
-  claim every link: Link, standard: Standard {
-    if is_link(family, link, from, to, :anywhere)
-        and truth.fits(link.kinship, blood, standard)
-        and besides != link.tops() {
-      result is some(found) and truth.fits(found.kinship, blood, standard)
+// Everyone who has this kinship at least once, and everyone who has it at least twice.
+fn once_and_twice(
+  family: Family,
+  from: Id,
+  kinship: Kinship,
+  blood: Blood,
+  is_wanted: fn(Id) -> Bool,
+) -> (Reached, Reached) {
+  proved require truth.fits(kinship, blood, :possible)
+  claim every to: Id, standard: Standard {
+    if is_wanted(to) {
+      reaches(result.0, to, standard)
+        == (truth.fits(kinship, blood, standard) and any link: Link {
+          link.kinship == kinship and is_link(family, link, from, to, :anywhere)
+        })
     }
   }
 
+  claim every to: Id, standard: Standard {
+    if is_wanted(to) {
+      reaches(result.1, to, standard)
+        == (truth.fits(kinship, blood, standard) and any link: Link, twin: Link {
+          link.kinship == kinship and relatives.are_twins(family, link, twin, from, to)
+        })
+    }
+  }
+
+  links = relatives.with_kinship(family, from, kinship, :anywhere, is_wanted)
+  once = along_links(family, links, blood, :anywhere)
+  twice =
+    in_both(once, along_links(family, relatives.twins_of(family, from, links), blood, :anywhere))
+  (once, twice)
+}
+
+// The two links may differ in their bonds. This ignores `blood.side`.
+fn by_two_links(family: Family, from: Id, blood: Blood, is_wanted: fn(Id) -> Bool) -> Reached {
+  claim every to: Id, standard: Standard {
+    if is_wanted(to) {
+      reaches(result, to, standard) == truth.has_two_links(family, from, to, blood, standard)
+    }
+  }
+
+  var earlier: Reached = Map(), reached: Reached = Map()
   options = kinships(blood.up, blood.down)
   for at, kinship in options {
-    invariant every link: Link {
-      if is_link(family, link, from, to, :anywhere)
-          and truth.fits(link.kinship, blood, :possible)
-          and besides != link.tops() {
-        not options[..at].has(link.kinship)
+    invariant every to: Id, standard: Standard {
+      if is_wanted(to) {
+        reaches(earlier, to, standard) == any link: Link {
+          is_link(family, link, from, to, :anywhere)
+            and truth.fits(link.kinship, blood, standard)
+            and options[..at].has(link.kinship)
+        }
+      }
+    }
+
+    invariant every to: Id, standard: Standard {
+      if is_wanted(to) and reaches(reached, to, standard) {
+        truth.has_two_links(family, from, to, blood, standard)
+      }
+    }
+
+    invariant every one: Link, other: Link, to: Id, standard: Standard {
+      if is_wanted(to)
+          and one.tops() != other.tops()
+          and is_link(family, one, from, to, :anywhere)
+          and truth.fits(one.kinship, blood, standard)
+          and options[..at].has(one.kinship)
+          and is_link(family, other, from, to, :anywhere)
+          and truth.fits(other.kinship, blood, standard)
+          and options[..at].has(other.kinship) {
+        reaches(reached, to, standard)
       }
     }
 
     if fit(blood.bond, kinship.bond) is :no { continue }
-    if find_link(family, from, to, kinship, :anywhere, besides) is some(link) { return link }
+    prove not options[..at].has(kinship)
+    (once, twice) = once_and_twice(family, from, kinship, blood, is_wanted)
+    mixed = in_both(earlier, once)
+    prove every to: Id, standard: Standard {
+      if is_wanted(to) and reaches(mixed, to, standard) {
+        truth.has_two_links(family, from, to, blood, standard)
+      }
+    }
+
+    prove every to: Id, standard: Standard {
+      if is_wanted(to) and reaches(twice, to, standard) {
+        truth.has_two_links(family, from, to, blood, standard)
+      }
+    }
+
+    offer_all(edit reached, Route {}, mixed)
+    offer_all(edit reached, Route {}, twice)
+    offer_all(edit earlier, Route {}, once)
   }
 
-  none
-}
-
-fn by_two_links(family: Family, from: Id, to: Id, blood: Blood) -> Route? {
-  claim every standard: Standard {
-    (result is some(route) and route.meets(standard))
-      == truth.has_two_links(family, from, to, blood, standard)
-  }
-
-  first = try surest_link(family, from, to, blood, none)
-  second = try surest_link(family, from, to, blood, first.tops())
-  route_along(family, first, blood.bond).then(route_along(family, second, blood.bond))
+  reached
 }
 
 fn by_blood(family: Family, from: Id, blood: Blood, is_wanted: fn(Id) -> Bool) -> Reached {
@@ -259,25 +313,13 @@ fn by_blood(family: Family, from: Id, blood: Blood, is_wanted: fn(Id) -> Bool) -
     }
   }
 
-  once = on_its_side(family, from, blood, is_wanted)
-  if not blood.is_double { return once }
-  var twice: Reached = Map()
-  for id, route in once {
-    invariant every to: Id, standard: Standard {
-      reaches(twice, to, standard)
-        == (reaches(once, to, standard)
-          and not _rest.has(to)
-          and truth.has_two_links(family, from, to, blood, standard))
-    }
-
-    both = by_two_links(family, from, id, blood) else continue
-
-    // With no side, the first of the two links is the one that was found already.
-    side = if blood.side is none { Route { doubt: route.doubt } } else { route }
-    offer(edit twice, id, side.then(both))
+  if not blood.is_double { return on_its_side(family, from, blood, is_wanted) }
+  twice = by_two_links(family, from, blood, is_wanted)
+  if blood.side is none {
+    twice
+  } else {
+    in_both(on_its_side(family, from, blood, is_wanted), twice)
   }
-
-  twice
 }
 
 // This is none for someone of the other sex.
