@@ -26,8 +26,6 @@ pub fn finding(family: Family, me: Id, them: Id, term: Term) -> Finding {
     (choice == result) == choice.is_right(family, me, them, term)
   }
 
-  proof truth.one_term(family, me, them, term, :sure)
-  proof truth.one_term(family, me, them, term, :possible)
   match tracing.follow(family, me, [[term]]).verdict(them) {
     :proved => :confirmed
     :doubtful(_) => :open

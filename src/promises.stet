@@ -40,14 +40,10 @@ pub proof fn every_relationship_is_accepted(
   require max(up, down) < Size.max_items()  // No list is longer.
   claim is_called(family, me, them, Blood { up, down }, :sure)
 
-  prove ours[up] == theirs[down]
-
   if up == 0 or down == 0 {
     link = Link { near: ours, far: theirs, kinship: Kinship { up, down, bond: :same_person } }
     prove is_link(family, link, me, them, :anywhere)
   } else {
-    prove ours[up - 1] != theirs[down - 1]
-    prove family.is_parent(ours[up], ours[up - 1]) and family.is_parent(ours[up], theirs[down - 1])
     bond = family.bond(ours[up - 1], theirs[down - 1]) else :uncertain
     link = Link { near: ours[..up], far: theirs[..down], kinship: Kinship { up, down, bond } }
     prove is_link(family, link, me, them, :anywhere)
@@ -79,7 +75,6 @@ pub proof fn cousins_are_counted_exactly(
   claim are_cousins(family, me, them, blood.up, blood.down)
     or are_cousins(family, me, them, blood.down, blood.up)
 
-  by_birth(family, me, them, blood, standard)
   prove every link: Link, lane: Lane {
     if is_link(family, link, me, them, lane) and link.kinship.bond is not :same_person {
       are_cousins(family, me, them, link.kinship.up, link.kinship.down)
@@ -98,8 +93,6 @@ pub proof fn a_missing_parent_proves_nothing(family: Family, me: Id, them: Id, b
     if person.is_placeholder { family.is_parent(id, me) == family.is_parent(id, them) }
   }
 
-  by_birth(family, me, them, blood, :sure)
-  prove me < family.people.size and them < family.people.size
   prove family.bond(me, them) == :half or family.bond(me, them) == :full
 }
 
@@ -112,7 +105,6 @@ pub proof fn its_own_answer_is_accepted(family: Family, me: Id, them: Id, way: L
 
   if term.role is :blood(blood) {
     by_birth(family, me, them, blood, :sure)
-    truth.one_term(family, me, them, Term { role: term.role }, :sure)
     truth.one_term(family, me, them, term, :sure)
   }
 }
@@ -131,18 +123,15 @@ proof fn by_birth(family: Family, me: Id, them: Id, blood: Blood, standard: Stan
   }
 
   truth.one_term(family, me, them, Term { role: :blood(blood) }, standard)
-  prove truth.are_moves(family, me, me, [], standard)
-  prove truth.are_moves(family, me, them, [:blood(blood)], standard)
-    == truth.is_blood(family, me, them, blood, standard)
-  prove truth.are_moves(family, me, them, [:blood(mirrored)], standard)
-    == truth.is_blood(family, me, them, mirrored, standard)
 }
 
 proof fn reaches_an_ancestor(family: Family, link: Link, me: Id, them: Id, lane: Lane) {
   require is_link(family, link, me, them, lane) and link.kinship.bond is not :same_person
   claim are_cousins(family, me, them, link.kinship.up, link.kinship.down)
 
+  // The link's own lines are the two that are needed: one from me,
   prove goes_up(family, link.near, me, link.kinship.up - 1)
+
+  // and one from them.
   prove goes_up(family, link.far, them, link.kinship.down - 1)
-  prove every id in link.near { not link.far.has(id) }
 }

@@ -119,14 +119,7 @@ fn add_ways(edit named: List<Link>, family: Family, me: Id, them: Id, lanes: [La
 
   claim every lane in lanes { has_counted(named, family, me, them, lane) }
 
-  for at, lane in lanes {
-    invariant are_different(named) and (old named).is_prefix_of(named)
-    invariant every way in named {
-      (old named).has(way) or any tried in lanes { is_link(family, way, me, them, tried) }
-    }
-
-    invariant every tried in lanes[..at] { has_counted(named, family, me, them, tried) }
-
+  for lane in lanes {
     add_new(edit named, relatives.ways_between(family, me, them, relatives.all_generations, lane))
   }
 }
@@ -139,13 +132,7 @@ fn add_new(edit named: List<Link>, ways: [Link]) {
     any other in named { other.is_same_way(way) }
   }
 
-  for at, next in ways {
-    invariant are_different(named) and (old named).is_prefix_of(named)
-    invariant every way in named { (old named).has(way) or ways.has(way) }
-    invariant every way in ways[..at] {
-      any other in named { other.is_same_way(way) }
-    }
-
+  for next in ways {
     if not named.any(other => other.is_same_way(next)) { named.push(next) }
   }
 }

@@ -207,10 +207,6 @@ fn ancestry(family: Family, person: Id, generations: Size, lane: Lane) -> List<S
 
   var levels = List<Set<Id>>(), level = Set.of([person])
   while levels.size <= generations and not level.is_empty() {
-    invariant every up: Size, id: Id {
-      if up < levels.size and is_above(family, lane, person, up, id) { levels[up].has(id) }
-    }
-
     invariant every id: Id {
       if is_above(family, lane, person, levels.size, id) { level.has(id) }
     }

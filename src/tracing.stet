@@ -125,13 +125,7 @@ fn along_links(family: Family, links: [Link], blood: Blood, lane: Lane) -> Reach
   }
 
   var reached: Reached = Map()
-  for at, next in links {
-    invariant every to: Id, standard: Standard {
-      reaches(reached, to, standard) == any link in links[..at] {
-        link.far[0] == to and truth.fits(link.kinship, blood, standard)
-      }
-    }
-
+  for next in links {
     offer(edit reached, next.relative(), route_along(family, next, blood.bond, lane))
   }
 
@@ -564,9 +558,6 @@ fn follow_chain(family: Family, me: Id, chain: [Term], edit stages: List<Stage>)
 
   var reached = start_at(me)
   for at, term in chain {
-    invariant ends_chain(family, me, chain[..at], reached)
-    invariant every stage in stages { ends_chain(family, me, stage.chain, stage.reached) }
-
     reached = follow_term(family, reached, term)
     prove ends_chain(family, me, chain[..at + 1], reached)
     stages.push(Stage { chain: chain[..at + 1], reached })

@@ -162,8 +162,6 @@ pub spec fn describes(
 
 pub proof fn one_term(family: Family, me: Id, them: Id, term: Term, standard: Standard) {
   claim describes(family, me, them, [[term]], standard) == is_term(family, me, them, term, standard)
-
-  prove is_chain(family, me, me, [], standard)
 }
 
 // A chain that has reached nobody never reaches anyone.
