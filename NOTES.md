@@ -7,6 +7,9 @@
 - **Should an unfinished answer with "of" or "and" be previewed?** A preview reads up to the last
   apostrophe, and names the words that it traced. So `daughter of my mother's brother` shows
   "your mother's daughter" until Enter, which traces the whole answer.
+- **Should an answer that fits two ways count as the one that's not yet named?** Here it names just
+  the way that it lights. So for double cousins, `first cousin` after a chain may or may not be the
+  second way. It's accepted either way, and another chain or `double first cousin` earns the star.
 
 ## Rules that must always hold
 1. If what I type is true of the two people, it's accepted, whichever of their relationships it
@@ -36,13 +39,19 @@
 - An answer isn't a miss if it can't be read, is as loose as "ancestor", or has a number over 999.
 - A legend is judged on the recorded lines. "Can't tell" is for a recorded connection whose half or
   full hangs on an unknown or unidentified parent.
-- "Once removed" covers both the generation above and the one below.
+- "Once removed" covers both the generation above and the one below, for step-cousins and cousins by
+  marriage too.
+- "Maternal" and "paternal" need one line that starts at that parent and fits the whole term, half
+  or full included. For a double relative, one of the two lines is enough.
 - "Double" needs the same counts up and down through two different pairs of siblings.
 - Aunts, uncles, nieces and nephews include those by marriage.
-- A chain is read literally, so your mother's daughter may be you.
+- A chain is read literally, so your mother's daughter may be you. In-law and step terms are read as
+  their chains, so a woman who married two brothers is her own sister-in-law.
 - A parent's spouse is proved to be a stepparent only if that spouse and both birth parents are
   identified.
 - Where two ways are asked for, any true answer makes the question right. The star takes two ways.
+  Any two will do, even if the explanation doesn't list them. Ways differ if they have different
+  generation counts or go through different siblings, and each has to lie along one chain's trail.
 - A legend gets one try. Other questions get any number.
 - After a wrong choice on a legend, or giving up on one, the heading is "✗ You missed this one."
 - The last term of an answer stays dark until Enter, unless a hint was taken or the question is over.
