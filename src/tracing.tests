@@ -267,7 +267,10 @@ fn is_real_gap(people: [Person], doubt: Doubt) -> Bool {
 test "a trail grows from me along recorded lines, and its doubt is a real gap" (seed: u32) {
   var rng = random.new(seed)
   family = tangle(seed, 10)
-  vocabulary = mixed_terms + ["maternal cousin", "paternal sibling", "double cousin", "step cousin"]
+  vocabulary = mixed_terms + [
+    "maternal cousin", "paternal sibling", "double cousin", "step cousin", "second cousin",
+    "grandchild",
+  ]
   for me in 0..family.size() {
     for length in 1..=3 {
       typed = rng.sample(vocabulary, length).join(if rng.chance(0.8) { "'s " } else { " and " })
