@@ -97,3 +97,15 @@ test "whatever is read, its standard form reads the same" (choices: List<u8>, no
   answer = parse(typed) catch _ { return }
   expect parse(answer_text(answer)) == answer
 }
+
+test "two terms with a mark or a small word between them aren't taken for a chain" {
+  expect read_as("half-sister & first cousin") == "half-sister and first cousin"
+  typed = each("half-sister, first cousin", "aunt (mother's sister)", "my father is my uncle")
+  expect read_as(typed).contains("Join two ways with “and”")
+}
+
+test "an answer that starts from the other person isn't taken for one that starts from me" {
+  expect read_as(each("her niece", "her father is my uncle")).contains("Start from yourself")
+}
+
+test "a fraction isn't left out" { expect read_as("½ sister").starts_with("I don't know “½”") }
