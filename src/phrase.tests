@@ -1,3 +1,5 @@
+import random
+import unicode
 import ./kinship { Kinship, kinships }
 
 fn read_as(typed: Str) -> Text {
@@ -109,3 +111,41 @@ test "an answer that starts from the other person isn't taken for one that start
 }
 
 test "a fraction isn't left out" { expect read_as("½ sister").starts_with("I don't know “½”") }
+
+const some_terms: [Str] = [
+  "mother",
+  "half-sister",
+  "great-uncle",
+  "son",
+  "first cousin",
+  "second cousin once removed",
+  "maternal aunt",
+  "stepfather",
+  "sister-in-law",
+]
+
+// The answer in its standard form, unless it can't be read.
+fn understood(typed: Str) -> Text? {
+  answer_text(parse(typed)) catch _ { none }
+}
+
+test "two terms make a chain only if they're joined as one" (seed: u32) {
+  var rng = random.new(seed)
+  [one, other] = rng.sample(some_terms, 2) else panic("two were asked for")
+  for link in ["'s ", "’s ", "`s ", "s' ", " ", "-"] {
+    if link == "s' " and one.ends_with("removed") { continue }
+    expect understood("She's my {one}{link}{other}?") == "{one}'s {other}"
+  }
+
+  for mark in [
+    ",", ";", "/", "+", "=", ".", "?", "(", "&", "—", " -", " is", " my", " a", " and her",
+  ] {
+    typed = "{one}{mark} {other}"
+    expect understood(typed) is none or understood(typed) == "{one} and {other}"
+  }
+}
+
+test "nothing but a mark or a space is ever left out of an answer" (char: Char) {
+  if char.is_space() or unicode.is_punctuation_or_symbol(char) or Int(char) < 128 { return }
+  expect understood("{char} sister") is none
+}
