@@ -1,7 +1,7 @@
 // Reads an answer: a term, a chain of them, or several chains joined by "and".
 import ./family { Bond, Sex }
 import ./terms { Blood, Chain, Cousins, Noun, Role, Term }
-import ./words
+import ./words { Word }
 
 // An answer describes the people that every one of its chains reaches.
 pub type Answer = List<Chain>
@@ -33,11 +33,11 @@ fn advice_on(word: Str) -> Text {
   }
 }
 
-type Parser { words: List<Text>, at: Size = 0 }
+type Parser { words: List<Word>, at: Size = 0 }
 
 fn Parser.sees(self, phrase: Str) -> Bool {
   for offset, word in phrase.words().list() {
-    if @words.get(@at + offset) != word { return false }
+    if @words.get(@at + offset)?.text != word { return false }
   }
 
   true
@@ -52,7 +52,7 @@ fn Parser.skip(edit self, phrase: Str) -> Bool {
 // Reads a number and `word`, with or without "times" between them. If they aren't next, it reads
 // nothing.
 fn Parser.number_before(edit self, word: Str) -> Size? {
-  digits = try @words.get(@at)
+  digits = try @words.get(@at)?.text
   if not digits[0].is_digit() { return none }
   if not @skip("{digits} {word}") and not @skip("{digits} times {word}") { return none }
   if digits.to_int() is some(number) and 1 <= number <= max_number { return number }
@@ -68,7 +68,14 @@ fn Parser.chain(edit self) -> Chain {
 
 fn Parser.possessives(edit self) -> Chain {
   var chain: Chain = [@term()]
-  while @at < @words.size and not @sees("of") and not @sees("and") { chain.push(@term()) }
+  while @at < @words.size and not @sees("of") and not @sees("and") {
+    is_apart = @words[@at].follows_pause
+    chain.push(@term())
+    if is_apart {
+      fail Unreadable { advice: "Join two ways with “and”, or make a chain, like aunt's son." }
+    }
+  }
+
   chain
 }
 
@@ -110,7 +117,8 @@ fn Parser.read_prefixes(edit self, edit said: Qualifiers) {
 fn Parser.read_suffixes(edit self, edit said: Qualifiers) {
   said.is_in_law = @skip("in law") or @skip("by marriage")
   for sex in Sex.all {
-    if said.side is none and @skip("on {Noun.parent.word(sex)} side") { said.side = sex }
+    side = "{Noun.parent.word(sex)} side"
+    if said.side is none and (@skip("on {side}") or @skip("on her {side}")) { said.side = sex }
   }
 }
 
@@ -179,7 +187,11 @@ fn Parser.noun(edit self) -> (Noun, Sex?) {
     }
   }
 
-  word = @words.get(@at)
+  if @sees("her") {
+    fail Unreadable { advice: "Start from yourself, as in my sister's daughter." }
+  }
+
+  word = @words.get(@at)?.text
     else fail Unreadable { advice: "End with a relative, such as aunt or cousin." }
   fail Unreadable { advice: "I expected a relative, such as aunt or cousin, at “{word}”." }
 }

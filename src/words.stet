@@ -15,31 +15,35 @@ const keywords: [Str] = [
   "marriage", "on", "side", "of", "and", "or",
 ]
 
+// Stands for a mark or a small word, until the next word is found.
+const pause = ","
+
 table synonym(word: Str) -> Str? {
   "mom" or "mum" or "ma" or "mama" or "mommy" or "mummy" => "mother"
-  "dad" or "pa" or "papa" or "daddy"          => "father"
-  "granny" or "gran" or "nan" or "nana"       => "grand mother"
-  "grandad"                                   => "grand father"
-  "grandaughter"                              => "grand daughter"
-  "kid" or "children"                         => "child"
-  "sis"                                       => "sister"
-  "bro"                                       => "brother"
-  "auntie" or "aunty"                         => "aunt"
-  "pibling"                                   => "aunt or uncle"
-  "nibling"                                   => "niece or nephew"
-  "inlaw"                                     => "in law"
-  "once"                                      => "1 times"
-  "twice"                                     => "2 times"
-  "thrice"                                    => "3 times"
+  "dad" or "pa" or "papa" or "daddy"    => "father"
+  "granny" or "gran" or "nan" or "nana" => "grand mother"
+  "grandad"                             => "grand father"
+  "grandaughter"                        => "grand daughter"
+  "kid" or "children"                   => "child"
+  "sis"                                 => "sister"
+  "bro"                                 => "brother"
+  "auntie" or "aunty"                   => "aunt"
+  "pibling"                             => "aunt or uncle"
+  "nibling"                             => "niece or nephew"
+  "inlaw"                               => "in law"
+  "once"                                => "1 times"
+  "twice"                               => "2 times"
+  "thrice"                              => "3 times"
   // Genealogists write 2C1R and 3x great.
-  "c"                                         => "cousin"
-  "r"                                         => "removed"
-  "x"                                         => "times"
-  // The endings of "mother's" and "2nd" add nothing, and nor does "she is my".
-  "s" or "st" or "nd" or "rd" or "th"         => ""
-  "she" or "he" or "they" or "is" or "are" or "a" or "an" or "the" => ""
-  "my" or "your" or "her" or "his" or "their" => ""
-  else                                        => none
+  "c"                                   => "cousin"
+  "r"                                   => "removed"
+  "x"                                   => "times"
+  "her" or "his" or "their"             => "her"
+  // The endings of "mother's" and "2nd" add nothing, and "she is my" is only a pause.
+  "s" or "st" or "nd" or "rd" or "th"   => ""
+  "she" or "he" or "they" or "is" or "are" or "a" or "an" or "the" => pause
+  "my" or "your" or ","                 => pause
+  else                                  => none
 }
 
 pub fn vocabulary() -> List<Text> {
@@ -72,25 +76,37 @@ fn without_prefixes(word: Str) -> Text? {
   }
 }
 
-// Puts spaces in place of punctuation, and between digits and letters.
+// Puts spaces around each word, number and pause. A hyphen or an apostrophe is just a space.
 fn spaced(typed: Str) -> Text {
   var out = "", was_digit = false
-  for char in unicode.lower(typed).chars {
+  for char in unicode.lower(typed).replace(" -", pause).replace("- ", pause).chars {
     if char.is_digit() != was_digit { out.push(' ') }
-    out.push_char(if char.is_digit() or unicode.is_letter(char) { char } else { ' ' })
+    match char {
+      '&' => out.add(" and ")
+      '-' | '\'' | '’' | '‘' | '`' | '´' => out.push(' ')
+      _ if unicode.is_punctuation_or_symbol(char) => out.add(" {pause} ")
+      else => out.push_char(if char.is_space() { ' ' } else { char })
+    }
+
     was_digit = char.is_digit()
   }
 
   out
 }
 
+// A pause means nothing inside a term, as in "cousin, once removed", but it keeps two terms apart.
+pub data Word { text: Text, follows_pause: Bool }
+
 pub data UnknownWord { word: Text }
 
-pub fn split(typed: Str) -> List<Text> {
-  var found = List<Text>()
+pub fn split(typed: Str) -> List<Word> {
+  var found = List<Word>(), follows_pause = false
   for word in spaced(typed).words() {
     standard = without_prefixes(word) else fail UnknownWord { word }
-    for part in standard.words() { found.push(part) }
+    for text in standard.words() {
+      if text != pause { found.push(Word { text, follows_pause }) }
+      follows_pause = text == pause
+    }
   }
 
   found
