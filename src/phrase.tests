@@ -149,3 +149,8 @@ test "nothing but a mark or a space is ever left out of an answer" (char: Char) 
   if char.is_space() or unicode.is_punctuation_or_symbol(char) or Int(char) < 128 { return }
   expect understood("{char} sister") is none
 }
+
+test "my side of the family isn't taken for someone else's" {
+  typed = each("grandfather's brother on my mother's side", "cousin on her father's side")
+  expect read_as(typed).starts_with("Whose side?")
+}
