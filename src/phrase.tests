@@ -154,3 +154,18 @@ test "my side of the family isn't taken for someone else's" {
   typed = each("grandfather's brother on my mother's side", "cousin on her father's side")
   expect read_as(typed).starts_with("Whose side?")
 }
+
+test "my side goes with a chain's first step, and her side with a later one" (seed: u32) {
+  var rng = random.new(seed), steps = rng.sample(["aunt", "grandfather", "first cousin"], 3)
+  steps.truncate(rng.between(1, 3))
+  at = rng.below(steps.size)
+  (whose, is_mine) = each(("my", true), ("the", true), ("her", false), ("his", false))
+  var said = steps.map(step => "{step}"), meant = copy said
+  said[at] += " on {whose} mother's side"
+  meant[at] = "maternal {steps[at]}"
+  expected: Text? = if is_mine == (at == 0) { meant.join("'s ") } else { none }
+  expect understood(said.join("'s ")) == expected
+  expect understood(said.reversed().join(" of the ")) == expected
+  expect understood("son of my sister and {said.join("'s ")} and son of my aunt")
+    == expected.map(chain => "sister's son and {chain} and aunt's son")
+}
