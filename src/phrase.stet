@@ -67,10 +67,11 @@ fn Parser.chain(edit self) -> Chain {
 }
 
 fn Parser.possessives(edit self) -> Chain {
-  var chain: Chain = [@term()]
+  next_link = @words[@at..].first_where(word => word.text[..] is "of" | "and")?.text
+  var chain: Chain = [@term(starts_at_me: next_link != "of")]
   while @at < @words.size and not @sees("of") and not @sees("and") {
     is_apart = @words[@at].follows_pause
-    chain.push(@term())
+    chain.push(@term(starts_at_me: false))
     if is_apart {
       fail Unreadable { advice: "Join two ways with “and”, or make a chain, like aunt's son." }
     }
@@ -114,15 +115,20 @@ fn Parser.read_prefixes(edit self, edit said: Qualifiers) {
   }
 }
 
-fn Parser.read_suffixes(edit self, edit said: Qualifiers) {
+// A term's side is that of the person it starts from, who's "my" or "her".
+fn Parser.read_suffixes(edit self, edit said: Qualifiers, starts_at_me: Bool) {
   said.is_in_law = @skip("in law") or @skip("by marriage")
+  on = if starts_at_me { "on" } else { "on her" }
   for sex in Sex.all {
-    side = "{Noun.parent.word(sex)} side"
-    if said.side is none and (@skip("on {side}") or @skip("on her {side}")) { said.side = sex }
+    if said.side is none and @skip("{on} {Noun.parent.word(sex)} side") { said.side = sex }
+  }
+
+  if @sees("on") {
+    fail Unreadable { advice: "Whose side? Put yours first, as in maternal aunt's son." }
   }
 }
 
-fn Parser.term(edit self) -> Term {
+fn Parser.term(edit self, starts_at_me: Bool) -> Term {
   var said = Qualifiers {}
   @read_prefixes(edit said)
   (up, down, sex) = if @cousins(edit said) is some(cousins) {
@@ -132,7 +138,7 @@ fn Parser.term(edit self) -> Term {
     @relative(said)
   }
 
-  @read_suffixes(edit said)
+  @read_suffixes(edit said, starts_at_me)
   Term { role: said.role(up, down), sex }
 }
 
