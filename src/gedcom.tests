@@ -117,6 +117,16 @@ test "only birth parents are counted" {
   expect bond_in("{people};{couple};{adopted};1 CHIL @D@;{adopted}") is none
 }
 
+test "a child's own record can say that they weren't born to a parent" {
+  (record, expected) = each(
+    ("1 ADOP;2 FAMC @F@;3 ADOP BOTH", none),
+    ("1 FAMC @F@;2 PEDI stepchild", none),
+    ("1 FAMC @F@;2 STAT disproven", none),
+    ("1 FAMC @F@;2 _FREL Step;2 _MREL birth", some(Bond.uncertain)),
+  )
+  expect bond_in("{people};{record};{couple};1 CHIL @D@") == expected
+}
+
 test "a damaged file is refused with its line" {
   expect refusal("oops") == "line 3: expected a level number"
   expect refusal(couple) == "line 5: there's no person @B@"
