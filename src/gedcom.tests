@@ -127,6 +127,47 @@ test "a child's own record can say that they weren't born to a parent" {
   expect bond_in("{people};{record};{couple};1 CHIL @D@") == expected
 }
 
+// Each way to say that Di wasn't born to Bob, to Ann or to either: the lines that go in her own
+// record, and those that go in the family's.
+fn ways_to_record(is_bobs: Bool, is_anns: Bool) -> List<(Text, Text)> {
+  var ways = List<(Text, Text)>()
+  for (birth, other) in [("Natural", "Step"), ("birth", "Adopted"), ("BIRTH", "FOSTER")] {
+    ties =
+      "2 _FREL {if is_bobs { birth } else { other }};2 _MREL {if is_anns { birth } else { other }}"
+    ways += [("1 FAMC @F@;{ties}", ""), ("1 FAMC @F@", ties)]
+  }
+
+  if is_bobs and is_anns {
+    return ways + [("1 FAMC @F@;2 PEDI birth;2 STAT proven", ""), ("1 ADOP;2 FAMC @X@", "")]
+  }
+
+  if is_bobs or is_anns {
+    return ways + [("1 ADOP;2 FAMC @F@;3 ADOP {if is_bobs { "WIFE" } else { "HUSB" }}", "")]
+  }
+
+  for note in ["PEDI adopted", "PEDI FOSTER", "PEDI stepchild", "PEDI sealing", "STAT DISPROVEN"] {
+    ways.push(("1 FAMC @F@;2 {note}", ""))
+  }
+
+  ways + [("1 ADOP Y;2 FAMC @F@", ""), ("1 ADOP;2 DATE 1950;2 FAMC @F@;3 ADOP BOTH", "")]
+}
+
+test "a child has just their birth parents, however the file tells them from the others" {
+  (is_bobs, is_anns) = (each(false, true), each(false, true))
+  (in_hers, in_theirs) = each(ways_to_record(is_bobs, is_anns))
+  (father, mother) = (if is_bobs { "B" } else { "E" }, if is_anns { "A" } else { "G" })
+  others = "0 @E@ INDI;1 NAME Ed;0 @G@ INDI;1 NAME Gwen"
+  born = "0 @H@ FAM;1 HUSB @{father}@;1 WIFE @{mother}@;1 CHIL @D@"
+  family = file("{people};{in_hers};{others};{couple};1 CHIL @D@;{in_theirs};{born}")
+  expected = [if is_bobs { "Bob" } else { "Ed" }, if is_anns { "Ann Mary Lee" } else { "Gwen" }]
+  expect names_of(family, family.parents_of(id_of(family, "Di"))) == expected.sorted().join(" ")
+
+  // With no other family, the parents that she was born to here are kept.
+  alone = file("{people};{in_hers};{couple};1 CHIL @D@;{in_theirs}")
+  expect names_of(alone, alone.parents_of(id_of(alone, "Di")))
+    == expected.filter(name => name is not "Ed" | "Gwen").sorted().join(" ")
+}
+
 test "a damaged file is refused with its line" {
   expect refusal("oops") == "line 3: expected a level number"
   expect refusal(couple) == "line 5: there's no person @B@"
