@@ -40,11 +40,17 @@ fn nodes(lines: [Line], tag: Str) -> List<Node> {
 fn Node.all(self, tag: Str) -> List<Node> { nodes(@below, tag) }
 fn Node.value_of(self, tag: Str) -> Text { @all(tag).first()?.line.value else "" }
 
+// A place in a family, and the tag that some programs use for a child's tie to whoever is in it.
+table Partner | tag: Str | tie: Str {
+  husband     | "HUSB"   | "_FREL"
+  wife        | "WIFE"   | "_MREL"
+}
+
 type Reader {
   records: Records,
   by_label: Map<Text, Entry> = Map(),
-  // Each child who wasn't born into a family that lists them, with that family's label.
-  fostered: Set<(Entry, Text)> = Set(),
+  // Each child with a family's label, and a partner there that the child wasn't born to.
+  fostered: Set<(Entry, Text, Partner)> = Set(),
 }
 
 pub fn parse(text: Str) -> Family {
@@ -79,8 +85,20 @@ fn is_unidentified(name: Str) -> Bool {
   given.chars.all(unicode.is_punctuation_or_symbol) or records.is_word_for_unknown(given)
 }
 
-fn is_not_by_birth(pedigree: Str) -> Bool {
-  pedigree.lower_ascii()[..] is "adopted" | "foster" | "step" | "sealing" | "guardian"
+fn is_not_by_birth(tie: Str) -> Bool {
+  tie.lower_ascii()[..] is "adopted" | "foster" | "step" | "stepchild" | "sealing" | "guardian"
+    | "disproven"
+}
+
+// `link` joins a child and a family, from either one's record.
+fn rules_out_birth(link: Node, partner: Partner) -> Bool {
+  ["PEDI", "STAT", partner.tie].any(tag => is_not_by_birth(link.value_of(tag)))
+}
+
+// An adoption is by both partners, unless it names one.
+fn adopters(link: Node) -> List<Partner> {
+  named = Partner.all.filter(partner => link.value_of("ADOP") == partner.tag)
+  if named.is_empty() { Partner.all } else { named }
 }
 
 fn Reader.read_person(edit self, node: Node) {
@@ -95,8 +113,16 @@ fn Reader.read_person(edit self, node: Node) {
   })
 
   @by_label[node.line.label] = entry
-  for origin in node.all("FAMC") {
-    if is_not_by_birth(origin.value_of("PEDI")) { @fostered.add((entry, origin.line.value)) }
+  for link in node.all("FAMC") {
+    for partner in Partner.all {
+      if rules_out_birth(link, partner) { @fostered.add((entry, link.line.value, partner)) }
+    }
+  }
+
+  for adoption in node.all("ADOP") {
+    for link in adoption.all("FAMC") {
+      for partner in adopters(link) { @fostered.add((entry, link.line.value, partner)) }
+    }
   }
 }
 
@@ -108,10 +134,9 @@ fn Reader.person_at(self, pointer: Node) -> Entry? {
 }
 
 fn Reader.read_family(edit self, node: Node) {
-  // Each partner comes with the tag that some programs use for a child's tie to them.
-  var partners = List<(Entry, Str)>()
-  for (role, tie) in [("HUSB", "_FREL"), ("WIFE", "_MREL")] {
-    for pointer in node.all(role) { partners.push((@person_at(pointer) else continue, tie)) }
+  var partners = List<(Entry, Partner)>()
+  for place in Partner.all {
+    for pointer in node.all(place.tag) { partners.push((@person_at(pointer) else continue, place)) }
   }
 
   if partners.size > 2 { fail node.line.is_bad("a family has room for one couple") }
@@ -119,9 +144,12 @@ fn Reader.read_family(edit self, node: Node) {
   children_by_parents[partners.map(partner => partner.0)] = []
   for pointer in node.all("CHIL") {
     child = @person_at(pointer) else continue
-    if @fostered.has((child, node.line.label)) { continue }
-    parents = partners.filter(partner => not is_not_by_birth(pointer.value_of(partner.1)))
-    if parents.is_empty() and not partners.is_empty() { continue }
+    unrelated = Partner.all.filter(place => {
+      @fostered.has((child, node.line.label, place)) or rules_out_birth(pointer, place)
+    })
+
+    parents = partners.filter(partner => not unrelated.has(partner.1))
+    if parents.is_empty() and not unrelated.is_empty() { continue }
     children_by_parents.get_or_insert(parents.map(partner => partner.0), []).push_unique(child)
   }
 
