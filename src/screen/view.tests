@@ -209,6 +209,13 @@ test "an unidentified father proves neither half nor full sisters, and costs no 
   expect player.press("sister\r").contains("✓ Yes!") and player.screen.app.turn().mark == :unaided
 }
 
+test "the tree tells an unidentified father from a known one, and from a missing one" {
+  (father, label) = each(("/Smith/", "(Smith?)"), ("? /Smith/", "(Smith?)"), ("/?/ Wei", "Wei"))
+  var player = sisters_in_gedcom(father)
+  screen = player.press("")
+  expect screen.contains("Ann═╤═{label}") or screen.contains("{label}═╤═Ann")
+}
+
 test "a father with a given name proves half-sisters" {
   var player = sisters_in_gedcom(each("Ivo /Unknown/", "/Wang/ Wei", "Nnamdi /Obi/"))
   expect player.press("half-sister\r").contains("✓ Yes!")
