@@ -30,7 +30,7 @@ data Sheet { lines: List<List<Char>> }
 fn Sheet.at(self, x: Int, y: Int) -> Char { @lines.get(y)?.get(x) else ' ' }
 fn Sheet.is_among(self, x: Int, y: Int, chars: Str) -> Bool { chars.char_list().has(@at(x, y)) }
 
-const name_chars = "P0123456789*?"
+const name_chars = "P0123456789*?()"
 
 fn Sheet.name_at(self, x: Int, y: Int) -> Text {
   var start = x, name = ""
@@ -72,10 +72,14 @@ test "following the drawn lines gives back exactly the family" (seed: u32, colum
     }
   }
 
+  names = family.people.map(person => {
+    if person.is_placeholder { "({person.name}?)" } else { person.name }
+  })
+
   for id, person in family.people {
-    for parent in person.parents { recorded.add("P{parent} had P{id}") }
-    if person.parents.size == 1 { recorded.add("? had P{id}") }
-    for spouse in family.spouses_of(id) { recorded.add("P{id} wed P{spouse}") }
+    for parent in person.parents { recorded.add("{names[parent]} had {names[id]}") }
+    if person.parents.size == 1 { recorded.add("? had {names[id]}") }
+    for spouse in family.spouses_of(id) { recorded.add("{names[id]} wed {names[spouse]}") }
   }
 
   expect drawn == recorded

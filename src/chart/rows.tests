@@ -1,4 +1,5 @@
 import ../family_text
+import ../gedcom
 
 fn outline(text: Str, hidden: Str = "") -> Text {
   family = family_text.parse(text)
@@ -26,4 +27,17 @@ test "someone who marries across generations is in both" {
 
 test "a parent who's left off the chart isn't drawn as missing" {
   expect outline("Al + Bea: Cy", hidden: "Bea") == "Al Cy"
+}
+
+test "whatever a GEDCOM name is, its label says whether the person is identified" {
+  given = each("", "?", "___", "Unknown", "N.N.", "Ivo", "(Ivo?)", "Ivo?")
+  surname = each("", "/?/", "/Unknown/", "/Smith/", "/Featherstonehaugh-Cholmondeley/")
+  name = each("{given} {surname}", "{surname} {given}")
+  family = gedcom.parse("0 HEAD\n0 @A@ INDI\n1 NAME {name}")
+  label = Rows.of(family, family.everyone()).tags[0].label.trim()
+  if given.contains("Ivo") {
+    expect label == if given.contains("?") { "Ivo?" } else { "Ivo" }
+  } else {
+    expect label.starts_with("(") and label.ends_with("?)")
+  }
 }
