@@ -101,15 +101,19 @@ fn adopters(link: Node) -> List<Partner> {
   if named.is_empty() { Partner.all } else { named }
 }
 
+// A chart keeps these for people who are unidentified.
+const brackets = ascii_set("()")
+
 fn Reader.read_person(edit self, node: Node) {
   if @by_label.has(node.line.label) { fail node.line.is_bad("{node.line.label} is defined twice") }
-  written = node.value_of("NAME").replace("/", " ")
-  parts = written.words().list()
+  written = node.value_of("NAME")
+  spaced = written.replace("/", " ")
+  parts = spaced.words().list()
   entry = @records.add_person(Person {
     name: if parts.is_empty() { "(unknown)" } else { parts.join(" ") },
-    first_name: parts.first(),
+    first_name: given_name(written)?.trim_chars(brackets),
     sex: sex_of(node.value_of("SEX")),
-    is_placeholder: is_unidentified(node.value_of("NAME")),
+    is_placeholder: is_unidentified(written),
   })
 
   @by_label[node.line.label] = entry

@@ -132,12 +132,25 @@ fn short_name(family: Family, id: Id, shown: [Id]) -> Str {
   }
 }
 
+// Someone who's unidentified mustn't look like a known person, or like the ? of a missing parent.
+fn label_of(family: Family, id: Id, shown: [Id]) -> Text {
+  if not family.people[id].is_placeholder {
+    return unicode.truncate(short_name(family, id, shown), max_label_width)
+  }
+
+  name = unicode.trim_where(family.name(id), char => {
+    char.is_space() or unicode.is_punctuation_or_symbol(char)
+  })
+
+  "({unicode.truncate(name, max_label_width - "(?)".size)}?)"
+}
+
 fn Rows.write_labels(edit self, family: Family) {
   var appearances = Map<Id, Int>()
   for tag in @tags { appearances.increment(tag.person else continue) }
   for edit tag in @tags {
     id = tag.person else continue
-    name = unicode.truncate(short_name(family, id, appearances.keys()), max_label_width)
+    name = label_of(family, id, appearances.keys())
 
     // With two columns, a child's line can always dodge another couple's.
     tag.label = unicode.pad_end(if appearances[id] > 1 { name + "*" } else { name }, 2)

@@ -54,5 +54,6 @@ pub fn show() {
     ui.label("─┬─       parents with no marriage on record")
     ui.label("─│─       two lines that cross without joining")
     ui.label(" ?        an unknown parent, who needn't be the same for each child")
+    ui.label("(Lee?)    one parent who's unidentified, and could be someone else here")
   })
 }
