@@ -194,3 +194,16 @@ test "a term names one way that it's true of, and its double names two" (seed: u
     }
   }
 }
+
+test "a plain term isn't taken for the half one that was just named" {
+  // Cleo and Dot are half-sisters, and Ed and Fred could be half or full brothers.
+  family = family_text.parse("""
+    Al + Ava: Cleo
+    Al + Amy: Dot
+    Bo: Ed, Fred
+    Ed + Cleo: Fay
+    Fred + Dot: Gwen
+    """)
+  question = Question { ..question_on("Fay", "Gwen", family), task: :name_two }
+  expect mark_after(question, ["half first cousin", "first cousin"], family) == :unaided
+}
