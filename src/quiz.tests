@@ -207,3 +207,19 @@ test "a plain term isn't taken for the half one that was just named" {
   question = Question { ..question_on("Fay", "Gwen", family), task: :name_two }
   expect mark_after(question, ["half first cousin", "first cousin"], family) == :unaided
 }
+
+test "any two different terms that the quiz gives for a pair earn the star" (seed: u32) {
+  family = tangle(seed, 12)
+  for me in 8..12 {
+    for them in 0..me {
+      ways = relatives.ways_between(family, me, them, 4)
+      names = Set.of(ways.map(way => "{terms.term_for(way.kinship, none)}")).keys()
+      for at, one in names {
+        question = Question { chapter: :two_ways, me, them, ways, task: :name_two }
+        for other in names[..at] {
+          expect mark_after(question, [one, other], family) == :unaided
+        }
+      }
+    }
+  }
+}
