@@ -25,14 +25,19 @@ pub type Doubt =
   | unidentified_stepparent(Id)
   | unknown_sex(Id)
 
-pub data Route { hops: List<Hop> = [], doubt: Doubt? = none }
+// A route is loose if it goes by a marriage, or by a half link where "half" wasn't said.
+pub data Route { hops: List<Hop> = [], doubt: Doubt? = none, is_loose: Bool = false }
 
 spec fn Route.meets(self, standard: Standard) -> Bool { @doubt is none or standard is :possible }
 
 fn Route.then(self, next: Route) -> Route {
   claim (result.doubt is none) == (@doubt is none and next.doubt is none)
 
-  Route { hops: @hops + next.hops, doubt: @doubt else next.doubt }
+  Route {
+    hops: @hops + next.hops,
+    doubt: @doubt else next.doubt,
+    is_loose: @is_loose or next.is_loose,
+  }
 }
 
 pub type Reached = Map<Id, Route>
@@ -45,14 +50,16 @@ fn is_proved(reached: Reached, id: Id) -> Bool {
   reached.get(id) is some(route) and route.doubt is none
 }
 
-// One sure route is enough, whatever doubts there are about the others.
+// One sure route is enough, whatever doubts there are about the others. It's a loose one only if
+// they all are, so that "cousin" and "half cousin" name different ways where there are both.
 fn offer(edit reached: Reached, id: Id, take route: Route) {
   claim every to: Id, standard: Standard {
     reaches(reached, to, standard)
       == (reaches(old reached, to, standard) or (to == id and route.meets(standard)))
   }
 
-  if not is_proved(reached, id) { reached[id] = route }
+  is_closer = route.doubt is none and not route.is_loose and reached.get(id)?.is_loose == true
+  if is_closer or not is_proved(reached, id) { reached[id] = route }
 }
 
 fn offer_all(edit reached: Reached, so_far: Route, onward: Reached) {

@@ -19,7 +19,8 @@ fn route_along(family: Family, link: Link, said: Bond?, lane: Lane = :anywhere) 
     == (said is none or (said == link.kinship.bond and said != :uncertain))
 
   (ours, theirs) = link.tops()
-  var route = Route { hops: hops_of(family, link, lane) }
+  is_loose = said is none and link.kinship.bond is :half
+  var route = Route { hops: hops_of(family, link, lane), is_loose }
   if fit(said, link.kinship.bond) is :perhaps { route.doubt = :half_or_full(ours, theirs) }
   route
 }

@@ -8,7 +8,7 @@ fn spouses(family: Family, from: Id) -> Reached {
 
   Map.of(
     family.spouses_of(from),
-    id => (id, Route { hops: [:marriage(min(from, id), max(from, id))] }),
+    id => (id, Route { hops: [:marriage(min(from, id), max(from, id))], is_loose: true }),
   )
 }
 
