@@ -49,6 +49,22 @@ pub fn tangle(seed: Int, size: Int) -> Family {
   family
 }
 
+// Six generations of `width` people, who marry among themselves and may have several partners.
+pub fn hamlet(seed: Int, width: Int) -> Family {
+  var rng = random.new(seed), family = Family.new()
+  for id in 0..6 * width {
+    var person = Person { name: "P{id}" }
+    if id >= width {
+      first = (id / width - 1) * width + rng.below(width - 1)
+      person.parents = [first, first + 1]
+    }
+
+    _ = family.add(person)
+  }
+
+  family
+}
+
 // All that a family says about parents, spouses and sexes, whatever order its people are in.
 pub fn facts_of(family: Family) -> List<Text> {
   List

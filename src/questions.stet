@@ -5,6 +5,7 @@ import ./kinship { Kinship, Link, is_link }
 import ./legends { Finding }
 import ./relatives
 import ./terms { Term }
+import ./tracing { Hop }
 
 pub table Chapter | title: Str       | lesson: Str {
   close_family    | "Close family"   | "Type a term, such as great-aunt, or a chain, such as mother's father's sister. A chain lights up as you go."
@@ -19,6 +20,13 @@ pub type Task = name_one | name_two | judge(source: Text, said: Term)
 // `ways` are the blood relationships of `them` to `me`, closest first.
 pub data Question { chapter: Chapter, me: Id, them: Id, ways: List<Link>, task: Task = :name_one }
   where ways.size > 0
+
+// The ways that are explained and drawn, however little room there is.
+pub fn Question.main_ways(self) -> [Link] { @ways.first_items(2) }
+
+pub fn Question.main_hops(self, family: Family) -> List<Hop> {
+  @main_ways().flat_map(way => tracing.hops_of(family, way))
+}
 
 spec fn Question.has_real_ways(self, family: Family) -> Bool {
   opaque

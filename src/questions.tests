@@ -1,5 +1,6 @@
+import ./family { Person }
 import ./family_text
-import ./fixtures { tangle }
+import ./fixtures { hamlet, tangle }
 import ./invent
 import ./model
 import ./terms
@@ -55,5 +56,21 @@ test "a question is about two identified people, who have two ways if it asks fo
     expect question.ways.size >= needed
     expect model.relationships(family.people, question.me, question.them).size >= needed
     expect question.ways.map(way => way.kinship.up + way.kinship.down).is_sorted()
+  }
+}
+
+test "the lines that are always drawn settle a legend as the whole family does" (seed: u32) {
+  var rng = random.new(seed)
+  family = hamlet(seed, 6)
+  for question in choose(family, edit rng) {
+    :judge(_, said) = question.task else continue
+    drawn = question.main_hops(family).flat_map(hop => hop.people().map(id => id))
+    var seen = Family.new()
+    for id, person in family.people {
+      _ = seen.add(Person { ..person, parents: if drawn.has(id) { person.parents } else { [] } })
+    }
+
+    expect legends.finding(seen, question.me, question.them, said)
+      == legends.finding(family, question.me, question.them, said)
   }
 }

@@ -88,7 +88,7 @@ fn legend_verdict(narrator: Narrator, turn: Turn, lit: Lit) {
 
 fn solution(narrator: Narrator, turn: Turn) {
   ways = turn.question.ways
-  for index, way in ways.first_items(2) {
+  for index, way in turn.question.main_ways() {
     term = narrator.term(way)
     heading = if index == 0 {
       capitalized(term)
@@ -108,7 +108,7 @@ fn solution(narrator: Narrator, turn: Turn) {
 }
 
 fn hint(narrator: Narrator, turn: Turn) {
-  for index, way in turn.question.ways.first_items(2) {
+  for index, way in turn.question.main_ways() {
     headed("Hint:", palette.way(index), narrator.counts(way))
   }
 

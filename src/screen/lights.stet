@@ -46,7 +46,7 @@ fn ways_on_show(app: App) -> List<Size> {
   }
 
   if is_due {
-    List.filled_by(min(turn.question.ways.size, 2), index => Size(index))
+    List.filled_by(turn.question.main_ways().size, index => Size(index))
   } else {
     []
   }
