@@ -28,6 +28,14 @@ pub fn Question.main_hops(self, family: Family) -> List<Hop> {
   @main_ways().flat_map(way => tracing.hops_of(family, way))
 }
 
+// A legend that held only by some other way might hang on people who aren't drawn.
+fn Question.shows_evidence(self, family: Family, said: Term) -> Bool {
+  traced = tracing.follow(family, @me, [[said]])
+  route = traced.described.get(@them) else return true
+  drawn = @main_hops(family)
+  route.hops.all(hop => drawn.has(hop))
+}
+
 spec fn Question.has_real_ways(self, family: Family) -> Bool {
   opaque
   every way in @ways { is_link(family, way, @me, @them, :anywhere) }
@@ -158,6 +166,7 @@ fn Picker.tell_legend(edit self, family: Family, source: Str, wanted: Finding) {
     question = @find(family, :legends, [subject]) else continue
     fitting = legends.retellings(family, question.ways[0]).filter(term => {
       legends.finding(family, question.me, question.them, term) == wanted
+        and question.shows_evidence(family, term)
     })
 
     said = @rng.choice(fitting) else continue
