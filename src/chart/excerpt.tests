@@ -1,3 +1,4 @@
+import ../family_text
 import ../fixtures { harbour, id_of, names_of }
 
 fn around_half_sisters(columns: Int, lines: Int) -> Chart {
@@ -16,4 +17,11 @@ test "a family is shown whole if it fits, and otherwise trimmed" {
 
 test "with no room at all, the people in question keep both their parents" {
   expect names_of(harbour(), around_half_sisters(0, 0).people.keys()) == "Ann Dora Fay Hal Ivo"
+}
+
+test "two children of a man with 80 partners are charted in good time" {
+  family = family_text.parse(List.filled_by(80, n => "Al + Wife{n}: Kid{n}").join("\n"))
+  core = Set.of(["Al", "Kid0", "Kid1"].map(name => id_of(family, name)))
+  space = Space { columns: 78, lines: 13 }
+  expect around(family, core, space).fits(space)
 }
