@@ -25,3 +25,19 @@ test "two children of a man with 80 partners are charted in good time" {
   space = Space { columns: 78, lines: 13 }
   expect around(family, core, space).fits(space)
 }
+
+test "a wide family is charted in good time, with as many people as an answer can light" {
+  (partners, children) = each((100, 1), (10, 10), (1, 100))
+  var lines = List<Text>()
+  for partner in 0..partners {
+    for child in 0..children {
+      kid = "Kid{partner * children + child}"
+      lines += ["Al + Wife{partner}: {kid}", "{kid} + {kid}'s spouse: Grand{kid}"]
+    }
+  }
+
+  family = family_text.parse(lines.join("\n"))
+  lit = List.filled_by(each(2, 20), n => ["Al", "Kid{n}", "GrandKid{n}"])
+  core = Set.of(lit.flat_map(names => names.map(name => id_of(family, name))))
+  expect covers(around(family, core, Space { columns: 78, lines: 13 }), family, core)
+}
