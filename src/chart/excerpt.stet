@@ -1,6 +1,8 @@
 // Charts as much of a family as there's room for, around the people who have to be seen.
 import ../family { Family, Id }
+import ./arrange
 import ./chart { Chart, Space }
+import ./rows { Rows }
 
 // More than this would be hard to read on any screen.
 const max_extras = 80
@@ -12,9 +14,12 @@ pub fn around(family: Family, core: Set<Id>, space: Space) -> Chart {
   var extras = nearest.size - core.size
   while extras > 0 {
     shown = with_other_parents(family, Set.of(nearest[..core.size + extras]))
+    extras = extras * 3 / 4
+
+    // Arranging is slow, and slowest for just those rows that are too long to fit.
+    if arrange.narrowest_width(Rows.of(family, shown)) > room.columns { continue }
     chart = Chart.new(family, shown, space)
     if chart.fits(room) { return chart }
-    extras = extras * 3 / 4
   }
 
   bare

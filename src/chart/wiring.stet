@@ -34,6 +34,9 @@ fn crossings(upper: Wire, lower: Wire) -> Size {
   upper.drops.count(x => lower.spans(x)) + if upper.spans(lower.joint) { 1 } else { 0 }
 }
 
+// How many more crossings there are with `wire` above `other` than below it.
+fn cost_above(wire: Wire, other: Wire) -> Int { crossings(wire, other) - crossings(other, wire) }
+
 pub fn below_row(chart: Rows, row: Size) -> Wiring {
   parents = chart.rows[row].couples.filter(couple => not couple.children.is_empty())
   joints = parents.map(couple => joint_of(chart.tags, couple))
@@ -45,11 +48,11 @@ pub fn below_row(chart: Rows, row: Size) -> Wiring {
   })
 
   // The wire that gains most by being above the others goes next, in the highest lane that's clear.
-  var wiring = Wiring {}
-  while waiting.find_min_by(
-    wire => waiting.sum(other => crossings(wire, other) - crossings(other, wire))
-  ) is some(next) {
+  var wiring = Wiring {}, costs = waiting.map(wire => waiting.sum(other => cost_above(wire, other)))
+  while costs.find_min_by(cost => cost) is some(next) {
     var wire = waiting.remove(next)
+    _ = costs.remove(next)
+    for at, other in waiting { costs[at] -= cost_above(other, wire) }
     for above in wiring.wires {
       if above.overlaps(wire) { wire.lane = max(wire.lane, above.lane + 1) }
       wiring.crossings += crossings(above, wire)
