@@ -53,3 +53,9 @@ test "playing again keeps a loaded family, and replaces an invented one" {
 test "a family with no parents in it is refused" {
   expect App.new(family_text.parse("Al + Bea"), 1) fails NothingToAsk {}
 }
+
+test "a preview with “of” or “and” is the start of the chain that's being typed" {
+  var app = small_app()
+  app.set_typed(each("daughter of my mother's brother", "half-sister and mother's brother"))
+  expect app.lit?.answer == phrase.parse("mother")
+}
