@@ -1,3 +1,4 @@
+import random
 import ./family_text
 
 // Its only question is about Ann and Bea, one way round or the other.
@@ -58,4 +59,20 @@ test "a preview with “of” or “and” is the start of the chain that's bein
   var app = small_app()
   app.set_typed(each("daughter of my mother's brother", "half-sister and mother's brother"))
   expect app.lit?.answer == phrase.parse("mother")
+}
+
+test "at every key, a preview is the first steps of the chain that's being typed" (seed: u32) {
+  var rng = random.new(seed), app = small_app()
+  steps = rng.sample(["mother", "half-brother", "second cousin", "son", "great-aunt"], 4)
+  owned = rng.between(2, 4)
+  chain =
+    steps[owned..].reversed().map(step => "{step} of my ").join("") + steps[..owned].join("'s ")
+  typed = each("", "uncle and ", "Uncle & ", "son OF my aunt, and ") + chain
+  meant = phrase.parse(chain)[0]
+  for size in 0..=typed.size {
+    app.set_typed(typed[..size])
+    finished = typed[..size].count("'")
+    expected: Answer? = if finished == 0 { none } else { [meant[..finished]] }
+    expect app.lit?.answer == expected
+  }
 }
