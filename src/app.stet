@@ -67,8 +67,17 @@ fn App.previewed(self) -> Answer? {
     return whole
   }
 
-  plain = @typed.replace("’", "'")
-  readable(plain[..try plain.find_last('\'')])
+  readable(try finished_steps(@typed))
+}
+
+// The chain that's being typed starts after the last "and" or "of", and each apostrophe ends a
+// step.
+fn finished_steps(typed: Str) -> Text? {
+  plain = typed.lower_ascii().replace("’", "'").replace("&", " and ")
+  all = plain.words().list()
+  link = all.find_last_where(word => word is "and" | "of") else -1
+  chain = all[link + 1..].join(" ")
+  chain[..try chain.find_last('\'')]
 }
 
 // Whether more has been typed than is lit.
