@@ -132,6 +132,17 @@ pub fn App.enter(edit self) {
             and truth.describes(@family, before.question.me, before.question.them, said, :sure)))
   }
 
+  // It's a miss just when it's neither true nor in doubt, and it never counts as a hint.
+  claim if not (old @typed).is_blank() and phrase.parse(old @typed) returns said {
+    @turn().has_hint == before.has_hint
+      and @turn().has_missed
+        == (before.has_missed
+          or (before.mark is none
+            and not truth.describes(
+              @family, before.question.me, before.question.them, said, :possible,
+            )))
+  }
+
   // What can't be read costs nothing.
   claim if phrase.parse(old @typed) fails _ { @quiz.turns == old @quiz.turns }
 
@@ -165,6 +176,11 @@ pub fn App.ask_for_help(edit self) {
 }
 
 pub fn App.judge(edit self, chosen: Finding) {
+  // The choice that was made is the one that's marked, against the legend that was told.
+  spec question = old @turn().question
+  claim question.task is :judge(_, said)
+    and @turn().is_accepted == chosen.is_right(@family, question.me, question.them, said)
+
   @quiz.turn().judge(@family, chosen)
   @return_to_question()
 }
