@@ -4,12 +4,25 @@
 - **Can an unidentified man be one of his own recorded brothers?** Here the children that a file
   lists are different people. So if Unknown Smith and Hal are both entered as Walt's sons, their
   daughters are first cousins, even where they share a mother and half or full stays in doubt.
-- **Should an unfinished answer with "of" or "and" be previewed?** A preview reads up to the last
-  apostrophe, and names the words that it traced. So `daughter of my mother's brother` shows
-  "your mother's daughter" until Enter, which traces the whole answer.
 - **Should an answer that fits two ways count as the one that's not yet named?** Here it names just
   the way that it lights. So for double cousins, `first cousin` after a chain may or may not be the
-  second way. It's accepted either way, and another chain or `double first cousin` earns the star.
+  second way. The quiz advises a chain, but where sexes aren't recorded, no chain may tell the two
+  apart. `double first cousin` always earns the star.
+- **Should more names count as unknown?** By README.md's rules, `Mr. /Smith/`, `N. N.`, `Living` and
+  `Private` are known people, and so is `___` in a text file. So each can prove half siblings.
+- **Is "aunt and uncle's daughter" a couple's child?** Here "and" always joins two ways, so that's a
+  miss for a cousin, as is "daughter of my aunt and uncle". Reading a couple would lose true answers
+  such as "aunt and uncle's wife".
+- **Can a parent be your uncle?** Terms by marriage are read as their chains. So a father who also
+  married your aunt is lit as your uncle, and a woman who married two brothers is her own
+  sister-in-law. The alternative is to leave out oneself and one's own line.
+- **Should a preview cost the star?** An apostrophe ends a step, so `cousin'` shows who your cousins
+  are, with no hint taken. Anyone who notices can try every answer for free.
+- **Should a file that loses people be refused?** These three load with no warning.
+  - A GEDCOM file that was cut short at the end of a line. It could be refused for having no TRLR.
+  - `Al + Bea: John #1, Cy`, where the # begins a comment, and so drops Cy.
+  - `? + ?: Cy, Di` with `Ann: Cy`, or the same in GEDCOM. Siblings who are listed with no parents
+    are joined only if none of them has a parent elsewhere. They could be given Ann too.
 
 ## Rules that must always hold
 1. If what I type is true of the two people, it's accepted, whichever of their relationships it
@@ -37,8 +50,13 @@
     unidentified.
   - A word that gives a sex, for someone whose sex isn't recorded.
 - An answer isn't a miss if it can't be read, is as loose as "ancestor", or has a number over 999.
+- Two terms make a chain if a possessive, a space, a hyphen or "of" joins them. "&" means "and". With
+  any other mark or small word between them, as in `aunt, cousin`, the answer can't be read. Nor can
+  one that starts from the other person, as `her niece` does.
+- "On my mother's side" can follow only a chain's first step, and "on her mother's side" a later one.
 - A legend is judged on the recorded lines. "Can't tell" is for a recorded connection whose half or
-  full hangs on an unknown or unidentified parent.
+  full hangs on an unknown or unidentified parent. It never rests on more than the two closest ways,
+  which are always drawn.
 - "Once removed" covers both the generation above and the one below, for step-cousins and cousins by
   marriage too.
 - "Maternal" and "paternal" need one line that starts at that parent and fits the whole term, half
@@ -46,15 +64,17 @@
 - "Double" needs the same counts up and down through two different pairs of siblings.
 - Aunts, uncles, nieces and nephews include those by marriage.
 - A chain is read literally, so your mother's daughter may be you. In-law and step terms are read as
-  their chains, so a woman who married two brothers is her own sister-in-law.
+  their chains.
 - A parent's spouse is proved to be a stepparent only if that spouse and both birth parents are
   identified.
 - Where two ways are asked for, any true answer makes the question right. The star takes two ways.
   Any two will do, even if the explanation doesn't list them. Ways differ if they have different
   generation counts or go through different siblings, and each has to lie along one chain's trail.
+  A plain term names a half way only if it fits no other way by blood.
 - A legend gets one try. Other questions get any number.
 - After a wrong choice on a legend, or giving up on one, the heading is "✗ You missed this one."
 - The last term of an answer stays dark until Enter, unless a hint was taken or the question is over.
+  What's lit before then is the finished steps after the last "and" or "of".
 - A single term is explained by its count of generations. A longer answer, even while it's being
   typed, is explained by who is at each step, and each of its chains stops at the first "nobody".
 - Questions are about blood relatives. One that the family has no example for is left out, and a
@@ -63,7 +83,8 @@
 - A large family is drawn in part. Where an answer describes more people than a chart of about 40
   can reach, the rest are counted under the tree.
 - Someone with three partners, or who marries across generations, is drawn twice and marked `*`.
-- In GEDCOM, only birth parents count, a couple is married unless the file says that they never
-  were, and divorces are ignored.
-- An unidentified person is drawn, and answers can reach them, but no question is about them.
+- In GEDCOM, a couple is married unless the file says that they never were, and divorces are ignored.
+- Only birth parents count. A GEDCOM parent is one unless an ADOP event, or a PEDI, STAT, _FREL or
+  _MREL line, says adopted, foster, step, stepchild, sealing, guardian or disproven.
+- Answers can reach an unidentified person, but no question is about them.
 - In a text file, someone with no children may be called Unknown, and is taken for a known person.
