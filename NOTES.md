@@ -7,7 +7,7 @@
 - **Should an answer that fits two ways count as the one that's not yet named?** Here it names just
   the way that it lights. So for double cousins, `first cousin` after a chain may or may not be the
   second way. The quiz advises a chain, but where sexes aren't recorded, no chain may tell the two
-  apart. `double first cousin` always earns the star.
+  apart. `double first cousin` names both.
 - **Should more names count as unknown?** By README.md's rules, `Mr. /Smith/`, `N. N.`, `Living` and
   `Private` are known people, and so is `___` in a text file. So each can prove half siblings.
 - **Is "aunt and uncle's daughter" a couple's child?** Here "and" always joins two ways, so that's a
