@@ -61,3 +61,26 @@ test "a text file that calls a parent unknown is refused, with what to write" {
   expect main() == 1 and Stdout.out.is_empty()
   expect Log.lines.any(line => line.contains("line 2") and line.contains("write ?"))
 }
+
+// What main says as it refuses a file, with exit 1 and no screen.
+fn refusal_of(contents: Str) -> Text {
+  Env.arguments = ["ours"]
+  Fs.files["ours"] = copy contents.bytes
+  Stdin.after(1s, "\x1b")
+  if main() == 1 and Stdout.out.is_empty() { Log.lines.join("\n") } else { "accepted" }
+}
+
+test "siblings with no parents are refused if one has a parent or a sibling elsewhere" {
+  people = "0 HEAD;0 @A@ INDI;1 NAME Ann;0 @C@ INDI;1 NAME Cy;0 @D@ INDI;1 NAME Di"
+  families = "0 @F@ FAM;1 WIFE @A@;1 CHIL @C@;0 @G@ FAM;1 CHIL @C@;1 CHIL @D@;0 TRLR"
+  (contents, start) = each(
+    ("? + ?: Cy (m), Di (f);Ann (f): Cy", "line 1: Cy and Di"),
+    ("Ann (f): Cy;? + ?: Cy (m), Di (f)", "line 2: Cy and Di"),
+    ("? + ?: Cy, Di;? + ?: Di, Ed", "line 1: Di and Cy"),
+    ("? + ?: Di, Ed;? + ?: Cy, Di", "line 1: Di and Ed"),
+    ("? + ?: Cy, Di, Ed;Ann: Cy, Di", "line 1: Cy and Ed"),
+    ("{people};{families}", "line 11: Cy and Di"),
+  )
+  said = refusal_of(contents.replace(";", "\n"))
+  expect said.contains(start) and said.contains("record the parent that they share")
+}
