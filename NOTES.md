@@ -18,11 +18,9 @@
   sister-in-law. The alternative is to leave out oneself and one's own line.
 - **Should a preview cost the star?** An apostrophe ends a step, so `cousin'` shows who your cousins
   are, with no hint taken. Anyone who notices can try every answer for free.
-- **Should a file that loses people be refused?** These three load with no warning.
+- **Should a file that loses people be refused?** These load with no warning.
   - A GEDCOM file that was cut short at the end of a line. It could be refused for having no TRLR.
   - `Al + Bea: John #1, Cy`, where the # begins a comment, and so drops Cy.
-  - `? + ?: Cy, Di` with `Ann: Cy`, or the same in GEDCOM. Siblings who are listed with no parents
-    are joined only if none of them has a parent elsewhere. They could be given Ann too.
 
 ## Rules that must always hold
 1. If what I type is true of the two people, it's accepted, whichever of their relationships it
@@ -37,6 +35,7 @@
 7. Every question can be answered from the tree, and the answer that the quiz gives is one that it
    would accept.
 8. What the quiz says about my answer is true of the whole answer that I typed.
+9. If a file loads, the children that it lists together by birth are siblings in the quiz.
 
 ## Other rules
 - A plain "sister" or "first cousin" covers half ones too, and those whose half or full is unknown.

@@ -22,7 +22,7 @@ fn Reader.bad_line(self, reason: Str) -> BadLine { BadLine { number: @line_numbe
 
 fn Reader.read_household(edit self, line: Str) {
   (couple, offspring) = line.cut(':')
-  var household = Household { is_married: couple.contains("+") }
+  var household = Household { is_married: couple.contains("+"), line_number: @line_number }
   partners = couple.split_text(if household.is_married { "+" } else { "&" }).list()
   if partners.size > 2 { fail @bad_line("a line has room for one couple") }
   children = offspring else ""

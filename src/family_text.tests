@@ -44,6 +44,11 @@ test "two question marks aren't taken for two people, or for one" {
   expect family.bond(id_of(family, "Cy"), id_of(family, "Di")) == :uncertain
 }
 
+test "a list with no parents may be repeated, or be given a parent elsewhere" {
+  family = parse("? + ?: Cy, Di\n" + each("? + ?: Cy, Di", "? + ?: Di, Cy", "Ann: Cy, Di"))
+  expect family.size() == 3 and family.bond(id_of(family, "Cy"), id_of(family, "Di")) == :uncertain
+}
+
 test "a parent is refused just if the name begins with a word for unknown" (
   seed: u32,
   is_unknown: Bool,

@@ -160,8 +160,7 @@ fn Reader.read_family(edit self, node: Node) {
   is_married =
     node.all("_NMR").is_empty() and not node.all("NO").any(denial => denial.line.value == "MARR")
   for parents, children in children_by_parents {
-    @records.add_household(Household { parents, children, is_married }) catch problem {
-      fail node.line.is_bad("{problem}")
-    }
+    household = Household { parents, children, is_married, line_number: node.line.number }
+    @records.add_household(household) catch problem { fail node.line.is_bad("{problem}") }
   }
 }

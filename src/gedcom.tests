@@ -109,6 +109,12 @@ test "siblings with no parents are still siblings" {
   expect bond_in("{people};0 @F@ FAM;1 HUSB @VOID@;1 CHIL @C@;1 CHIL @D@") == :uncertain
 }
 
+test "a child who's adopted into a family with no parents may have a mother elsewhere" {
+  adoption = each("1 FAMC @F@;2 PEDI adopted", "1 ADOP;2 FAMC @F@;3 ADOP HUSB")
+  ed = "0 @E@ INDI;1 NAME Ed;{adoption};0 @G@ FAM;1 WIFE @A@;1 CHIL @E@"
+  expect bond_in("{people};{ed};0 @F@ FAM;1 CHIL @C@;1 CHIL @D@;1 CHIL @E@") == :uncertain
+}
+
 test "only birth parents are counted" {
   expect bond_in("{people};{couple};1 CHIL @D@") == :full
   expect bond_in("{people};1 FAMC @F@;2 PEDI adopted;{couple};1 CHIL @D@") is none

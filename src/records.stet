@@ -31,7 +31,12 @@ pub fn is_word_for_unknown(word: Str) -> Bool {
 // A position in `Records.people`, which a Family orders differently.
 pub type Entry = Size
 
-pub data Household { parents: List<Entry> = [], children: List<Entry> = [], is_married: Bool }
+pub data Household {
+  parents: List<Entry> = [],
+  children: List<Entry> = [],
+  is_married: Bool,
+  line_number: Int,
+}
 
 pub type Records { pub people: List<Person> = [], households: List<Household> = [] }
 
@@ -55,13 +60,54 @@ pub fn Records.add_household(edit self, take household: Household) {
   @households.push(household)
 }
 
+fn Records.share_a_parent(self, children: [Entry]) -> Bool {
+  @people[children[0]].parents.any(parent => {
+    children.all(child => @people[child].parents.has(parent))
+  })
+}
+
+// `child` has a tie outside the list, so which parent joins them to `other` would be a guess.
+fn Records.needs_parent(self, list: Household, child: Entry, other: Entry) -> BadLine {
+  (name, other_name) = (@people[child].name, @people[other].name)
+  BadLine {
+    number: list.line_number,
+    reason: "{name} and {other_name} are listed with no parents, but {name} has a parent or a sibling elsewhere, so record the parent that they share",
+  }
+}
+
+// Each list of siblings who share no recorded parent. It fails if one has a parent all the same.
+fn Records.orphans(self) -> List<Household> {
+  lists = @households.filter(list => list.children.size > 1 and not @share_a_parent(list.children))
+  for list in lists {
+    child = list.children.first_where(entry => @people[entry].parents.size > 0) else continue
+    other = list.children.min_by(
+      entry => @people[entry].parents.count(parent => @people[child].parents.has(parent))
+    ) else panic("a list has children")
+    fail @needs_parent(list, child, other)
+  }
+
+  lists
+}
+
+// Two lists that overlap have to have the same children.
+fn Records.check_overlap(self, list: Household, other: Household) {
+  (ours, theirs) = (Set.of(list.children), Set.of(other.children))
+  if ours.has_all(theirs) { return }
+  shared_first = list.children.sorted_by(child => not theirs.has(child))
+  fail @needs_parent(list, shared_first[0], shared_first[shared_first.size - 1])
+}
+
 // Siblings whose parents are both unknown still share one, so a placeholder joins them.
 fn Records.join_orphans(edit self) {
-  for household in copy @households {
-    if household.children.size < 2 { continue }
-    if household.children.all(child => @people[child].parents.is_empty()) {
+  var joined_by = Map<Entry, Household>()
+  for list in @orphans() {
+    if list.children.flat_map(child => @people[child].parents) is [placeholder, ..] {
+      @check_overlap(joined_by[placeholder], list)
+      @check_overlap(list, joined_by[placeholder])
+    } else {
       parent = @add_person(Person { name: "(unknown)", is_placeholder: true })
-      for child in household.children { @people[child].parents.push_unique(parent) }
+      for child in list.children { @people[child].parents.push(parent) }
+      joined_by[parent] = list
     }
   }
 }
