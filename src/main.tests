@@ -84,3 +84,7 @@ test "siblings with no parents are refused if one has a parent or a sibling else
   said = refusal_of(contents.replace(";", "\n"))
   expect said.contains(start) and said.contains("record the parent that they share")
 }
+
+test "a # that looks like part of a name is refused" {
+  expect refusal_of("Al + Bea: John #1, Cy").contains("line 1: # starts a comment")
+}
