@@ -90,6 +90,20 @@ test "a mistake is reported with its line" {
   expect refusal("Al (x)") == "line 1: expected a name such as Ann or Ann (f), but found Al (x)"
 }
 
+test "a line's first # starts a comment, unless it's between other text and a digit" {
+  before = each("", "  ", "\t", "Di", "Di: Ed (m)", "Al + Bea: John, Cy ")
+  for code in 32..127 {
+    for rest in ["", "1950", "wins", "ee #2", " family, Flo"] {
+      text = "Al: Bo\n{before}#{Char(u8(code))}{rest}"
+      if before.trim() != "" and "0123456789".has(u8(code)) {
+        expect refusal(text).starts_with("line 2: # starts a comment")
+      } else {
+        expect parse(text) == parse("Al: Bo\n{before}")
+      }
+    }
+  }
+}
+
 const pieces: [Str] = ["A", "B", "C", "D (f)", " + ", " & ", ": ", ", ", "\n", "?", "#", "é"]
 
 test "any text is read or refused" (choices: List<u8>) {
