@@ -20,7 +20,6 @@
   are, with no hint taken. Anyone who notices can try every answer for free.
 - **Should a file that loses people be refused?** These load with no warning.
   - A GEDCOM file that was cut short at the end of a line. It could be refused for having no TRLR.
-  - `Al + Bea: John #1, Cy`, where the # begins a comment, and so drops Cy.
 
 ## Rules that must always hold
 1. If what I type is true of the two people, it's accepted, whichever of their relationships it

@@ -11,8 +11,13 @@ pub fn parse(text: Str) -> Family {
   var reader = Reader { records: Records.new() }
   for index, line in text.lines() {
     reader.line_number = index + 1
-    (content, _) = line.cut('#')
-    if not content.is_blank() { reader.read_household(content) }
+    (content, comment) = line.cut('#')
+    if content.is_blank() { continue }
+    if comment?.get(0)?.is_digit() == true {
+      fail reader.bad_line("# starts a comment, so leave it out of a name, or put a space after it")
+    }
+
+    reader.read_household(content)
   }
 
   reader.records.into_family()
