@@ -88,3 +88,8 @@ test "siblings with no parents are refused if one has a parent or a sibling else
 test "a # that looks like part of a name is refused" {
   expect refusal_of("Al + Bea: John #1, Cy").contains("line 1: # starts a comment")
 }
+
+test "a GEDCOM file with no last line is refused" {
+  cut = "0 HEAD;0 @A@ INDI;1 NAME Ann;0 @C@ INDI;1 NAME Cy;0 @F@ FAM;1 WIFE @A@;1 CHIL @C@;"
+  expect refusal_of(cut.replace(";", "\n")).contains("no 0 TRLR line, so the file may be cut short")
+}
