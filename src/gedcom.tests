@@ -184,6 +184,19 @@ test "a damaged file is refused with its line" {
     == "line 16: Cy would have more than two parents"
 }
 
+test "a file that's cut anywhere is refused, and a whole one loads however it ends" {
+  body = each("{people};{couple}", "{couple};1 NOTE 0 TRLR;1 TRLR;{people}")
+  whole = "0 HEAD;{body};0 TRLR".replace(";", each("\n", "\r\n", "\r"))
+  for size in 0..whole.size {
+    outcome = ("{parse(whole[..size]).size()} people") catch problem { "{problem}" }
+    expect outcome.contains("TRLR") and outcome.contains("may be cut short")
+  }
+
+  for ending in ["", "\n", "\r", "\r\n", " \n\n \r\n"] {
+    expect parse(whole + ending) == file(body)
+  }
+}
+
 test "any lines are read or refused" (choices: List<u8>) {
   all = "{people};{couple};1 CHIL @A@;1 HUSB @C@;2 PEDI foster;1 FAMC @F@;0;0 INDI;7 @"
   pieces = all.split(';').list()
