@@ -18,8 +18,6 @@
   sister-in-law. The alternative is to leave out oneself and one's own line.
 - **Should a preview cost the star?** An apostrophe ends a step, so `cousin'` shows who your cousins
   are, with no hint taken. Anyone who notices can try every answer for free.
-- **Should a file that loses people be refused?** These load with no warning.
-  - A GEDCOM file that was cut short at the end of a line. It could be refused for having no TRLR.
 
 ## Rules that must always hold
 1. If what I type is true of the two people, it's accepted, whichever of their relationships it

@@ -53,12 +53,19 @@ type Reader {
   fostered: Set<(Entry, Text, Partner)> = Set(),
 }
 
+pub data CutShort {}
+
+pub CutShort is Shown {
+  fn text(self) -> Text { "there's no 0 TRLR line, so the file may be cut short" }
+}
+
 pub fn parse(text: Str) -> Family {
   var lines = List<Line>(), reader = Reader { records: Records.new() }
-  for index, line in text.split(if text.has('\n') { '\n' } else { '\r' }).list() {
+  for index, line in text.split(if text.trim_end().has('\n') { '\n' } else { '\r' }).list() {
     if not line.is_blank() { lines.push(read_line(index + 1, line)) }
   }
 
+  if nodes(lines, "TRLR").is_empty() { fail CutShort {} }
   for node in nodes(lines, "INDI") { reader.read_person(node) }
   for node in nodes(lines, "FAM") { reader.read_family(node) }
   reader.records.into_family()

@@ -33,7 +33,7 @@ test "whatever a GEDCOM name is, its label says whether the person is identified
   given = each("", "?", "___", "Unknown", "N.N.", "Ivo", "(Ivo?)", "Ivo?")
   surname = each("", "/?/", "/Unknown/", "/Smith/", "/Featherstonehaugh-Cholmondeley/")
   name = each("{given} {surname}", "{surname} {given}")
-  family = gedcom.parse("0 HEAD\n0 @A@ INDI\n1 NAME {name}")
+  family = gedcom.parse("0 HEAD\n0 @A@ INDI\n1 NAME {name}\n0 TRLR")
   label = Rows.of(family, family.everyone()).tags[0].label.trim()
   if given.contains("Ivo") {
     expect label == if given.contains("?") { "Ivo?" } else { "Ivo" }

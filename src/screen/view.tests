@@ -194,6 +194,7 @@ fn sisters_in_gedcom(father: Str) -> Player {
     0 @F@ INDI;1 NAME Fay;1 SEX F
     0 @1@ FAM;1 WIFE @A@;1 HUSB @H@;1 CHIL @D@
     0 @2@ FAM;1 WIFE @A@;1 HUSB @U@;1 CHIL @F@
+    0 TRLR
     """
   var player = Player.new(App.new(gedcom.parse(file.replace(";", "\n")), 1))
   player.skip_to(:halves)
