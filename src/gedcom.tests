@@ -174,6 +174,11 @@ test "a child has just their birth parents, however the file tells them from the
     == expected.filter(name => name is not "Ed" | "Gwen").sorted().join(" ")
 }
 
+test "a man's stepchildren are siblings if they were born to a wife who's left out" {
+  ties = "2 _FREL Step;2 _MREL Natural"
+  expect bond_in("{people};0 @F@ FAM;1 HUSB @B@;1 CHIL @C@;{ties};1 CHIL @D@;{ties}") == :uncertain
+}
+
 test "a damaged file is refused with its line" {
   expect refusal("oops") == "line 3: expected a level number"
   expect refusal(couple) == "line 5: there's no person @B@"
