@@ -179,6 +179,34 @@ test "a man's stepchildren are siblings if they were born to a wife who's left o
   expect bond_in("{people};0 @F@ FAM;1 HUSB @B@;1 CHIL @C@;{ties};1 CHIL @D@;{ties}") == :uncertain
 }
 
+test "children who were born to one partner are siblings or refused, whoever is left out" {
+  partners = each("", "1 HUSB @B@", "1 WIFE @A@", "1 HUSB @B@;1 WIFE @A@")
+  ties: [(Str, Str)] = [
+    ("birth", "Natural"),
+    ("birth", "Step"),
+    ("Step", "Natural"),
+    ("Step", "Step"),
+  ]
+  (cys, dis) = (each(ties), each(ties))
+  (in_hers, in_theirs) = each(("1 FAMC @F@;%", ""), ("", "%"))
+  cy = "1 CHIL @C@;2 _FREL {cys.0};2 _MREL {cys.1}"
+  body = "{people};{in_hers};0 @F@ FAM;{partners};{cy};1 CHIL @D@;{in_theirs}".replace(
+    "%",
+    "2 _FREL {dis.0};2 _MREL {dis.1}",
+  )
+
+  // How many of the two were born to each partner, and whether that partner is recorded.
+  births = [
+    ([cys.0, dis.0].count(tie => tie != "Step"), partners.contains("HUSB")),
+    ([cys.1, dis.1].count(tie => tie != "Step"), partners.contains("WIFE")),
+  ]
+  if births.has((2, false)) and births.has((1, true)) {
+    expect refusal(body).contains("record the parent that they share")
+  } else {
+    expect (bond_in(body) is not none) == births.any(birth => birth.0 == 2)
+  }
+}
+
 test "a damaged file is refused with its line" {
   expect refusal("oops") == "line 3: expected a level number"
   expect refusal(couple) == "line 5: there's no person @B@"
