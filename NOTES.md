@@ -82,5 +82,7 @@
 - In GEDCOM, a couple is married unless the file says that they never were, and divorces are ignored.
 - Only birth parents count. A GEDCOM parent is one unless an ADOP event, or a PEDI, STAT, _FREL or
   _MREL line, says adopted, foster, step, stepchild, sealing, guardian or disproven.
-- Answers can reach an unidentified person, but no question is about them.
+- A GEDCOM child who wasn't born to one partner, where the family leaves out the other, is listed
+  there by birth only if a _FREL or _MREL line says birth or natural for that other.
+ unidentified person, but no question is about them.
 - In a text file, someone with no children may be called Unknown, and is taken for a known person.

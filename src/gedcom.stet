@@ -51,6 +51,8 @@ type Reader {
   by_label: Map<Text, Entry> = Map(),
   // Each child with a family's label, and a partner there that the child wasn't born to.
   fostered: Set<(Entry, Text, Partner)> = Set(),
+  // The same for a partner that the child's record says they were born to.
+  born: Set<(Entry, Text, Partner)> = Set(),
 }
 
 pub data CutShort {}
@@ -102,6 +104,10 @@ fn rules_out_birth(link: Node, partner: Partner) -> Bool {
   ["PEDI", "STAT", partner.tie].any(tag => is_not_by_birth(link.value_of(tag)))
 }
 
+fn affirms_birth(link: Node, partner: Partner) -> Bool {
+  link.value_of(partner.tie).lower_ascii()[..] is "birth" | "natural"
+}
+
 // An adoption is by both partners, unless it names one.
 fn adopters(link: Node) -> List<Partner> {
   named = Partner.all.filter(partner => link.value_of("ADOP") == partner.tag)
@@ -127,6 +133,7 @@ fn Reader.read_person(edit self, node: Node) {
   for link in node.all("FAMC") {
     for partner in Partner.all {
       if rules_out_birth(link, partner) { @fostered.add((entry, link.line.value, partner)) }
+      if affirms_birth(link, partner) { @born.add((entry, link.line.value, partner)) }
     }
   }
 
@@ -153,20 +160,35 @@ fn Reader.read_family(edit self, node: Node) {
   if partners.size > 2 { fail node.line.is_bad("a family has room for one couple") }
   var children_by_parents = Map<List<Entry>, List<Entry>>()
   children_by_parents[partners.map(partner => partner.0)] = []
+  missing = Partner.all.filter(place => partners.all(partner => partner.1 != place))
+  var born_to_both = List<Entry>(), born_to_missing = Map<Partner, List<Entry>>()
   for pointer in node.all("CHIL") {
     child = @person_at(pointer) else continue
     unrelated = Partner.all.filter(place => {
       @fostered.has((child, node.line.label, place)) or rules_out_birth(pointer, place)
     })
 
+    if unrelated.is_empty() {
+      born_to_both.push(child)
+    } else if missing.first_where(place => not unrelated.has(place)) is some(other)
+        and (@born.has((child, node.line.label, other)) or affirms_birth(pointer, other)) {
+      born_to_missing.get_or_insert(other, []).push(child)
+    }
+
     parents = partners.filter(partner => not unrelated.has(partner.1))
     if parents.is_empty() and not unrelated.is_empty() { continue }
     children_by_parents.get_or_insert(parents.map(partner => partner.0), []).push_unique(child)
   }
 
+  // A child of just the partner who's left out is still a sibling of the couple's own.
+  if not born_to_missing.is_empty() { children_by_parents[[]] = [] }
+  lists = children_by_parents.map((parents, children) => (parents, children)) + born_to_missing.map(
+    (_, children) => (List<Entry>(), Set.of(copy born_to_both + children).keys())
+  )
+
   is_married =
     node.all("_NMR").is_empty() and not node.all("NO").any(denial => denial.line.value == "MARR")
-  for parents, children in children_by_parents {
+  for (parents, children) in lists {
     household = Household { parents, children, is_married, line_number: node.line.number }
     @records.add_household(household) catch problem { fail node.line.is_bad("{problem}") }
   }
