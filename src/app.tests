@@ -1,5 +1,6 @@
 import random
 import ./family_text
+import ./fixtures { harbour }
 
 // Its only question is about Ann and Bea, one way round or the other.
 fn small_app() -> App { App.new(family_text.parse("Ann (f): Bea (f)"), 1) }
@@ -75,4 +76,33 @@ test "at every key, a preview is the first steps of the chain that's being typed
     expected: Answer? = if finished == 0 { none } else { [meant[..finished]] }
     expect app.lit?.answer == expected
   }
+}
+
+// Gives up on each question before this one.
+fn harbour_at(seed: Int, number: Int) -> App {
+  var app = App.new(harbour(), seed)
+  for _ in 1..number {
+    for _ in 0..2 { app.ask_for_help() }
+    app.enter()
+  }
+
+  app
+}
+
+const couple_advice = "“And” joins two ways. For a couple, name just one, as in uncle's son."
+
+test "a couple's child gets advice, which costs nothing" {
+  var app = harbour_at(1, 3)
+  typed = each("aunt and uncle's son", "aunt & uncle's son", "son of my uncle and aunt")
+  app.say(typed)
+  expect app.advice == couple_advice and app.typed == typed
+  app.say("first cousin")
+  expect app.turn().mark == :unaided
+}
+
+test "“and” still joins two ways" {
+  var wrong = harbour_at(1, 3), right = harbour_at(8, 2)
+  wrong.say("brother and uncle's son")
+  right.say("aunt and uncle's wife")
+  expect wrong.turn().has_missed and right.turn().mark == :unaided
 }
