@@ -1,6 +1,7 @@
 import random
 import ./family_text
-import ./fixtures { harbour }
+import ./fixtures { harbour, tangle }
+import ./model { Kin }
 
 // Its only question is about Ann and Bea, one way round or the other.
 fn small_app() -> App { App.new(family_text.parse("Ann (f): Bea (f)"), 1) }
@@ -105,4 +106,66 @@ test "“and” still joins two ways" {
   wrong.say("brother and uncle's son")
   right.say("aunt and uncle's wife")
   expect wrong.turn().has_missed and right.turn().mark == :unaided
+}
+
+const couples: [(Str, Str)] = [
+  ("mother", "father"),
+  ("daughter", "son"),
+  ("Sis", "brother"),
+  ("aunt", "uncle"),
+  ("niece", "nephew"),
+  ("wife", "husband"),
+  ("granny", "grandfather"),
+  ("great-aunt", "granduncle"),
+  ("half-sister", "half brother"),
+  ("stepmother", "step-dad"),
+  ("sister-in-law", "brother-in-law"),
+]
+
+test "a couple gets advice just where it would be a miss, and no other answer does" (seed: u32) {
+  var rng = random.new(seed)
+  start = App.new(tangle(seed, 10), seed) catch _ { return }
+  (kin, question) = (Kin.new(start.family), start.turn().question)
+  for at, (female, _) in couples {
+    other = if rng.chance(0.6) { at } else { rng.below(couples.size) }
+    is_male = rng.chance(0.8)
+    var pair = [female, if is_male { couples[other].1 } else { couples[other].0 }]
+    rng.shuffle(edit pair)
+    for form in ["%", "%'s child", "child of my %", "parent's %'s spouse", "grandparent and %"] {
+      typed = form.replace("%", pair.join(if rng.chance(0.5) { " and " } else { "&" }))
+      is_false = phrase.parse(typed).any(chain => {
+        kin.by_chain(question.me, chain)[question.them] == model.unsupported
+      })
+
+      var app = copy start
+      app.say(typed)
+      if is_false and other == at and is_male {
+        expect app.advice == couple_advice and app.typed == typed and app.quiz == start.quiz
+      } else {
+        expect app.advice is none and app.turn().has_missed == is_false
+      }
+    }
+  }
+}
+
+test "a couple's two terms stand on either side of the “and”" {
+  var app = harbour_at(1, 3)
+  (typed, is_couple) = each(
+    ("my aunt's and my uncle's son", true),
+    ("maternal aunt and uncle's son", true),
+    ("maternal aunt and paternal uncle's son", false),
+    ("aunt and son of my uncle", false),
+    ("aunt of my son and uncle", false),
+    ("aunt's uncle and son", false),
+    ("sibling and brother's son", false),
+  )
+  app.say(typed)
+  expect (app.advice == couple_advice) == is_couple and app.turn().has_missed == not is_couple
+}
+
+test "once the question is over, a couple is traced like any other answer" {
+  var app = harbour_at(1, 3)
+  app.say("first cousin")
+  app.say("aunt and uncle's son")
+  expect app.advice is none and app.lit?.origin == :explored
 }
