@@ -10,9 +10,6 @@
   apart. `double first cousin` names both.
 - **Should more names count as unknown?** By README.md's rules, `Mr. /Smith/`, `N. N.`, `Living` and
   `Private` are known people, and so is `___` in a text file. So each can prove half siblings.
-- **Is "aunt and uncle's daughter" a couple's child?** Here "and" always joins two ways, so that's a
-  miss for a cousin, as is "daughter of my aunt and uncle". Reading a couple would lose true answers
-  such as "aunt and uncle's wife".
 - **Can a parent be your uncle?** Terms by marriage are read as their chains. So a father who also
   married your aunt is lit as your uncle, and a woman who married two brothers is her own
   sister-in-law. The alternative is to leave out oneself and one's own line.
@@ -49,6 +46,9 @@
 - Two terms make a chain if a possessive, a space, a hyphen or "of" joins them. "&" means "and". With
   any other mark or small word between them, as in `aunt, cousin`, the answer can't be read. Nor can
   one that starts from the other person, as `her niece` does.
+- An answer that would be a miss gets advice in its place, and its text stays, if "and" stands
+  between the female and male forms of one term. `maternal aunt and uncle` are such a couple, and
+  `great-aunt and uncle` aren't.
 - "On my mother's side" can follow only a chain's first step, and "on her mother's side" a later one.
 - A legend is judged on the recorded lines. "Can't tell" is for a recorded connection whose half or
   full hangs on an unknown or unidentified parent. It never rests on more than the two closest ways,

@@ -3,7 +3,7 @@ import random
 import ./family { Family }
 import ./invent
 import ./legends { Finding }
-import ./phrase { Answer }
+import ./phrase { Answer, Reading }
 import ./questions
 import ./quiz { Quiz, Turn }
 import ./tracing { Tracing }
@@ -121,30 +121,55 @@ pub fn App.animate(edit self) {
   if edit @lit is some(lit) { lit.progress += 1 }
 }
 
+const name_just_one = "“And” joins two ways. For a couple, name just one, as in uncle's son."
+
+// Couples aren't read, so an answer with one isn't held against the learner.
+spec fn is_spared(family: Family, turn: Turn, said: Reading) -> Bool {
+  said.has_couple
+    and turn.mark is none
+    and not truth.describes(family, turn.question.me, turn.question.them, said.answer, :possible)
+}
+
+fn App.would_miss(self, answer: Answer) -> Bool {
+  question = @turn().question
+  tracing.follow(@family, question.me, answer).verdict(question.them) is :not_shown
+}
+
 pub fn App.enter(edit self) {
-  // The whole of what was typed is lit, and is judged if the question is open.
+  // The whole of what was typed is lit, unless it's spared, and is judged if the question is open.
   spec before = old @turn()
-  claim if not (old @typed).is_blank() and phrase.parse(old @typed) returns said {
-    @lit?.answer == said
+  claim if not (old @typed).is_blank() and phrase.reading(old @typed) returns said {
+    (@lit?.answer == said.answer or is_spared(@family, before, said))
       and @turn().is_accepted
         == (before.is_accepted
           or (before.mark is none
-            and truth.describes(@family, before.question.me, before.question.them, said, :sure)))
+            and truth.describes(
+              @family, before.question.me, before.question.them, said.answer, :sure,
+            )))
   }
 
-  // It's a miss just when it's neither true nor in doubt, and it never counts as a hint.
-  claim if not (old @typed).is_blank() and phrase.parse(old @typed) returns said {
+  // It's a miss just when it's neither true nor in doubt and has no couple, and it never counts as
+  // a hint.
+  claim if not (old @typed).is_blank() and phrase.reading(old @typed) returns said {
     @turn().has_hint == before.has_hint
       and @turn().has_missed
         == (before.has_missed
           or (before.mark is none
+            and not said.has_couple
             and not truth.describes(
-              @family, before.question.me, before.question.them, said, :possible,
+              @family, before.question.me, before.question.them, said.answer, :possible,
             )))
   }
 
+  // A couple that's spared gets advice, costs nothing, and stays to be mended.
+  claim if not (old @typed).is_blank()
+      and phrase.reading(old @typed) returns said
+      and is_spared(@family, before, said) {
+    @advice == name_just_one and @quiz.turns == old @quiz.turns and @typed == old @typed
+  }
+
   // What can't be read costs nothing.
-  claim if phrase.parse(old @typed) fails _ { @quiz.turns == old @quiz.turns }
+  claim if phrase.reading(old @typed) fails _ { @quiz.turns == old @quiz.turns }
 
   is_open = @turn().mark is none
   if @typed.is_blank() {
@@ -156,8 +181,13 @@ pub fn App.enter(edit self) {
     return
   }
 
-  answer = phrase.parse(@typed) catch unreadable {
+  Reading { answer, has_couple } = phrase.reading(@typed) catch unreadable {
     @advice = unreadable.advice
+    return
+  }
+
+  if is_open and has_couple and @would_miss(answer) {
+    @advice = name_just_one
     return
   }
 

@@ -12,12 +12,18 @@ pub data Unreadable { advice: Text }
 // This is far more generations than any records cover.
 const max_number = 999
 
-pub fn parse(typed: Str) -> Answer {
+// `has_couple` says that an "and" may be meant as in "aunt and uncle's son". It's still read as
+// joining two ways.
+pub data Reading { answer: Answer, has_couple: Bool }
+
+pub fn parse(typed: Str) -> Answer { reading(typed).answer }
+
+pub fn reading(typed: Str) -> Reading {
   all = words.split(typed) catch unknown { fail Unreadable { advice: advice_on(unknown.word) } }
   var parser = Parser { words: all }
   var answer: Answer = [parser.chain()]
   while parser.skip("and") { answer.push(parser.chain()) }
-  answer
+  Reading { answer, has_couple: parser.has_couple }
 }
 
 pub fn answer_text(answer: [Chain]) -> Text { answer.map(terms.chain_text).join(" and ") }
@@ -33,7 +39,7 @@ fn advice_on(word: Str) -> Text {
   }
 }
 
-type Parser { words: List<Word>, at: Size = 0 }
+type Parser { words: List<Word>, at: Size = 0, last_term: Term? = none, has_couple: Bool = false }
 
 fn Parser.sees(self, phrase: Str) -> Bool {
   for offset, word in phrase.words().list() {
@@ -129,6 +135,7 @@ fn Parser.read_suffixes(edit self, edit said: Qualifiers, starts_at_me: Bool) {
 }
 
 fn Parser.term(edit self, starts_at_me: Bool) -> Term {
+  follows_and = @words[..@at].last()?.text == "and"
   var said = Qualifiers {}
   @read_prefixes(edit said)
   (up, down, sex) = if @cousins(edit said) is some(cousins) {
@@ -139,7 +146,17 @@ fn Parser.term(edit self, starts_at_me: Bool) -> Term {
   }
 
   @read_suffixes(edit said, starts_at_me)
-  Term { role: said.role(up, down), sex }
+  term = Term { role: said.role(up, down), sex }
+  if follows_and and @last_term is some(last) and are_couple(last, term) { @has_couple = true }
+  @last_term = term
+  term
+}
+
+// The female and male forms of one term. In "maternal aunt and uncle", the side goes with both.
+fn are_couple(first: Term, second: Term) -> Bool {
+  if first.sex is none or second.sex is none or first.sex == second.sex { return false }
+  first.role == second.role
+    or (first.role is :blood(blood) and second.role == :blood(Blood { ..blood, side: none }))
 }
 
 fn Parser.cousins(edit self, edit said: Qualifiers) -> Cousins? {
