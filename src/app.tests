@@ -169,3 +169,22 @@ test "once the question is over, a couple is traced like any other answer" {
   app.say("aunt and uncle's son")
   expect app.advice is none and app.lit?.origin == :explored
 }
+
+test "double cousins' two ways can be named from either side, but not by repeating one" {
+  var app = harbour_at(1, 14)
+  (answers, is_enough) = each(
+    ("father's brother's daughter;first cousin", true),
+    ("mother's sister's daughter;first cousin", true),
+    ("first cousin and father's brother's daughter", true),
+    ("father's brother's daughter and first cousin", true),
+    ("first cousin;cousin;1C", false),
+    ("first cousin and first cousin", false),
+    ("mother's sister's daughter;maternal first cousin", false),
+    ("first cousin;father's brother's daughter", false),
+    ("first cousin;first cousin and father's brother's daughter", false),
+    ("parent's sibling's child;the kid of my parent's sibling", false),
+  )
+  for typed in answers.split(';') { app.say(typed) }
+  expect app.turn().is_accepted and not app.turn().has_missed
+  expect app.turn().mark == if is_enough { quiz.Mark.unaided } else { none }
+}

@@ -223,3 +223,14 @@ test "any two different terms that the quiz gives for a pair earn the star" (see
     }
   }
 }
+
+test "where no sexes are recorded, a chain names the way that a term didn't" {
+  family = family_text.parse("""
+    Walt + Edie: Bob, Carl
+    Otto + Vera: Sue, Tess
+    Bob + Sue: Gus
+    Carl + Tess: Hope
+    """)
+  question = Question { ..question_on("Hope", "Gus", family), task: :name_two }
+  expect mark_after(question, ["first cousin", "parent's sibling's child"], family) == :unaided
+}
