@@ -253,3 +253,38 @@ pub fn Kin.by_chain(self, from: Id, chain: [Term]) -> List<Support> {
 
   reached
 }
+
+// One way to follow a chain: everyone that it passes, and each child and parent that it joins.
+pub data Walk { path: List<Id>, births: List<(Id, Id)> = [] }
+
+pub fn Lines.path(self) -> List<Id> { @ours + @theirs.reversed()[1..] }
+
+pub fn Lines.births(self) -> List<(Id, Id)> {
+  [@ours, @theirs].flat_map(line => List.filled_by(line.size - 1, at => (line[at], line[at + 1])))
+}
+
+// Every way to follow a chain of plain terms by blood. Siblings are joined by each shared parent.
+pub fn walks(people: [Person], from: Id, chain: [Term]) -> List<Walk> {
+  term = chain.first() else return [Walk { path: [from] }]
+  :blood(blood) = term.role else panic("the terms are by blood")
+  var found = List<Walk>()
+  for to, person in people {
+    if term.sex is not none and term.sex != person.sex { continue }
+    for lines in lines_between(people, from, to) {
+      way = lines.relationship(people)
+      if count_matches([way], blood.up, blood.down, none).0 == 0 { continue }
+      var births = lines.births()
+      if way.siblings is some((a, b)) {
+        for parent in people[a].parents {
+          if people[b].parents.has(parent) { births += [(a, parent), (b, parent)] }
+        }
+      }
+
+      found += walks(people, to, chain[1..]).map(rest => {
+        Walk { path: lines.path() + rest.path[1..], births: copy births + rest.births }
+      })
+    }
+  }
+
+  found
+}

@@ -137,7 +137,7 @@ test "pieces of two joined chains don't add up to a way that neither names" {
 
 // Spells two lines out as parents and children, unless other people on the way fit those words too.
 fn spelled_out(family: Family, lines: model.Lines) -> Text? {
-  path = lines.ours + lines.theirs.reversed()[1..]
+  path = lines.path()
   var words = List<Text>(), ends: List<Id> = [path[0]]
   for at in 1..path.size {
     (is_up, sex) = (at < lines.ours.size, family.sex(path[at]))
@@ -233,4 +233,145 @@ test "where no sexes are recorded, a chain names the way that a term didn't" {
     """)
   question = Question { ..question_on("Hope", "Gus", family), task: :name_two }
   expect mark_after(question, ["first cousin", "parent's sibling's child"], family) == :unaided
+}
+
+// Cuts two lines into a chain of plain terms, some of which give a sex.
+fn any_chain_for(family: Family, lines: model.Lines, edit rng: random.Rng) -> Chain {
+  path = lines.path()
+  var chain: Chain = [], blood = terms.Blood { up: 0, down: 0 }
+  for at in 1..path.size {
+    if at < lines.ours.size { blood.up += 1 } else { blood.down += 1 }
+    if at < path.size - 1 and rng.chance(0.6) { continue }
+    sex = if rng.chance(0.3) { family.sex(path[at]) } else { none }
+    chain.push(terms.Term { role: :blood(blood), sex })
+    blood = terms.Blood { up: 0, down: 0 }
+  }
+
+  phrase.parse(terms.chain_text(chain))[0]
+}
+
+// The ways that a chain spells out, and all those that lie along any of its trails.
+data Fitting { spelled: List<model.Relationship>, along: List<model.Relationship> }
+
+fn ways_fitting(family: Family, question: Question, chain: Chain) -> Fitting {
+  all = model.lines_between(family.people, question.me, question.them)
+  walks =
+    model.walks(family.people, question.me, chain).filter(walk => walk.path.last() == question.them)
+  var spelled = List<model.Relationship>(), along = List<model.Relationship>()
+  for lines in all {
+    (way, path, births) = (lines.relationship(family.people), lines.path(), lines.births())
+    if walks.any(walk => walk.path == path) { spelled.push(way) }
+    if walks.any(walk => births.all(birth => walk.births.has(birth))) { along.push(way) }
+  }
+
+  if chain.size == 1 and spelled.any(way => way.bond != :half) {
+    spelled.retain(way => way.bond != :half)
+    along.retain(way => way.bond != :half)
+  }
+
+  Fitting { spelled, along }
+}
+
+fn as_modeled(way: Link) -> model.Relationship {
+  siblings = if way.kinship.bond is :same_person { none } else { way.tops() }
+  model.Relationship {
+    up: way.kinship.up,
+    down: way.kinship.down,
+    bond: way.kinship.bond,
+    siblings,
+  }
+}
+
+fn is_lit(way: Link, traced: Tracing) -> Bool {
+  births = model.Lines { ours: way.near, theirs: way.far }.births()
+  births.all(((child, parent)) => traced.described[way.relative()].hops.has(:birth(child, parent)))
+}
+
+// For each of the youngest person's blood relatives, a question and two true chains.
+fn draw_chains(family: Family, seed: Int) -> List<(Question, Chain, Chain)> {
+  var rng = random.new(seed), drawn = List<(Question, Chain, Chain)>()
+  me = family.size() - 1
+  for them in 0..me {
+    all = model.lines_between(family.people, me, them)
+    one = any_chain_for(family, rng.choice(all) else continue, edit rng)
+    other = any_chain_for(family, rng.choice(all) else continue, edit rng)
+    drawn.push(
+      (Question { ..question_on("P{me}", "P{them}", family), task: :name_two }, one, other)
+    )
+  }
+
+  drawn
+}
+
+test "a new chain names and lights a new way if it fits one, and a repeat doesn't" (seed: u32) {
+  family = tangle(seed, 10)
+  for (question, one, other) in draw_chains(family, seed) {
+    var turn = Turn.new(question)
+    shown = turn.answer(family, [one])
+    expect turn.ways_named.size > 0 and turn.ways_named.all(way => is_lit(way, shown))
+    if turn.mark is not none { continue }
+    first = turn.ways_named[0]
+    expect turn.answer(family, [one]) == shown and turn.ways_named == [first]
+    if other == one { continue }
+
+    fitting = ways_fitting(family, question, other)
+    traced = turn.answer(family, [other])
+    expect turn.ways_named[0] == first
+    expect turn.ways_named[1..].all(
+      way => fitting.along.has(as_modeled(way)) and is_lit(way, traced)
+    )
+    if fitting.spelled.any(way => way != as_modeled(first)) { expect turn.mark == :unaided }
+  }
+}
+
+test "joined chains name two ways if they fit two, whatever their order" (seed: u32) {
+  family = tangle(seed, 10)
+  for (question, one, other) in draw_chains(family, seed) {
+    var turn = Turn.new(question), swapped = Turn.new(question)
+    traced = turn.answer(family, [one, other])
+    _ = swapped.answer(family, [other, one, other])
+    expect Set.of(turn.ways_named.map(as_modeled)) == Set.of(swapped.ways_named.map(as_modeled))
+
+    (ones, others) = (ways_fitting(family, question, one), ways_fitting(family, question, other))
+    for way in turn.ways_named {
+      expect [ones, others].any(fitting => fitting.along.has(as_modeled(way)))
+        and is_lit(way, traced)
+    }
+
+    if one != other and ones.spelled.any(a => others.spelled.any(b => a != b)) {
+      expect turn.mark == :unaided
+    }
+  }
+}
+
+test "a chain that fits both sides names either, even with a detour" {
+  question = Question { ..question_on("Gus", "Hope"), task: :name_two }
+  either = each(
+    "full cousin",
+    "parent's niece",
+    "aunt or uncle's daughter",
+    "grandmother's granddaughter",
+    "mother's son's cousin",
+    "cousin's mother's daughter",
+    "wife's cousin by marriage",
+    "wife's daughter's father's cousin",
+    "daughter's first cousin once removed",
+  )
+  expect mark_after(question, [either, either]) is none
+  expect mark_after(question, [each("maternal cousin", "paternal cousin"), either]) == :unaided
+}
+
+test "a chain can name the half way that a plain term passes over" {
+  family = family_text.parse("""
+    Al + Ava: Cleo
+    Al + Amy: Dot
+    Bo + Bea: Ed, Fred
+    Ed + Cleo: Fay
+    Fred + Dot: Gwen
+    """)
+  question = Question { ..question_on("Fay", "Gwen", family), task: :name_two }
+  expect mark_after(question, ["full cousin", "cousin"], family) is none
+  expect mark_after(question, ["full cousin and cousin"], family) is none
+  expect mark_after(question, ["cousin", "parent's sibling's child"], family) == :unaided
+  expect mark_after(question, ["double cousin"], family) == :unaided
 }
