@@ -4,10 +4,6 @@
 - **Can an unidentified man be one of his own recorded brothers?** Here the children that a file
   lists are different people. So if Unknown Smith and Hal are both entered as Walt's sons, their
   daughters are first cousins, even where they share a mother and half or full stays in doubt.
-- **Should an answer that fits two ways count as the one that's not yet named?** Here it names just
-  the way that it lights. So for double cousins, `first cousin` after a chain may or may not be the
-  second way. The quiz advises a chain, but where sexes aren't recorded, no chain may tell the two
-  apart. `double first cousin` names both.
 - **Should more names count as unknown?** By README.md's rules, `Mr. /Smith/`, `N. N.`, `Living` and
   `Private` are known people, and so is `___` in a text file. So each can prove half siblings.
 - **Can a parent be your uncle?** Terms by marriage are read as their chains. So a father who also
@@ -30,6 +26,7 @@
    would accept.
 8. What the quiz says about my answer is true of the whole answer that I typed.
 9. If a file loads, the children that it lists together by birth are siblings in the quiz.
+10. The star for two ways takes two real, different ways that my answers fit.
 
 ## Other rules
 - A plain "sister" or "first cousin" covers half ones too, and those whose half or full is unknown.
@@ -66,7 +63,12 @@
 - Where two ways are asked for, any true answer makes the question right. The star takes two ways.
   Any two will do, even if the explanation doesn't list them. Ways differ if they have different
   generation counts or go through different siblings, and each has to lie along one chain's trail.
-  A plain term names a half way only if it fits no other way by blood.
+- There, a term or chain that fits several ways names one that isn't named yet, and lights that one.
+  - Repeating one, however it's spelled, names nothing new, and lights what it did before.
+  - The order of the parts around "and" doesn't matter.
+  - A way that an earlier answer named stays as it was shown.
+  - A plain term names a half way only if it fits no other way by blood, though a chain may. A double
+    term names both of its ways.
 - A legend gets one try. Other questions get any number.
 - After a wrong choice on a legend, or giving up on one, the heading is "✗ You missed this one."
 - The last term of an answer stays dark until Enter, unless a hint was taken or the question is over.

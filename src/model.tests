@@ -263,13 +263,10 @@ pub fn Lines.births(self) -> List<(Id, Id)> {
   [@ours, @theirs].flat_map(line => List.filled_by(line.size - 1, at => (line[at], line[at + 1])))
 }
 
-// Every way to follow a chain of plain terms by blood. Siblings are joined by each shared parent.
-pub fn walks(people: [Person], from: Id, chain: [Term]) -> List<Walk> {
-  term = chain.first() else return [Walk { path: [from] }]
-  :blood(blood) = term.role else panic("the terms are by blood")
+// Siblings are joined by each parent that they share.
+fn walks_by_blood(people: [Person], from: Id, blood: Blood) -> List<Walk> {
   var found = List<Walk>()
-  for to, person in people {
-    if term.sex is not none and term.sex != person.sex { continue }
+  for to in 0..people.size {
     for lines in lines_between(people, from, to) {
       way = lines.relationship(people)
       if count_matches([way], blood.up, blood.down, none).0 == 0 { continue }
@@ -280,11 +277,38 @@ pub fn walks(people: [Person], from: Id, chain: [Term]) -> List<Walk> {
         }
       }
 
-      found += walks(people, to, chain[1..]).map(rest => {
-        Walk { path: lines.path() + rest.path[1..], births: copy births + rest.births }
-      })
+      found.push(Walk { path: lines.path(), births })
     }
   }
 
   found
+}
+
+fn Walk.end(self) -> Id { @path[@path.size - 1] }
+
+fn Walk.then(self, onward: [Walk]) -> List<Walk> {
+  onward.map(next => Walk { path: copy @path + next.path[1..], births: copy @births + next.births })
+}
+
+fn walks_to_spouses(family: Family, from: Id) -> List<Walk> {
+  family.spouses_of(from).map(spouse => Walk { path: [from, spouse] })
+}
+
+// Every way to follow a chain of plain terms.
+pub fn walks(family: Family, from: Id, chain: [Term]) -> List<Walk> {
+  term = chain.first() else return [Walk { path: [from] }]
+  :blood(blood) = term.role else panic("the terms are plain")
+  born = walks_by_blood(family.people, from, blood)
+  married_in: List<Walk> = if blood.up > 1 and blood.down == 1 {
+    born.flat_map(walk => walk.then(walks_to_spouses(family, walk.end())))
+  } else if blood.up == 1 and blood.down > 1 {
+    walks_to_spouses(family, from)
+      .flat_map(walk => { walk.then(walks_by_blood(family.people, walk.end(), blood)) })
+  } else {
+    []
+  }
+
+  (born + married_in)
+    .filter(walk => term.sex is none or term.sex == family.people[walk.end()].sex)
+    .flat_map(walk => walk.then(walks(family, walk.end(), chain[1..])))
 }

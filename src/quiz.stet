@@ -5,7 +5,7 @@ import ./legends { Finding }
 import ./questions { Question }
 import ./relatives
 import ./terms { Chain }
-import ./tracing { Tracing }
+import ./tracing { Tracing, Trail }
 import ./truth
 
 pub type Mark = unaided | helped | missed
@@ -18,6 +18,8 @@ pub type Turn {
   pub readonly is_accepted: Bool = false,
   // These needn't be among `question.ways`, which leaves some out.
   pub readonly ways_named: List<Link> = [],
+  // The chains of the true answers so far, where two ways are asked for.
+  chains_said: List<Chain> = [],
   pub readonly mark: Mark? = none,
 }
   claim if @mark == :unaided { @is_accepted and not @has_missed and not @has_hint }
@@ -82,9 +84,14 @@ pub fn Turn.answer(edit self, family: Family, answer: [Chain]) -> Tracing {
     if is_true { has_counted(@ways_named, family, me, them, lane) }
   }
 
-  traced = tracing.follow(family, @question.me, answer)
+  var traced = tracing.follow(family, @question.me, answer)
   match traced.verdict(@question.them) {
     :proved => {
+      if @question.task is :name_two {
+        @choose_trails(family, answer, edit traced)
+        @chains_said.extend(answer)
+      }
+
       @is_accepted = true
       add_ways(
         edit @ways_named,
@@ -100,6 +107,37 @@ pub fn Turn.answer(edit self, family: Family, answer: [Chain]) -> Tracing {
   }
 
   traced
+}
+
+// A chain, its first trail that has any way, and whether it fits another way too.
+data Choice { chain: Chain, first: Trail, has_other: Bool }
+
+// Sends each new chain of a true answer along a way that isn't named yet, if it fits one. A repeat
+// takes the trail that it took before, and so names nothing new.
+fn Turn.choose_trails(self, family: Family, answer: [Chain], edit traced: Tracing) {
+  proved require traced.is_of(family, @question.me, answer)
+  claim traced.is_of(family, @question.me, answer)
+
+  (me, them) = (@question.me, @question.them)
+  var choices = Set.of(answer).filter_map(chain => {
+    first = try traced.find_trail(family, me, them, chain, named: [])
+    has_other = traced.find_trail(family, me, them, chain, first.ways) is not none
+    Choice { chain, first, has_other }
+  })
+
+  // A chain that fits just one way has to get it, wherever it comes in the answer.
+  choices.sort_by(choice => (choice.has_other, terms.chain_text(choice.chain)))
+  var named = copy @ways_named
+  for Choice { chain, first, .. } in choices {
+    trail = if @chains_said.has(chain) {
+      first
+    } else {
+      traced.find_trail(family, me, them, chain, named) else first
+    }
+
+    named.extend(trail.ways)
+    traced.reroute(them, answer, chain, trail.hops)
+  }
 }
 
 spec fn has_counted(named: [Link], family: Family, me: Id, them: Id, lane: Lane) -> Bool {

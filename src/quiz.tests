@@ -255,13 +255,13 @@ data Fitting { spelled: List<model.Relationship>, along: List<model.Relationship
 
 fn ways_fitting(family: Family, question: Question, chain: Chain) -> Fitting {
   all = model.lines_between(family.people, question.me, question.them)
-  walks =
-    model.walks(family.people, question.me, chain).filter(walk => walk.path.last() == question.them)
+  walks = model.walks(family, question.me, chain).filter(walk => walk.path.last() == question.them)
   var spelled = List<model.Relationship>(), along = List<model.Relationship>()
   for lines in all {
     (way, path, births) = (lines.relationship(family.people), lines.path(), lines.births())
-    if walks.any(walk => walk.path == path) { spelled.push(way) }
-    if walks.any(walk => births.all(birth => walk.births.has(birth))) { along.push(way) }
+    covering = walks.filter(walk => births.all(birth => walk.births.has(birth)))
+    if covering.any(walk => walk.path == path) { spelled.push(way) }
+    if not covering.is_empty() { along.push(way) }
   }
 
   if chain.size == 1 and spelled.any(way => way.bond != :half) {

@@ -198,7 +198,7 @@ spec fn is_above(family: Family, lane: Lane, person: Id, generations: Int, ances
 }
 
 // The person, their parents, their grandparents and so on, until there are no more.
-fn ancestry(family: Family, person: Id, generations: Size, lane: Lane) -> List<Set<Id>> {
+pub fn ancestry(family: Family, person: Id, generations: Size, lane: Lane) -> List<Set<Id>> {
   claim every up: Size, id: Id {
     if up <= generations and is_above(family, lane, person, up, id) {
       up < result.size and result[up].has(id)

@@ -7,7 +7,7 @@ import ./relatives
 import ./terms { Blood, Chain, Term }
 import ./truth { Standard }
 
-part tracing/by_blood, tracing/by_marriage
+part tracing/by_blood, tracing/by_marriage, tracing/by_way
 
 // One line on the tree. A marriage has the lower id first.
 pub type Hop = birth(child: Id, parent: Id) | marriage(Id, Id)
