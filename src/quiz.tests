@@ -375,3 +375,23 @@ test "a chain can name the half way that a plain term passes over" {
   expect mark_after(question, ["cousin", "parent's sibling's child"], family) == :unaided
   expect mark_after(question, ["double cousin"], family) == :unaided
 }
+
+test "a distant cousin's spouse is judged without trying each line to that cousin" {
+  // In each generation, every couple has a child who marries into each of two other couples.
+  var text = "G20n6 + Her\n"
+  for generation in 0..20 {
+    for child in 0..8 {
+      first = (child + 1) / 2 % 4 * 2
+      text.add("G{generation}n{first} + G{generation}n{first + 1}: G{generation + 1}n{child}\n")
+    }
+  }
+
+  family = family_text.parse(text + "G19n0 + G19n1: Her")
+  question = Question { ..question_on("G20n0", "Her", family), task: :name_two }
+  var turn = Turn.new(question)
+  _ = turn.answer(
+    family,
+    phrase.parse(each("18th cousin's spouse", "18th cousin's sibling's spouse")),
+  )
+  expect turn.is_accepted and turn.ways_named.is_empty()
+}

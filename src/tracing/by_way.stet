@@ -127,35 +127,68 @@ fn hops_along(family: Family, move: Move, path: [Id]) -> List<Hop>? {
   if is_proved(reached, to) { reached[to].hops } else { none }
 }
 
-// `path` has the people of this leg so far, and `hops` the legs before it. Trails that end a leg on
-// the same person and line differ only in their detours, so just the first is `tried`.
+// How far a trail has got, and what its line is.
+data Place { leg: Size, start: Id, steps: Size, here: Id, line: List<Id> = [] }
+
+data Findings {
+  trail: Trail? = none,
+  // What `go_on` returned. Trails that meet at one place differ only in their detours.
+  tried: Map<Place, Size?> = Map(),
+  // From these, every trail left its line for good, so the other lines to them are skipped. A 15th
+  // cousin's wife can have millions.
+  strayed: Set<Place> = Set(),
+}
+
+// `path` has the people of the leg `at` so far, and `hops` the legs before it. Returns how much of
+// `line` no trail came back to, or none if no trail got to the chain's end.
 fn Search.go_on(
   self,
-  leg: Leg,
+  at: Size,
   path: [Id],
   line: [Id],
   hops: [Hop],
-  edit tried: Set<(List<Size>, Id, List<Id>)>,
-) -> Trail? {
+  edit found: Findings,
+) -> Size? {
+  if found.trail is not none { return 0 }
+  spot = Place { leg: at, start: path[0], steps: path.size - 1, here: path[path.size - 1] }
+  is_on_line = line.last() == spot.here
+  if is_on_line and found.strayed.has(spot) { return line.size }
+  place = Place { ..spot, line: copy line }
+  if found.tried.has(place) { return found.tried[place] }
+
+  kept = @try_each(at, path, line, hops, edit found).min().map(size => min(size, line.size))
+  if is_on_line and kept == line.size { found.strayed.add(spot) }
+  found.tried[place] = kept
+  kept
+}
+
+// Goes on by each step or leg that can come next.
+fn Search.try_each(
+  self,
+  at: Size,
+  path: [Id],
+  line: [Id],
+  hops: [Hop],
+  edit found: Findings,
+) -> List<Size> {
+  leg = @legs[at]
   here = path[path.size - 1]
   if leg.steps.get(path.size - 1) is some(step) {
-    for to in neighbors(@family, here, step) {
-      if not leg.stops[path.size].has(to) or not @allows(leg.move, path, to) { continue }
-      onward = @line_after(line, here, step, to)
-      return @go_on(leg, path + [to], onward, hops, edit tried) else continue
-    }
-
-    return none
+    return neighbors(@family, here, step)
+      .filter(to => leg.stops[path.size].has(to) and @allows(leg.move, path, to))
+      .filter_map(
+        to => @go_on(at, path + [to], @line_after(line, here, step, to), hops, edit found)
+      )
   }
 
-  if not tried.add((copy leg.next, here, copy line)) { return none }
-  so_far = hops + try hops_along(@family, leg.move, path)
-  if leg.next.is_empty() { return new_trail(@family, line[0], here, so_far, @named) }
-  for next in leg.next {
-    return @go_on(@legs[next], [here], line, so_far, edit tried) else continue
+  so_far = hops + (hops_along(@family, leg.move, path) else return [])
+  if not leg.next.is_empty() {
+    return leg.next.filter_map(next => @go_on(next, [here], line, so_far, edit found))
   }
 
-  none
+  // Which way a trail names hangs on all of its line, if it ends on it.
+  found.trail = new_trail(@family, line[0], here, so_far, @named)
+  if line.last() == here { [0] } else { [line.size] }
 }
 
 // A trail to them that one of the answer's chains proves, and that has a way which isn't `named`.
@@ -171,7 +204,7 @@ pub fn Tracing.find_trail(
   traced = try @route_to(them, chain)
   if new_trail(family, me, them, traced.hops, named) is some(trail) { return trail }
   (legs, firsts) = legs_of(family, chain, them)
-  var their_line = Set<Id>(), tried = Set<(List<Size>, Id, List<Id>)>()
+  var their_line = Set<Id>(), found = Findings {}
   for level in relatives.ancestry(family, them, relatives.all_generations, :anywhere) {
     their_line.add_all(level)
   }
@@ -179,11 +212,8 @@ pub fn Tracing.find_trail(
   // A plain term names a half way only if it fits no other way by blood.
   skips_half = chain.size == 1 and not traced.is_loose
   search = Search { family, legs, their_line, skips_half, named }
-  for first in firsts {
-    return search.go_on(search.legs[first], [me], [me], [], edit tried) else continue
-  }
-
-  none
+  for first in firsts { _ = search.go_on(first, [me], [me], [], edit found) }
+  found.trail
 }
 
 fn Tracing.route_to(self, id: Id, chain: Chain) -> read Route? {
