@@ -1,16 +1,10 @@
 # Notes
 
 ## Open questions
-- **Can an unidentified man be one of his own recorded brothers?** Here the children that a file
-  lists are different people. So if Unknown Smith and Hal are both entered as Walt's sons, their
-  daughters are first cousins, even where they share a mother and half or full stays in doubt.
-- **Should more names count as unknown?** By README.md's rules, `Mr. /Smith/`, `N. N.`, `Living` and
-  `Private` are known people, and so is `___` in a text file. So each can prove half siblings.
-- **Can a parent be your uncle?** Terms by marriage are read as their chains. So a father who also
-  married your aunt is lit as your uncle, and a woman who married two brothers is her own
-  sister-in-law. The alternative is to leave out oneself and one's own line.
-- **Should a preview cost the star?** An apostrophe ends a step, so `cousin'` shows who your cousins
-  are, with no hint taken. Anyone who notices can try every answer for free.
+- **Is "great-aunt and uncle" a couple?** Here they're two different terms, as are "mother and
+  father-in-law", so a false answer with them is a miss. "Great-aunt and great-uncle" gets the advice.
+- **Were a man's stepchildren born to the wife that a GEDCOM family leaves out?** Here they're her
+  children, and so siblings, only if the file says so, since he may have adopted them alone.
 
 ## Rules that must always hold
 1. If what I type is true of the two people, it's accepted, whichever of their relationships it
@@ -56,8 +50,8 @@
   or full included. For a double relative, one of the two lines is enough.
 - "Double" needs the same counts up and down through two different pairs of siblings.
 - Aunts, uncles, nieces and nephews include those by marriage.
-- A chain is read literally, so your mother's daughter may be you. In-law and step terms are read as
-  their chains.
+- A chain is read literally, so your mother's daughter may be you. Terms by marriage, such as
+  in-law and step terms, are read as their chains, even where they reach you or your parent.
 - A parent's spouse is proved to be a stepparent only if that spouse and both birth parents are
   identified.
 - Where two ways are asked for, any true answer makes the question right. The star takes two ways.
@@ -72,7 +66,8 @@
 - A legend gets one try. Other questions get any number.
 - After a wrong choice on a legend, or giving up on one, the heading is "✗ You missed this one."
 - The last term of an answer stays dark until Enter, unless a hint was taken or the question is over.
-  What's lit before then is the finished steps after the last "and" or "of".
+  What's lit before then is the finished steps after the last "and" or "of". A preview never costs
+  the star.
 - A single term is explained by its count of generations. A longer answer, even while it's being
   typed, is explained by who is at each step, and each of its chains stops at the first "nobody".
 - Questions are about blood relatives. One that the family has no example for is left out, and a
@@ -86,5 +81,8 @@
   _MREL line, says adopted, foster, step, stepchild, sealing, guardian or disproven.
 - A GEDCOM child who wasn't born to one partner, where the family leaves out the other, is listed
   there by birth only if a _FREL or _MREL line says birth or natural for that other.
- unidentified person, but no question is about them.
+- The children that a file lists are different people, even if one is unidentified.
+- Only the names that README.md calls unknown are. `Mr. /Smith/`, `N. N.`, `Living`, `Private` and a
+  text file's `___` are known people, and can prove half siblings.
+- Answers can reach an unidentified person, but no question is about them.
 - In a text file, someone with no children may be called Unknown, and is taken for a known person.
