@@ -1,10 +1,9 @@
 # Notes
 
 ## Open questions
-- **Is "great-aunt and uncle" a couple?** Here they're two different terms, as are "mother and
-  father-in-law", so a false answer with them is a miss. "Great-aunt and great-uncle" gets the advice.
-- **Were a man's stepchildren born to the wife that a GEDCOM family leaves out?** Here they're her
-  children, and so siblings, only if the file says so, since he may have adopted them alone.
+- **Should a wife who's also a 25th cousin be "too far apart to draw"?** Here she is, since a path
+  by marriage is only given for someone who's no blood relative at all.
+- **Should `jones` find Ann Smith-Jones?** Here it doesn't, since only spaces divide a name's words.
 
 ## Rules that must always hold
 1. If what I type is true of the two people, it's accepted, whichever of their relationships it
@@ -21,6 +20,10 @@
 8. What the quiz says about my answer is true of the whole answer that I typed.
 9. If a file loads, the children that it lists together by birth are siblings in the quiz.
 10. The star for two ways takes two real, different ways that my answers fit.
+11. For anyone I pick, the quiz's own answer is true and would be accepted. It reports no connection
+    only if there's no path, and never says that we're unrelated.
+12. My own questions never change the round's marks, misses, hints or named ways.
+13. Two identified people never look alike in one chart or sentence.
 
 ## Other rules
 - A plain "sister" or "first cousin" covers half ones too, and those whose half or full is unknown.
@@ -39,7 +42,8 @@
   one that starts from the other person, as `her niece` does.
 - An answer that would be a miss gets advice in its place, and its text stays, if "and" stands
   between the female and male forms of one term. `maternal aunt and uncle` are such a couple, and
-  `great-aunt and uncle` aren't.
+  so are `great-aunt and great-uncle`. `great-aunt and uncle` are two different terms, as are
+  `mother and father-in-law`, so a false answer with them is a miss.
 - "On my mother's side" can follow only a chain's first step, and "on her mother's side" a later one.
 - A legend is judged on the recorded lines. "Can't tell" is for a recorded connection whose half or
   full hangs on an unknown or unidentified parent. It never rests on more than the two closest ways,
@@ -70,9 +74,22 @@
   the star.
 - A single term is explained by its count of generations. A longer answer, even while it's being
   typed, is explained by who is at each step, and each of its chains stops at the first "nobody".
-- Questions are about blood relatives. One that the family has no example for is left out, and a
-  family with none at all is refused. The search for relatives connected twice tries 3,000 pairs.
-- Explanations look six generations back. Answers are followed however far they go.
+- A round's questions are about blood relatives. One that the family has no example for is left out,
+  and a family with none at all is refused. The search for relatives connected twice tries 3,000
+  pairs.
+- Explanations look six generations back. If my own question has no way inside those, it gives the
+  ways that tie for the fewest links, however far back. Answers are followed however far they go.
+- A way's links are its generations up plus its generations down, so siblings are two links apart.
+- A path may go through unidentified people. Partners who never married are joined only by a child.
+- A hint lights a path, as it does a way by blood, but a path has no generation counts on it.
+- Once the round's question is over, picking its person asks my own question about them.
+- A birth date is the first DATE under a BIRT. ABT and the like count in any case.
+- Names that differ only in case or spacing are the same full name. A namesake has the same year or
+  ID on the tree as in sentences. It's the ID if the name with its year is someone else's name.
+- The tree cuts a long name short, unless it would then look like another one there.
+- In a search, a year may be typed as `1812` or as it's written, and punctuation before a word of a
+  name may be left out, so `jack` finds `John "Jack" Price`. Accents count.
+- The list and the refusal of `--me` give each person's ID too, and only their identified parents.
 - A large family is drawn in part. Where an answer describes more people than a chart of about 40
   can reach, the rest are counted under the tree.
 - Someone with three partners, or who marries across generations, is drawn twice and marked `*`.
@@ -80,7 +97,8 @@
 - Only birth parents count. A GEDCOM parent is one unless an ADOP event, or a PEDI, STAT, _FREL or
   _MREL line, says adopted, foster, step, stepchild, sealing, guardian or disproven.
 - A GEDCOM child who wasn't born to one partner, where the family leaves out the other, is listed
-  there by birth only if a _FREL or _MREL line says birth or natural for that other.
+  there by birth only if a _FREL or _MREL line says birth or natural for that other. So a man's
+  stepchildren are siblings through a wife who's left out only if the file says so.
 - The children that a file lists are different people, even if one is unidentified.
 - Only the names that README.md calls unknown are. `Mr. /Smith/`, `N. N.`, `Living`, `Private` and a
   text file's `___` are known people, and can prove half siblings.
