@@ -5,14 +5,30 @@ pub type Id = Size
 
 pub type Sex = female | male
 
+pub data Year { digits: Text, is_approximate: Bool }
+
+pub Year is Shown {
+  fn text(self) -> Text {
+    if @is_approximate { "c.{@digits}" } else { "b.{@digits}" }
+  }
+}
+
 pub data Person {
   name: Text,
   first_name: Text? = none,  // What a chart shortens the name to, if anything.
+  born: Year? = none,
+  gedcom_id: Text? = none,
+  distinction: Text? = none,  // The year or ID that tells them from a namesake, if they have one.
   sex: Sex? = none,
   // The recorded birth parents. One who's left out is unknown.
   parents: List<Id> = [],
   // Stands for someone unidentified, who may well be the same person as another entry.
   is_placeholder: Bool = false,
+}
+
+// What a sentence calls them.
+pub fn Person.distinct_name(self) -> Text {
+  if @distinction is some(distinction) { "{@name} {distinction}" } else { @name }
 }
 
 pub type Family {
@@ -77,7 +93,7 @@ pub fn Family.marry(edit self, a: Id, b: Id) {
 
 pub fn Family.size(self) -> Size { @people.size }
 pub fn Family.everyone(self) -> Set<Id> { Set.of(List.filled_by(@size(), id => Id(id))) }
-pub fn Family.name(self, id: Id) -> Str { @people[id].name }
+pub fn Family.name(self, id: Id) -> Text { @people[id].distinct_name() }
 pub fn Family.sex(self, id: Id) -> Sex? { @people[id].sex }
 pub fn Family.parents_of(self, id: Id) -> [Id] { @people[id].parents }
 pub fn Family.children_of(self, id: Id) -> [Id] { @children[id] }

@@ -1,14 +1,69 @@
 // Families for the tests of every module.
 import random
+import unicode
 import ./family { Family, Id, Person, Sex }
 import ./family_text
+import ./gedcom
 
 const harbour_file: [u8] = embed "../families/harbour.txt"
 
 pub fn harbour() -> Family { family_text.parse(harbour_file.utf8_lossy()) }
 
+// Each person has a name and a birth date, and their IDs count from @I1@. The first two are
+// married, and the rest are their children.
+pub fn household_file(people: [(Str, Str)]) -> Text {
+  var file = "0 HEAD\n", household = "0 @F@ FAM\n"
+  for at, (name, date) in people {
+    file.add("0 @I{at + 1}@ INDI\n1 NAME {name}\n")
+    if at < 2 { file.add("1 SEX {["M", "F"][at]}\n") }
+    if not date.is_empty() { file.add("1 BIRT\n2 DATE {date}\n") }
+    household.add("1 {["HUSB", "WIFE", "CHIL"][min(at, 2)]} @I{at + 1}@\n")
+  }
+
+  "{file}{household}0 TRLR"
+}
+
+pub fn prices_file(date_of_i4: Str = "") -> Text {
+  household_file([
+    ("John /Price/", "3 MAR 1780"),
+    ("Mary /Rees/", "1784"),
+    ("John /Price/", "ABT 1805"),
+    ("John /Price/", date_of_i4),
+    ("Ann /Price/", "1810"),
+  ])
+}
+
+const alike_names: [Str] = [
+  "John /Price/",
+  "JOHN /PRICE/",
+  "/John/ Price",
+  "John\u{a0}Price",
+  "John",
+  "John* /Rees/",
+  "John /Price/ b.1805",
+  "(Jack) /Price/",
+  "Zoë /Price/",
+  "Zoe\u{308} /Price/",
+  "Unknown /Price/",
+  "John Montgomery /Featherstonehaugh/",
+  "John Montgomery /Featherstone/",
+]
+
+// A household whose names and years are easily confused.
+pub fn lookalikes(seed: Int) -> Family {
+  var rng = random.new(seed)
+  dates: [Str] = ["", "1780", "1805", "ABT 1805", "BEF 1810"]
+  gedcom.parse(household_file(List.filled_by(rng.between(2, 10), _ => {
+    (alike_names[rng.below(alike_names.size)], dates[rng.below(dates.size)])
+  })))
+}
+
+// Texts that look the same on a screen have the same appearance.
+pub fn appearance(text: Str) -> Text { unicode.nfkc(text).trim() }
+
 pub fn id_of(family: Family, name: Str) -> Id {
-  family.people.find_where(person => person.name == name) else panic("nobody is called {name}")
+  family.people.find_where(person => person.distinct_name() == name)
+    else panic("nobody is called {name}")
 }
 
 pub fn names_of(family: Family, ids: [Id]) -> Text {

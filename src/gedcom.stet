@@ -1,6 +1,7 @@
 // Reads the people and families of a GEDCOM file, as genealogy programs export it.
 import unicode
-import ./family { Family, Person, Sex }
+import ./family { Family, Person, Sex, Year }
+import ./namesakes
 import ./records { BadLine, Entry, Household, Records }
 
 pub fn is_gedcom(text: Str) -> Bool { text.trim_start().starts_with("0 HEAD") }
@@ -69,6 +70,7 @@ pub fn parse(text: Str) -> Family {
 
   if nodes(lines, "TRLR").is_empty() { fail CutShort {} }
   for node in nodes(lines, "INDI") { reader.read_person(node) }
+  namesakes.tell_apart(edit reader.records.people)
   for node in nodes(lines, "FAM") { reader.read_family(node) }
   reader.records.into_family()
 }
@@ -92,6 +94,18 @@ fn given_name(name: Str) -> Str? {
 fn is_unidentified(name: Str) -> Bool {
   given = given_name(name) else return true
   given.chars.all(unicode.is_punctuation_or_symbol) or records.is_word_for_unknown(given)
+}
+
+const approximations: [Str] = ["ABT", "CAL", "EST", "BEF", "AFT", "BET"]
+
+fn birth_year(person: Node) -> Year? {
+  dates = person.all("BIRT").map(birth => birth.value_of("DATE").upper_ascii())
+  date = try dates.first_where(date => not date.is_empty())
+  numbers = unicode.split_where(date, char => not char.is_digit())
+  Year {
+    digits: try numbers.first_where(number => number.size == 4),
+    is_approximate: approximations.any(word => date.starts_with(word)),
+  }
 }
 
 fn is_not_by_birth(tie: Str) -> Bool {
@@ -125,6 +139,8 @@ fn Reader.read_person(edit self, node: Node) {
   entry = @records.add_person(Person {
     name: if parts.is_empty() { "(unknown)" } else { parts.join(" ") },
     first_name: given_name(written)?.trim_chars(brackets),
+    born: birth_year(node),
+    gedcom_id: node.line.label,
     sex: sex_of(node.value_of("SEX")),
     is_placeholder: is_unidentified(written),
   })

@@ -235,3 +235,18 @@ test "any lines are read or refused" (choices: List<u8>) {
   pieces = all.split(';').list()
   _ = refusal(choices.map(choice => pieces[choice % pieces.size]).join(";"))
 }
+
+test "a year is the first four-digit number of the birth date" {
+  (lines, year) = each(
+    ("1 BIRT;2 DATE 3 MAR 1780", "b.1780"),
+    ("1 BIRT;2 DATE {each("ABT", "CAL", "EST", "BEF", "AFT", "Abt.")} 1805", "c.1805"),
+    ("1 BIRT;2 DATE BET 12 MAY 1805 AND 1810", "c.1805"),
+    ("1 BIRT;2 DATE @#DJULIAN@ 11 FEB 1731/32", "b.1731"),
+    ("1 BIRT;2 DATE INT 12345 1812 (ABT 1811)", "b.1812"),
+    ("1 BIRT;2 PLAC Hay;1 BIRT;2 DATE 1812;1 BIRT;2 DATE 1813", "b.1812"),
+    ("1 BIRT;2 DATE 3 MAR 987", "none"),
+    ("1 BIRT;2 SOUR @S@;3 DATE 1999;1 DEAT;2 DATE 1850", "none"),
+  )
+  expect (file("0 @A@ INDI;1 NAME Al;{lines}").people[0].born.map(born => "{born}") else "none")
+    == year
+}

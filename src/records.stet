@@ -45,16 +45,20 @@ pub fn Records.new() -> Records { Records {} }
 pub fn Records.add_person(edit self, take person: Person) -> Entry {
   person.name = printf.replace_control_chars(person.name)
   person.first_name = person.first_name.map(name => printf.replace_control_chars(name))
+  person.gedcom_id = person.gedcom_id.map(id => printf.replace_control_chars(id))
   @people.push(person)
   @people.size - 1
 }
 
 pub fn Records.add_household(edit self, take household: Household) {
-  if household.parents is [a, b] and a == b { fail Impossible.own_partner(@people[a].name) }
+  if household.parents is [a, b] and a == b {
+    fail Impossible.own_partner(@people[a].distinct_name())
+  }
+
   for child in household.children {
     edit person = @people[child]
     for parent in household.parents { person.parents.push_unique(parent) }
-    if person.parents.size > 2 { fail Impossible.third_parent(person.name) }
+    if person.parents.size > 2 { fail Impossible.third_parent(person.distinct_name()) }
   }
 
   @households.push(household)
@@ -68,7 +72,7 @@ fn Records.share_a_parent(self, children: [Entry]) -> Bool {
 
 // `child` has a tie outside the list, so which parent joins them to `other` would be a guess.
 fn Records.needs_parent(self, list: Household, child: Entry, other: Entry) -> BadLine {
-  (name, other_name) = (@people[child].name, @people[other].name)
+  (name, other_name) = (@people[child].distinct_name(), @people[other].distinct_name())
   BadLine {
     number: list.line_number,
     reason: "{name} and {other_name} are listed with no parents, but {name} has a parent or a sibling elsewhere, so record the parent that they share",
@@ -116,7 +120,7 @@ pub fn Records.into_family(take self) -> Family {
   @join_orphans()
   ancestry = graph.Graph.of_lists(@people.map(person => person.parents.map(parent => Int(parent))))
   parents_first = ancestry.reverse_toposort() catch cycle {
-    fail Impossible.own_ancestor(@people[cycle.nodes[0]].name)
+    fail Impossible.own_ancestor(@people[cycle.nodes[0]].distinct_name())
   }
 
   var family = Family.new(), ids = List.filled(@people.size, Size(0))

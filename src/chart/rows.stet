@@ -124,11 +124,11 @@ fn Rows.tag_for(edit self, person: Id, row: Size) -> TagId {
 const max_label_width = 24
 
 fn short_name(family: Family, id: Id, shown: [Id]) -> Str {
-  first = family.people[id].first_name else return family.name(id)
+  first = family.people[id].first_name else return family.people[id].name
   if shown.count(other => family.people[other].first_name == first) == 1 {
     first
   } else {
-    family.name(id)
+    family.people[id].name
   }
 }
 

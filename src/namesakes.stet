@@ -1,0 +1,27 @@
+// Tells apart the identified people who share a full name.
+import unicode
+import ./family { Person }
+
+// Names are the same if their keys are.
+pub fn key(name: Str) -> Text { unicode.name_key(unicode.words(name).join(" ")) }
+
+pub fn tell_apart(edit people: List<Person>) {
+  var by_name = Map<Text, List<Size>>()
+  for at, person in people {
+    if not person.is_placeholder { by_name.get_or_insert(key(person.name), []).push(at) }
+  }
+
+  for name, group in by_name {
+    if group.size == 1 { continue }
+    var births = Map<Text, Int>()
+    for at in group { births.increment(people[at].born?.digits else continue) }
+    for at in group {
+      edit person = people[at]
+      person.distinction = match person.born {
+        // Some files have a year written into a name.
+        some(year) if births[year.digits] == 1 and not by_name.has("{name} {year}") => "{year}"
+        else => person.gedcom_id
+      }
+    }
+  }
+}
