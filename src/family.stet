@@ -26,10 +26,12 @@ pub data Person {
   is_placeholder: Bool = false,
 }
 
-// What a sentence calls them.
-pub fn Person.distinct_name(self) -> Text {
-  if @distinction is some(distinction) { "{@name} {distinction}" } else { @name }
+pub fn Person.with_distinction(self, name: Str) -> Text {
+  if @distinction is some(distinction) { "{name} {distinction}" } else { name }
 }
+
+// What a sentence calls them.
+pub fn Person.distinct_name(self) -> Text { @with_distinction(@name) }
 
 pub type Family {
   pub readonly people: List<Person> = [],

@@ -1,6 +1,7 @@
 // Sorts the people on a chart into a row for each generation, with partners side by side.
 import unicode
 import ../family { Family, Id }
+import ../namesakes
 
 // A name on the chart, or the ? of a missing parent. Someone gets a second tag if one can't be
 // beside all of their partners, or if they belong to two generations at once.
@@ -145,15 +146,47 @@ fn label_of(family: Family, id: Id, shown: [Id]) -> Text {
   "({unicode.truncate(name, max_label_width - "(?)".size)}?)"
 }
 
+// No two identified people get the same label.
+fn labels_of(family: Family, shown: [Id]) -> Map<Id, Text> {
+  var labels = Map.of(shown, id => (id, label_of(family, id, shown)))
+  identified = shown.filter(id => not family.people[id].is_placeholder)
+  with_namesake = alike(identified, id => family.people[id].name)
+  for id in with_namesake {
+    person = family.people[id]
+    labels[id] = person.with_distinction(unicode.truncate(person.name, max_label_width))
+  }
+
+  for id in alike(identified, id => labels[id]) {
+    labels[id] = if with_namesake.has(id) { family.name(id) } else { family.people[id].name }
+  }
+
+  labels
+}
+
+// Those whose name is the same as another's.
+fn alike(people: [Id], name_of: fn(Id) -> Text) -> List<Id> {
+  groups = people.group_by(id => namesakes.key(name_of(id)))
+  groups.values().filter(group => group.size > 1).flat_map(group => group)
+}
+
 fn Rows.write_labels(edit self, family: Family) {
   var appearances = Map<Id, Int>()
   for tag in @tags { appearances.increment(tag.person else continue) }
+  var labels = labels_of(family, appearances.keys())
+  for id, count in appearances {
+    if count == 1 { continue }
+    labels[id].push('*')
+
+    // Someone else's name may end in a star of its own.
+    if family.people[id].is_placeholder { continue }
+    while labels.count((_, label) => label == labels[id]) > 1 { labels[id].push('*') }
+  }
+
   for edit tag in @tags {
     id = tag.person else continue
-    name = label_of(family, id, appearances.keys())
 
     // With two columns, a child's line can always dodge another couple's.
-    tag.label = unicode.pad_end(if appearances[id] > 1 { name + "*" } else { name }, 2)
+    tag.label = unicode.pad_end(labels[id], 2)
     tag.width = unicode.display_width(tag.label)
   }
 }
