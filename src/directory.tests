@@ -1,0 +1,68 @@
+import ./fixtures { household_file, id_of, lookalikes, prices_file }
+import ./gedcom
+
+fn found_in(file: Str, typed: Str) -> Text {
+  family = gedcom.parse(file)
+  Directory.new(family).search(typed).map(id => family.people[id].gedcom_id else "").join(" ")
+}
+
+test "each word starts a word of the name, or is the year or the ID" {
+  (typed, found) = each(
+    ("jo", "@I1@ @I3@ @I4@"),
+    (" PRICE  j ", "@I1@ @I3@ @I4@"),
+    ("Price 1805", "@I3@"),
+    ("John Price c.1805", "@I3@"),
+    ("@i3@", "@I3@"),
+    ("ohn", ""),
+    ("180", ""),
+    ("@I3", ""),
+    ("john rees", ""),
+  )
+  expect found_in(prices_file(), typed) == found
+}
+
+test "a nickname is found without its quotes, and an accented name in any case" {
+  file = household_file([("John \"Jack\" /Price/", ""), ("Zoë", "")])
+  expect found_in(file, "jack") == "@I1@" and found_in(file, "ZOE\u{308}") == "@I2@"
+}
+
+test "someone unidentified is never found" {
+  file = household_file([("Unknown /Lee/", "1780")])
+  expect found_in(file, each("", "unknown", "lee", "1780", "@I1@")) == ""
+}
+
+test "people are sorted by name and then year, with missing years last" {
+  file = household_file([
+    ("Zoe", "1700"),
+    ("Al", ""),
+    ("Al", "1900"),
+    ("al", "ABT 1800"),
+    ("Émile", ""),
+    ("Al Lee", "1600"),
+  ])
+  expect found_in(file, "") == "@I4@ @I3@ @I2@ @I6@ @I5@ @I1@"
+}
+
+test "a search finds those whom the plain rule does" (seed: u32, choices: List<u8>) {
+  family = lookalikes(seed)
+  options: [Str] = ["j", "John", "ohn", "PRICE", "feather", "1805", "1780", "18", "@I1@", "@I1"]
+  typed = choices.first_items(2).map(choice => options[choice % options.size])
+  expected = family.everyone().filter(id => {
+    person = family.people[id]
+    name = person.name.lower_ascii()
+    not person.is_placeholder and typed.all(word => {
+      unicode.words(name).any(part => part.trim_prefix("(").starts_with(word.lower_ascii()))
+        or person.born?.digits == word
+        or person.gedcom_id == word
+    })
+  })
+
+  expect Set.of(Directory.new(family).search(typed.join(" "))) == expected
+}
+
+test "a listing has any year, ID and parents" {
+  family = gedcom.parse(prices_file())
+  expect listing(family, id_of(family, "Mary Rees")) == "Mary Rees b.1784 @I2@"
+  expect listing(family, id_of(family, "John Price @I4@"))
+    == "John Price @I4@, child of John Price b.1780 and Mary Rees"
+}
