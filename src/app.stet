@@ -1,6 +1,6 @@
 // The state of a sitting: the round in play, what's being typed, and the answer that's lit.
 import random
-import ./family { Family }
+import ./family { Family, Id }
 import ./invent
 import ./legends { Finding }
 import ./phrase { Answer, Reading }
@@ -24,6 +24,7 @@ pub fn Lit.is_moving(self) -> Bool {
 pub type App {
   rng: random.Rng,
   is_invented: Bool,
+  fixed_me: Id?,  // Who every question is put to, if that was chosen.
   pub readonly family: Frozen<Family>,
   pub readonly quiz: Quiz,
   pub readonly typed: Text = "",
@@ -43,13 +44,13 @@ pub NothingToAsk is Shown {
   fn text(self) -> Text { "it has no blood relatives to ask about" }
 }
 
-pub fn App.new(take loaded: Family?, seed: Int) -> App {
+pub fn App.new(take loaded: Family?, seed: Int, fixed_me: Id? = none) -> App {
   var rng = random.new(seed)
   is_invented = loaded is none
   family = loaded else invent.new_family(edit rng)
-  quiz = Quiz.new(questions.choose(family, edit rng))
+  quiz = Quiz.new(questions.choose(family, edit rng, fixed_me))
   if quiz.is_over() { fail NothingToAsk {} }
-  App { rng, is_invented, family: Frozen.of(family), quiz }
+  App { rng, is_invented, fixed_me, family: Frozen.of(family), quiz }
 }
 
 pub fn App.turn(self) -> read Turn { @quiz.turn() }
@@ -57,7 +58,7 @@ pub fn App.turn(self) -> read Turn { @quiz.turn() }
 pub fn App.play_again(edit self) {
   @clear()
   if @is_invented { @family = Frozen.of(invent.new_family(edit @rng)) }
-  @quiz = Quiz.new(questions.choose(@family, edit @rng))
+  @quiz = Quiz.new(questions.choose(@family, edit @rng, @fixed_me))
 }
 
 // While a question is open, the last term stays dark until Enter, or it would give the verdict

@@ -1,6 +1,6 @@
 import random
 import ./family_text
-import ./fixtures { harbour, tangle }
+import ./fixtures { harbour, id_of, tangle }
 import ./model { Kin }
 
 // Its only question is about Ann and Bea, one way round or the other.
@@ -187,4 +187,19 @@ test "double cousins' two ways can be named from either side, but not by repeati
   for typed in answers.split(';') { app.say(typed) }
   expect app.turn().is_accepted and not app.turn().has_missed
   expect app.turn().mark == if is_enough { quiz.Mark.unaided } else { none }
+}
+
+fn harbour_as(name: Str, seed: Int = 1) -> App { App.new(harbour(), seed, id_of(harbour(), name)) }
+
+test "a fixed person is asked in every round" (seed: u32) {
+  var app = harbour_as("Fay", seed)
+  for _ in 0..2 {
+    expect Set.of(app.quiz.turns.map(turn => app.family.name(turn.question.me))).keys() == ["Fay"]
+    app.play_again()
+  }
+}
+
+test "someone who married in is asked only about their child" {
+  app = harbour_as("Omar", each(0..5))
+  expect app.quiz.turns.map(turn => app.family.name(turn.question.them)) == ["Pia"]
 }

@@ -5,7 +5,7 @@ import ./family { Family, Id, Person, Sex }
 import ./family_text
 import ./gedcom
 
-const harbour_file: [u8] = embed "../families/harbour.txt"
+pub const harbour_file: [u8] = embed "../families/harbour.txt"
 
 pub fn harbour() -> Family { family_text.parse(harbour_file.utf8_lossy()) }
 

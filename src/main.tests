@@ -1,12 +1,14 @@
 // These tests run the real main on a fake terminal. Time is simulated, so waiting takes no time.
 import sockets { FakeSignals }
 import system { FakeDisk, FakeEnv, FakeLog, FakeStdin, FakeStdout }
-import unix { FakeTerminal }
+import unix { FakeStderr, FakeTerminal }
+import ./fixtures { harbour_file, household_file, prices_file }
 
 with Env = FakeEnv.new(),
   Fs, Disk = FakeDisk.new(),
   Log = FakeLog.new(),
   Signals = FakeSignals.new(),
+  Stderr = FakeStderr {},
   Stdin = FakeStdin { input: [], stays_open: true },
   Stdout, Console = FakeStdout.new(),
   Terminal = FakeTerminal.new()
@@ -92,4 +94,58 @@ test "a # that looks like part of a name is refused" {
 test "a GEDCOM file with no last line is refused" {
   cut = "0 HEAD;0 @A@ INDI;1 NAME Ann;0 @C@ INDI;1 NAME Cy;0 @F@ FAM;1 WIFE @A@;1 CHIL @C@;"
   expect refusal_of(cut.replace(";", "\n")).contains("no 0 TRLR line, so the file may be cut short")
+}
+
+// Who the first question is put to, or else what main says as it exits with 1.
+fn run_as(words: Str, contents: [u8]) -> Text {
+  run_as_written()
+  Env.arguments = ["ours", "--me", words]
+  Fs.files["ours"] = copy contents
+  Stdin.after(1s, "\x1b")
+  code = main()
+  if code == 1 and Stdout.out.is_empty() { return Stderr.bytes.utf8_lossy() }
+  app = start(cli.read<Options>("who-is-she"))
+  "{app.family.name(app.turn().question.me)}, exit {code}"
+}
+
+const johns = "Al (m) + Bea (f): John, John Jr\nCy + Di"
+
+test "--me finds one person, and a text file's exact name wins" {
+  (words, contents, name) = each(
+    (each("Fay", "fay"), harbour_file.utf8_lossy(), "Fay"),
+    (each("John", "JOHN"), "{johns}", "John"),
+    ("jr", "{johns}", "John Jr"),
+    (each("Price 1805", "@I3@"), prices_file(), "John Price c.1805"),
+    ("Ann", prices_file(), "Ann Price"),
+  )
+  expect run_as(words, contents) == "{name}, exit 0"
+}
+
+test "--me is refused with no file" {
+  Env.arguments = ["--me", "Fay"]
+  expect main() == 1 and Stderr.bytes.contains("--me needs a FILE")
+}
+
+test "--me is refused with no match, several, or nothing to ask" {
+  (words, reason) = each(
+    ("Zed", "matches nobody"),
+    ("Jo", "\n  John, child of Al and Bea\n  John Jr, child of Al and Bea\n"),
+    ("Cy", "there's nothing to ask Cy"),
+  )
+  expect run_as(words, johns).contains(reason)
+}
+
+test "several matches are counted, and listed with their years, IDs and parents" {
+  expect run_as("john price", prices_file()).lines() == [
+    "who-is-she: --me matches 3 people, so add more of the name, a year or an ID:",
+    "  John Price b.1780 @I1@",
+    "  John Price c.1805 @I3@, child of John Price b.1780 and Mary Rees",
+    "  John Price @I4@, child of John Price b.1780 and Mary Rees",
+  ]
+}
+
+test "ten matches are listed at most, and an exact name doesn't win in GEDCOM" {
+  said = run_as("Al", household_file([("Al", "")] + List.filled(11, ("Al /Lee/", ""))))
+  expect said.contains("matches 12 people")
+  expect said.lines().size == 12 and said.ends_with("and 2 more\n")
 }

@@ -53,11 +53,16 @@ const shortlist_size = 12
 
 type Picker { rng: random.Rng, people: List<Id>, questions: List<Question> = [] }
 
-// A question that the family has no example for is left out.
-pub fn choose(family: Family, edit rng: random.Rng) -> List<Question> {
+// A question is left out if the family, or `fixed_me`, has no example for it.
+pub fn choose(family: Family, edit rng: random.Rng, fixed_me: Id? = none) -> List<Question> {
   claim are_real(result, family)
 
-  people = family.everyone().keys().filter(id => not family.people[id].is_placeholder)
+  people = match fixed_me {
+    // One relative is drawn for each entry, so it takes this many to fill a shortlist.
+    some(me) => List.filled(shortlist_size, me)
+    none => family.everyone().keys().filter(id => not family.people[id].is_placeholder)
+  }
+
   var picker = Picker { rng: random.new(rng.next()), people }
   picker.ask(family, :close_family, either_way(:same_person, [(2, 0), (3, 0)]))
   if picker.questions.is_empty() {

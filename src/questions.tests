@@ -74,3 +74,18 @@ test "the lines that are always drawn settle a legend as the whole family does" 
       == legends.finding(family, question.me, question.them, said)
   }
 }
+
+test "a fixed person is asked every question, about whichever cousins they have" (seed: u32) {
+  var rng = random.new(seed)
+  family = tangle(seed, 10)
+  me = rng.below(10)
+  questions = choose(family, edit rng, me)
+  expect questions.all(question => question.me == me)
+  has_cousin = family.everyone().any(them => {
+    not family.people[them].is_placeholder
+      and model.relationships(family.people, me, them)
+        .any(way => 2 <= way.up <= 4 and 2 <= way.down <= 4 and way.bond != :half)
+  })
+
+  expect questions.any(question => question.chapter is :cousins) == has_cousin
+}
