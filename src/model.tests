@@ -312,3 +312,27 @@ pub fn walks(family: Family, from: Id, chain: [Term]) -> List<Walk> {
     .filter(walk => term.sex is none or term.sex == family.people[walk.end()].sex)
     .flat_map(walk => walk.then(walks(family, walk.end(), chain[1..])))
 }
+
+// The fewest parent, child and spouse links between each two people who have a path.
+pub fn distances(family: Family) -> Map<(Id, Id), Size> {
+  size = family.people.size
+  var fewest = Map<(Id, Id), Size>()
+  for from in 0..size {
+    fewest[(from, from)] = 0
+    for step in [Step.parent, Step.child, Step.spouse] {
+      for to in after_step(family, [from], step, none) { fewest[(from, to)] = 1 }
+    }
+  }
+
+  for middle in 0..size {
+    for from in 0..size {
+      for to in 0..size {
+        links =
+          (fewest.get((from, middle)) else continue) + (fewest.get((middle, to)) else continue)
+        fewest[(from, to)] = min(links, fewest.get((from, to)) else links)
+      }
+    }
+  }
+
+  fewest
+}
