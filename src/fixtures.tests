@@ -120,6 +120,32 @@ pub fn hamlet(seed: Int, width: Int) -> Family {
   family
 }
 
+// Twelve generations of three people, in lines that seldom meet.
+pub fn thicket(seed: Int) -> Family {
+  var rng = random.new(seed), family = Family.new()
+  for id in 0..36 {
+    var person = Person { name: "P{id}", sex: rng.choice(Sex.all) }
+    if id >= 3 {
+      if rng.chance(0.95) { person.parents.push(id - 3) }
+      if rng.chance(if id < 12 { 0.5 } else { 0.08 }) {
+        person.parents.push_unique(id - id % 3 - 3 + rng.below(3))
+      }
+    }
+
+    _ = family.add(person)
+    if id > 0 and rng.chance(0.05) { family.marry(id, rng.below(id)) }
+  }
+
+  family
+}
+
+// A text file in which A1 and B1 are siblings, and each has a line of only children.
+pub fn two_lines(generations: Int) -> Text {
+  var text = "Al + Bea: A1, B1\n"
+  for n in 1..generations { text.add("A{n}: A{n + 1}\nB{n}: B{n + 1}\n") }
+  text
+}
+
 // All that a family says about parents, spouses and sexes, whatever order its people are in.
 pub fn facts_of(family: Family) -> List<Text> {
   List

@@ -1,5 +1,6 @@
 // Chooses the pairs of people to ask about, from the easiest to the hardest.
 import random
+import ./connection { explained_generations }
 import ./family { Bond, Family, Id }
 import ./kinship { Kinship, Link, is_link }
 import ./legends { Finding }
@@ -44,9 +45,6 @@ spec fn Question.has_real_ways(self, family: Family) -> Bool {
 spec fn are_real(questions: [Question], family: Family) -> Bool {
   every question in questions { question.has_real_ways(family) }
 }
-
-// How far back an explanation looks. Answers are followed however far they go.
-const explained_generations = 6
 
 // How many pairs are compared for each question.
 const shortlist_size = 12

@@ -1,0 +1,104 @@
+// Finds the quiz's own answer for any two people: their ways by blood, or else a shortest path.
+import ./family { Family, Id }
+import ./kinship { Link }
+import ./paths { Spread }
+import ./relatives
+import ./terms { Chain, Term }
+import ./tracing { Hop }
+
+// How far back an explanation looks at first. Answers are followed however far they go.
+pub const explained_generations = 6
+
+// A longer way or path isn't drawn.
+const max_links = 40
+
+// One term's part of a path: a stretch by blood, or a marriage if it has no `way`.
+pub data Step { from: Id, to: Id, way: Link? }
+
+pub fn Step.term(self, family: Family) -> Term {
+  way = @way else return Term { role: :spouse, sex: family.sex(@to) }
+  terms.term_for(way.kinship, family.sex(@to))
+}
+
+pub fn Step.hops(self, family: Family) -> List<Hop> {
+  way = @way else return [:marriage(min(@from, @to), max(@from, @to))]
+  tracing.hops_of(family, way)
+}
+
+pub fn chain_of(family: Family, steps: [Step]) -> Chain { steps.map(step => step.term(family)) }
+
+pub type Obstacle = no_path | too_far
+pub type Connection = by_blood(List<Link>) | by_path(List<Step>) | blocked(Obstacle)
+
+pub fn between(family: Family, me: Id, them: Id) -> Connection {
+  require me != them
+
+  close = relatives.ways_between(family, me, them, explained_generations)
+  if not close.is_empty() { return :by_blood(close) }
+  by_distant_blood(family, me, them) else by_any_path(family, me, them)
+}
+
+// The ways that tie for the fewest links. Shortest lines to the nearest ancestors can't cross, so
+// this needs no search over pairs of lines, which would be too slow this far back.
+fn by_distant_blood(family: Family, me: Id, them: Id) -> Connection? {
+  (ours, theirs) = (paths.spread(family, me, :ancestors), paths.spread(family, them, :ancestors))
+  shared = ours.filter_map((id, arrival) => (arrival.links + (try theirs.get(id)).links, id))
+  (fewest, _) = try shared.min()
+  if fewest > max_links { return :blocked(:too_far) }
+  var ways = List<Link>()
+  for (links, ancestor) in shared {
+    if links > fewest { continue }
+    for near in lines_to(family, ours, ancestor) {
+      for far in lines_to(family, theirs, ancestor) {
+        way = way_along(family, me, them, [near, far])
+        if not ways.any(other => other.is_same_way(way)) { ways.push(way) }
+      }
+    }
+  }
+
+  :by_blood(ways)
+}
+
+// A shortest line up to an ancestor, and another if there's one through a second child.
+fn lines_to(family: Family, ancestors: Spread, top: Id) -> List<List<Id>> {
+  links = ancestors[top].links
+  if links == 0 { return [[top]] }
+  children = family.children_of(top).filter(child => ancestors.get(child)?.links == links - 1)
+  children.first_items(2).map(child => paths.back_from(ancestors, child).reversed() + [top])
+}
+
+// The way that's made by a line from each person, where the two first meet at their top.
+fn way_along(family: Family, from: Id, to: Id, lines: [List<Id>]) -> Link {
+  births = lines.flat_map(line => List.filled_by(line.size - 1, at => (line[at], line[at + 1])))
+  relatives.ways_between(family, from, to, max_links, :along(births)).first()
+    else panic("lines that meet make a way")
+}
+
+fn by_any_path(family: Family, me: Id, them: Id) -> Connection {
+  found = paths.spread(family, them, :everyone)
+  arrival = found.get(me) else return :blocked(:no_path)
+  if arrival.links > max_links { return :blocked(:too_far) }
+  :by_path(steps_along(family, paths.back_from(found, me)))
+}
+
+// Each step is as long a stretch as goes up and then down, or else a marriage.
+fn steps_along(family: Family, path: [Id]) -> List<Step> {
+  var steps = List<Step>(), start = 0
+  while start + 1 < path.size {
+    var top = start
+    while top + 1 < path.size and family.parents_of(path[top]).has(path[top + 1]) { top += 1 }
+    var end = top
+    while end + 1 < path.size and family.parents_of(path[end + 1]).has(path[end]) { end += 1 }
+    if end == start {
+      steps.push(Step { from: path[start], to: path[start + 1], way: none })
+      start += 1
+    } else {
+      (from, to) = (path[start], path[end])
+      lines: List<List<Id>> = [copy path[start..=top], path[top..=end].reversed()]
+      steps.push(Step { from, to, way: way_along(family, from, to, lines) })
+      start = end
+    }
+  }
+
+  steps
+}
