@@ -21,20 +21,29 @@ pub fn Lit.is_moving(self) -> Bool {
   @tracing.furthest().any((_, route) => route.hops.size > @progress)
 }
 
+// A question of the learner's own, and what the round had lit when it was left.
+data Aside { turn: Turn, round_lit: Lit? }
+
 pub type App {
   rng: random.Rng,
   is_invented: Bool,
   fixed_me: Id?,  // Who every question is put to, if that was chosen.
   pub readonly family: Frozen<Family>,
   pub readonly quiz: Quiz,
+  aside: Aside? = none,
   pub readonly typed: Text = "",
   pub readonly lit: Lit? = none,
   pub readonly advice: Text? = none,
 }
   // What's lit is never left over from another answer, question or family.
-  claim if @lit is some(lit) { is_current(lit, @family, @quiz) }
+  claim if @lit is some(lit) { is_current(lit, @family, @quiz, @aside) }
+  claim if @aside?.round_lit is some(lit) { is_current(lit, @family, @quiz, none) }
 
-spec fn is_current(lit: Lit, family: Family, quiz: Quiz) -> Bool {
+spec fn is_current(lit: Lit, family: Family, quiz: Quiz, aside: Aside?) -> Bool {
+  if aside is some(own) {
+    return lit.tracing.is_of(family, own.turn.question.me, lit.answer)
+  }
+
   quiz.turns.get(quiz.at) is some(turn) and lit.tracing.is_of(family, turn.question.me, lit.answer)
 }
 
@@ -53,9 +62,43 @@ pub fn App.new(take loaded: Family?, seed: Int, fixed_me: Id? = none) -> App {
   App { rng, is_invented, fixed_me, family: Frozen.of(family), quiz }
 }
 
-pub fn App.turn(self) -> read Turn { @quiz.turn() }
+// The question that's on the screen.
+pub fn App.turn(self) -> read Turn { @editable_turn() }
+
+fn App.editable_turn(self) -> edit Turn {
+  if edit @aside is some(own) { own.turn } else { @quiz.turn() }
+}
+
+pub fn App.is_aside(self) -> Bool { @aside is not none }
+pub fn App.is_at_summary(self) -> Bool { @aside is none and @quiz.is_over() }
+
+// Who "you" are. At the round's end, that's who you were last.
+pub fn App.me(self) -> Id {
+  if @is_at_summary() { @quiz.turns[@quiz.turns.size - 1].question.me } else { @turn().question.me }
+}
+
+// It fails with an Obstacle, and changes nothing, if there's nothing to draw.
+pub fn App.ask_about(edit self, them: Id) {
+  // A question of one's own would give the round's answer away.
+  if not @quiz.is_over() and @quiz.turn().mark is none and @quiz.turn().question.them == them {
+    return @return_to_round()
+  }
+
+  turn = Turn.new(questions.about(@family, @me(), them))
+  @return_to_round()
+  round_lit = @lit.take()
+  @clear()
+  @aside = Aside { turn, round_lit }
+}
+
+pub fn App.return_to_round(edit self) {
+  own = @aside.take() else return
+  (@typed, @lit, @advice) = ("", own.round_lit, none)
+}
 
 pub fn App.play_again(edit self) {
+  require not @is_aside()
+
   @clear()
   if @is_invented { @family = Frozen.of(invent.new_family(edit @rng)) }
   @quiz = Quiz.new(questions.choose(@family, edit @rng, @fixed_me))
@@ -107,7 +150,7 @@ fn App.trace_answer(edit self, answer: Answer, origin: Origin) {
 
 // A chain that grows carries on from where it had got to.
 fn App.light(edit self, take next: Lit) {
-  proved require is_current(next, @family, @quiz)
+  proved require is_current(next, @family, @quiz, @aside)
 
   if @lit is some(last)
       and last.origin is :typing
@@ -174,12 +217,10 @@ pub fn App.enter(edit self) {
 
   is_open = @turn().mark is none
   if @typed.is_blank() {
-    if not is_open {
-      @clear()
-      @quiz.advance()
-    }
-
-    return
+    if is_open { return }
+    if @is_aside() { return @return_to_round() }
+    @clear()
+    return @quiz.advance()
   }
 
   Reading { answer, has_couple } = phrase.reading(@typed) catch unreadable {
@@ -194,7 +235,7 @@ pub fn App.enter(edit self) {
 
   @typed = ""
   if is_open {
-    traced = @quiz.turn().answer(@family, answer)
+    traced = @editable_turn().answer(@family, answer)
     @light(Lit { answer, tracing: traced, origin: :judged })
   } else {
     @trace_answer(answer, :explored)
@@ -202,7 +243,7 @@ pub fn App.enter(edit self) {
 }
 
 pub fn App.ask_for_help(edit self) {
-  if @turn().mark is none { @quiz.turn().ask_for_help() }
+  if @turn().mark is none { @editable_turn().ask_for_help() }
   @return_to_question()
 }
 
@@ -212,7 +253,7 @@ pub fn App.judge(edit self, chosen: Finding) {
   claim question.task is :judge(_, said)
     and @turn().is_accepted == chosen.is_right(@family, question.me, question.them, said)
 
-  @quiz.turn().judge(@family, chosen)
+  @editable_turn().judge(@family, chosen)
   @return_to_question()
 }
 

@@ -203,3 +203,73 @@ test "someone who married in is asked only about their child" {
   app = harbour_as("Omar", each(0..5))
   expect app.quiz.turns.map(turn => app.family.name(turn.question.them)) == ["Pia"]
 }
+
+fn App.pick(edit self, name: Str) { @ask_about(id_of(@family, name)) }
+
+test "my own question is judged as usual, and leaves the round's star to be earned" {
+  var app = harbour_as("Fay")
+  app.pick("Nell")
+  app.say("second cousin")
+  expect app.turn().has_missed
+  app.say("first cousin once removed")
+  expect app.turn().is_accepted
+  app.say("")
+  expect app.quiz == harbour_as("Fay").quiz and not app.is_aside()
+  app.say("grandparent")
+  expect app.quiz.turns[0].mark == :unaided
+}
+
+test "a path's chain is accepted, and so is any other true answer" {
+  var app = harbour_as("Fay")
+  (name, typed) = each(
+    ("Omar", "first cousin once removed's husband"),
+    ("Otto", "uncle's wife's father"),
+    ("Jim", "half-nephew's father"),
+    ("Hal", "mother's husband"),
+    ("Hal", "stepfather"),
+  )
+  app.pick(name)
+  app.say(typed)
+  expect app.turn().is_accepted
+}
+
+test "picking again replaces my question, and the round comes back with its miss still lit" {
+  var app = harbour_at(1, 3)
+  app.say("brother")
+  lit = app.lit
+  app.pick("Hal")
+  app.say("father")
+  app.pick("Pia")
+  expect app.lit is none and app.family.name(app.turn().question.them) == "Pia"
+  for _ in 0..2 { app.ask_for_help() }
+  app.enter()
+  expect app.quiz.at == 2 and app.lit == lit and not app.turn().has_hint
+  app.say("first cousin")
+  expect app.turn().mark == :helped
+}
+
+test "picking the person in the round's question returns to it, while it's open" {
+  var app = harbour_at(1, 3)
+  if each(false, true) { app.pick("Pia") }
+  app.pick("Gus")
+  app.say("first cousin")
+  expect app.quiz.turn().mark == :unaided
+  app.pick("Gus")
+  expect app.is_aside()
+}
+
+test "nothing that's done in my own questions changes the round" (seed: u32, choices: List<u8>) {
+  var app = App.new(tangle(seed, 10), seed) catch _ { return }
+  app.say("child")
+  (quiz, lit) = (app.quiz, app.lit)
+  for choice in choices.first_items(20) {
+    them = (app.me() + 1 + choice % 9) % 10
+    match if app.is_aside() { choice % 5 } else { 0 } {
+      0 => app.ask_about(them) catch _ {}
+      1 => app.ask_for_help()
+      else => app.say(["", "parent", "sibling", "spouse's child"][choice % 4])
+    }
+
+    expect app.quiz == quiz and (app.is_aside() or app.lit == lit)
+  }
+}

@@ -1,6 +1,6 @@
 // Chooses the pairs of people to ask about, from the easiest to the hardest.
 import random
-import ./connection { explained_generations }
+import ./connection { Step, explained_generations }
 import ./family { Bond, Family, Id }
 import ./kinship { Kinship, Link, is_link }
 import ./legends { Finding }
@@ -8,25 +8,43 @@ import ./relatives
 import ./terms { Term }
 import ./tracing { Hop }
 
-pub table Chapter | title: Str       | lesson: Str {
-  close_family    | "Close family"   | "Type a term, such as great-aunt, or a chain, such as mother's father's sister. A chain lights up as you go."
-  cousins         | "Cousins"        | "First cousins share grandparents, and second cousins share great-grandparents. Cousins who are a generation apart are once removed."
-  halves          | "Half or not?"   | "Relatives are half when their lines come from one ancestor's two different partners. A ? could be anyone, so it proves nothing."
-  legends         | "Family legends" | "Stories drift as they're retold. Count the generations, and look at both parents, before you believe one."
-  two_ways        | "Related twice"  | "When two families marry more than once, their descendants are connected twice over. Name one way at a time, or join both with “and”."
+pub table Chapter | title: Str          | lesson: Str {
+  close_family    | "Close family"      | "Type a term, such as great-aunt, or a chain, such as mother's father's sister. A chain lights up as you go."
+  cousins         | "Cousins"           | "First cousins share grandparents, and second cousins share great-grandparents. Cousins who are a generation apart are once removed."
+  halves          | "Half or not?"      | "Relatives are half when their lines come from one ancestor's two different partners. A ? could be anyone, so it proves nothing."
+  legends         | "Family legends"    | "Stories drift as they're retold. Count the generations, and look at both parents, before you believe one."
+  two_ways        | "Related twice"     | "When two families marry more than once, their descendants are connected twice over. Name one way at a time, or join both with “and”."
+  own             | "Your own question" | "Type a term, or a chain that may go through marriages. There's no mark for this one, and the round stays as you left it."
 }
 
 pub type Task = name_one | name_two | judge(source: Text, said: Term)
 
-// `ways` are the blood relationships of `them` to `me`, closest first.
-pub data Question { chapter: Chapter, me: Id, them: Id, ways: List<Link>, task: Task = :name_one }
-  where ways.size > 0
+// `ways` are the blood relationships of `them` to `me`, closest first. If there are none, there's a
+// `path` in their place.
+pub data Question {
+  chapter: Chapter,
+  me: Id,
+  them: Id,
+  ways: List<Link>,
+  path: List<Step> = [],
+  task: Task = :name_one,
+} where ways.is_empty() != path.is_empty()
+
+// The learner's own question about anyone. It fails with an Obstacle if there's nothing to draw.
+pub fn about(family: Family, me: Id, them: Id) -> Question {
+  match connection.between(family, me, them) {
+    :by_blood(ways) => Question { chapter: :own, me, them, ways }
+    :by_path(path) => Question { chapter: :own, me, them, ways: [], path }
+    :blocked(obstacle) => fail obstacle
+  }
+}
 
 // The ways that are explained and drawn, however little room there is.
 pub fn Question.main_ways(self) -> [Link] { @ways.first_items(2) }
 
 pub fn Question.main_hops(self, family: Family) -> List<Hop> {
   @main_ways().flat_map(way => tracing.hops_of(family, way))
+    + @path.flat_map(step => step.hops(family))
 }
 
 // A legend that held only by some other way might hang on people who aren't drawn.

@@ -18,7 +18,7 @@ test "an invented family has every chapter in order, with the cousins that confu
   questions = choose(family, edit rng)
   var chapters = questions.map(question => question.chapter)
   chapters.dedup()
-  expect chapters == Chapter.all
+  expect chapters == Chapter.all.filter(chapter => chapter != :own)
   names =
     questions.flat_map(question => question.ways.map(way => "{terms.term_for(way.kinship, none)}"))
   for name in ["second cousin", "first cousin once removed", "half-sibling"] {
