@@ -1,5 +1,6 @@
 // Puts tracings and relationships into words, for a learner who stands at one place on the tree.
 import unicode
+import ./connection { Step }
 import ./family { Family, Id }
 import ./kinship { Link }
 import ./phrase
@@ -136,4 +137,13 @@ pub fn Narrator.reasons(self, way: Link) -> Text {
     :uncertain => text + " " + @doubt(:half_or_full(a, b))
     :full | :same_person => text
   }
+}
+
+// Names the people at the ends of a path's steps, and leaves their terms to the learner.
+pub fn Narrator.stops(self, path: [Step]) -> Text {
+  "The path goes from you to {path.map(step => @name(step.to)).join(", then to ")}."
+}
+
+pub fn Narrator.steps(self, path: [Step]) -> Text {
+  path.map(step => "{step.term(@family)}: {@name(step.to)}").join("  ›  ")
 }

@@ -106,3 +106,12 @@ test "a doubt says whose record has the gap" {
 test "a long list is cut short" {
   expect listed(List.filled_by(8, n => "{n}"), "or") == "0, 1, 2, 3, 4 or 3 others"
 }
+
+test "a path is hinted by its people, and told by its terms too" {
+  family = harbour()
+  narrator = Narrator { family, me: id_of(family, "Fay") }
+  :by_path(path) =
+    connection.between(family, narrator.me, id_of(family, "Omar")) else panic("he married in")
+  expect narrator.stops(path) == "The path goes from you to Nell, then to Omar."
+  expect narrator.steps(path) == "first cousin once removed: Nell  ›  husband: Omar"
+}

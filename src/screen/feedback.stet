@@ -2,9 +2,11 @@
 import extra/term_ui as ui
 import extra/tui { Run, Style }
 import ../app { App, Lit }
+import ../connection
 import ../explain { Narrator, capitalized }
 import ../phrase
 import ../quiz { Turn }
+import ../terms
 import ./palette
 
 pub fn show(app: App) {
@@ -86,7 +88,14 @@ fn legend_verdict(narrator: Narrator, turn: Turn, lit: Lit) {
   solution(narrator, turn)
 }
 
+fn path_solution(narrator: Narrator, path: [connection.Step]) {
+  chain = terms.chain_text(connection.chain_of(narrator.family, path))
+  headed("By the shortest path:", palette.way(0), "your {chain}.")
+  ui.text(narrator.steps(path))
+}
+
 fn solution(narrator: Narrator, turn: Turn) {
+  if not turn.question.path.is_empty() { return path_solution(narrator, turn.question.path) }
   ways = turn.question.ways
   for index, way in turn.question.main_ways() {
     term = narrator.term(way)
@@ -110,6 +119,10 @@ fn solution(narrator: Narrator, turn: Turn) {
 fn hint(narrator: Narrator, turn: Turn) {
   for index, way in turn.question.main_ways() {
     headed("Hint:", palette.way(index), narrator.counts(way))
+  }
+
+  if not turn.question.path.is_empty() {
+    headed("Hint:", palette.way(0), narrator.stops(turn.question.path))
   }
 
   if turn.question.task is :judge(_, _) { return }

@@ -10,12 +10,15 @@ import ./palette
 pub fn for_app(app: App) -> Lighting {
   question = app.turn().question
   var lighting = Lighting {}
-  shown = ways_on_show(app)
-  for index in shown.reversed() {
-    light_way(edit lighting, app.family, question.ways[index], palette.way(index))
-  }
+  if shows_truth(app) {
+    for step in question.path {
+      light_hops(edit lighting, step.hops(app.family), palette.way(0))
+    }
 
-  if shown.is_empty() and app.lit is some(lit) {
+    for index, way in reverse question.main_ways() {
+      light_way(edit lighting, app.family, way, palette.way(index))
+    }
+  } else if app.lit is some(lit) {
     for _, route in lit.tracing.furthest() {
       light_hops(edit lighting, route.hops.first_items(lit.progress), palette.trail)
     }
@@ -37,18 +40,12 @@ pub fn for_app(app: App) -> Lighting {
   lighting
 }
 
-// The true ways take over from the learner's trail once a right answer has been traced.
-fn ways_on_show(app: App) -> List<Size> {
+// The true ways or path take over from the learner's trail once a right answer has been traced.
+fn shows_truth(app: App) -> Bool {
   turn = app.turn()
-  is_due = match app.lit {
+  match app.lit {
     some(lit) => lit.origin is :judged and turn.mark is not none and not lit.is_moving()
     none => turn.has_hint or turn.mark is not none
-  }
-
-  if is_due {
-    List.filled_by(turn.question.main_ways().size, index => Size(index))
-  } else {
-    []
   }
 }
 

@@ -1,4 +1,5 @@
 import ../family_text
+import ../fixtures { harbour, id_of, names_of }
 import ../terms
 
 fn after_answering(seed: Int, typed: Str) -> App {
@@ -51,4 +52,18 @@ test "the true way is dark until a hint counts its generations" {
   app.ask_for_help()
   expect for_app(app).counts.values().sorted()
     == List.filled_by(kinship.up + kinship.down, n => n + 1)
+}
+
+test "a path is dark until its hint or its answer" {
+  family = harbour()
+  (ann, hal) = (id_of(family, "Ann"), id_of(family, "Hal"))
+  var app = App.new(family, 1, id_of(family, "Fay"))
+  app.ask_about(hal)
+  expect for_app(app).hops.is_empty()
+  for _ in 0..2 {
+    app.ask_for_help()
+    expect names_of(family, for_app(app).names.keys()) == "Ann Fay Hal"
+    expect for_app(app).hops.keys()
+      == [Hop.birth(app.me(), ann), Hop.marriage(min(ann, hal), max(ann, hal))]
+  }
 }

@@ -1,4 +1,4 @@
-import ../fixtures { hamlet }
+import ../fixtures { hamlet, thicket }
 import ../invent { usual_space }
 
 // The people that a legend of this round rests on, but who aren't drawn while it's being judged.
@@ -26,4 +26,17 @@ fn missing_evidence(take app: App) -> List<Id> {
 
 test "a legend isn't true by a third way that's off the chart" {
   expect missing_evidence(App.new(hamlet(each(29, 31), 20), 1)).is_empty()
+}
+
+test "the whole of my own question's path or way is drawn" (seed: u32) {
+  var app = App.new(thicket(seed), 1, 35) catch _ { return }
+  app.ask_about(Int(seed) % 35) catch _ { return }
+  var tree = TreeView.new()
+  tree.lay_out(app, usual_space)
+  drawn = tree.for_question else panic("it was laid out")
+  question = app.turn().question
+  expect question.path.all(step => drawn.chart.people.has(step.to))
+  for way in question.main_ways() + question.path.filter_map(step => step.way) {
+    expect drawn.chart.people.has_all(Set.of(way.near + way.far + way.ancestors(app.family)))
+  }
 }
