@@ -1,6 +1,6 @@
 // Puts tracings and relationships into words, for a learner who stands at one place on the tree.
 import unicode
-import ./connection { Step }
+import ./connection { Obstacle, Step }
 import ./family { Family, Id }
 import ./kinship { Link }
 import ./phrase
@@ -146,4 +146,11 @@ pub fn Narrator.stops(self, path: [Step]) -> Text {
 
 pub fn Narrator.steps(self, path: [Step]) -> Text {
   path.map(step => "{step.term(@family)}: {@name(step.to)}").join("  ›  ")
+}
+
+pub fn Narrator.obstacle(self, obstacle: Obstacle, them: Id) -> Text {
+  match obstacle {
+    :no_path => "The tree records no connection between you and {@name(them)}."
+    :too_far => "You and {@name(them)} are connected, but too far apart to draw."
+  }
 }

@@ -9,18 +9,46 @@ import ../quiz { Mark, Turn }
 import ./feedback
 import ./guide
 import ./palette
+import ./people { PeopleList }
 import ./tree { TreeView }
 
+const title = "Who Is She to Me"
 const hop_time = 90ms
 
 // This is fixed, so that a long question or explanation doesn't make the tree move.
 const question_lines = 8
 
-pub type Screen { app: App, tree: TreeView, is_guide_open: Bool = false }
+pub type Screen {
+  app: App,
+  tree: TreeView,
+  aside_tree: TreeView,  // With its own, the round's tree stays where it was panned.
+  people: PeopleList? = none,
+  is_guide_open: Bool = false,
+}
 
-pub fn Screen.new(take app: App) -> Screen { Screen { app, tree: TreeView.new() } }
+pub fn Screen.new(take app: App) -> Screen {
+  Screen { app, tree: TreeView.new(), aside_tree: TreeView.new() }
+}
 
 pub fn Screen.show(edit self) {
+  is_away = @people is not none or @app.is_aside()
+  if @people is none { @show_quiz_or_guide() } else { @show_people() }
+  if is_away { keep_round_scroll(@app) }
+}
+
+fn Screen.show_people(edit self) {
+  var is_picked = false
+  ui.column(height: :fill, padding: (1, 0), () => {
+    ui.label(title, style: palette.strong)
+    if edit @people is some(people) { is_picked = people.show(edit @app) }
+    key_line([("↑ ↓", "choose"), ("Enter", "pick"), ("Esc", "go back")])
+  })
+
+  if is_picked { @aside_tree = TreeView.new() }
+  if is_picked or ui.is_pressed(:escape) { @people = none }
+}
+
+fn Screen.show_quiz_or_guide(edit self) {
   // After some typing, a question mark is only the end of a hesitant answer.
   ui.intercept_keys(event => {
     toggles = match event {
@@ -39,22 +67,34 @@ pub fn Screen.show(edit self) {
 }
 
 fn Screen.show_quiz(edit self) {
+  ui.intercept_keys(event => {
+    opens_list = event is :key(:char('/'), _) and @app.typed.is_empty()
+    if opens_list { @people = PeopleList.new(@app) }
+    opens_list
+  })
+
   edit app = @app
   ui.column(height: :fill, padding: (1, 0), () => {
     header(app)
-    if app.quiz.is_over() {
+    if app.is_at_summary() {
       @tree = TreeView.new()  // The next round may have another family.
       summary(edit app)
     } else {
-      @tree.show(app)
+      if app.is_aside() { @aside_tree.show(app) } else { @tree.show(app) }
       ui.column(height: :fixed(question_lines), () => question_area(edit app))
     }
 
-    key_line(app)
+    key_line(keys(app) + other_keys(app))
   })
 
   if ui.is_pressed(:escape) {
-    if app.typed.is_empty() { ui.quit() } else { app.set_typed("") }
+    if not app.typed.is_empty() {
+      app.set_typed("")
+    } else if app.is_aside() {
+      app.return_to_round()
+    } else {
+      ui.quit()
+    }
   }
 }
 
@@ -74,8 +114,10 @@ fn marks(turns: [Turn]) -> List<Run> {
 
 fn header(app: App) {
   ui.row(gap: 3, () => {
-    ui.label("Who Is She to Me", style: palette.strong)
-    if not app.quiz.is_over() {
+    ui.label(title, style: palette.strong)
+    if app.is_aside() {
+      ui.label(app.turn().question.chapter.title)
+    } else if not app.quiz.is_over() {
       ui.label("{app.turn().question.chapter.title} · {app.quiz.at + 1} of {app.quiz.turns.size}")
     }
 
@@ -86,25 +128,27 @@ fn header(app: App) {
 fn question_area(edit app: App) {
   question_line(app)
   if is_judging(app.turn()) { choice_line(edit app) } else { answer_line(edit app) }
-  if app.quiz.is_over() { return }
-  ui.component("{app.quiz.at}", () => {
-    ui.scroll("feedback", takes_focus: false, () => feedback.show(app))
-  })
-
+  if app.is_at_summary() { return }
+  scrolling(if app.is_aside() { "aside" } else { "{app.quiz.at}" }, () => feedback.show(app))
   if app.lit?.is_moving() == true and ui.every("trace", hop_time) { app.animate() }
   if ui.is_pressed(:tab) { app.ask_for_help() }
 }
 
-// `ui.key_help` would leave out Enter, since the input takes that key.
-fn key_line(app: App) {
-  var runs = List<Run>()
-  var all = keys(app)
-  if app.typed.is_empty() {
-    all += [("?", "guide"), ("Esc", "quit")]
-  } else {
-    all.push(("Esc", "clear"))
-  }
+fn scrolling(name: Str, children: fn()) {
+  ui.component(name, () => ui.scroll("feedback", takes_focus: false, children))
+}
 
+// A widget that isn't drawn forgets how far it was scrolled, so the round's stays on the screen
+// with no height, around a blank that's taller than any explanation.
+fn keep_round_scroll(app: App) {
+  ui.column(height: :fixed(0), () => {
+    scrolling("{app.quiz.at}", () => ui.column(height: :fixed(1000), () => {}))
+  })
+}
+
+// `ui.key_help` would leave out Enter, since the input takes that key.
+fn key_line(all: [(Text, Text)]) {
+  var runs = List<Run>()
   for (key, action) in all {
     runs += [
       Run { text: key, style: palette.strong },
@@ -116,15 +160,25 @@ fn key_line(app: App) {
 }
 
 fn keys(app: App) -> List<(Text, Text)> {
-  if app.quiz.is_over() { return [("Enter", "play again")] }
+  if app.is_at_summary() { return [("Enter", "play again")] }
   turn = app.turn()
   if turn.mark is not none {
-    return [("Enter", if app.typed.is_blank() { "next" } else { "trace" }), ("Tab", "explain")]
+    onward = if app.is_aside() { "go back" } else { "next" }
+    return [("Enter", if app.typed.is_blank() { onward } else { "trace" }), ("Tab", "explain")]
   }
 
   [
     (if is_judging(turn) { "y n c" } else { "Enter" }, "answer"),
     ("Tab", if turn.has_hint { "show me" } else { "hint" }),
+  ]
+}
+
+fn other_keys(app: App) -> List<(Text, Text)> {
+  if not app.typed.is_empty() { return [("Esc", "clear")] }
+  [
+    ("/", "ask about anyone"),
+    ("?", "guide"),
+    ("Esc", if app.is_aside() { "go back" } else { "quit" }),
   ]
 }
 

@@ -1,5 +1,6 @@
+import ../family { Family }
 import ../family_text
-import ../fixtures { harbour }
+import ../fixtures { harbour, id_of, prices_file, two_lines }
 import ../gedcom
 import ../legends
 import ../terms
@@ -85,7 +86,7 @@ test "any keys can be pressed, on a screen of any size" (
 ) {
   keys: [Str] = [
     "\t", "\r", "\t\t\r", "mother's ", "cousin", "half ", "y", "n", "c", "?", "\x1b[C", "\x1b[B",
-    "\x7f",
+    "\x7f", "/", "/\r",
   ]
   var player = Player.new(App.new(none, seed), (Int(columns), Int(rows) % 50))
   for choice in choices.first_items(20) { _ = player.press(keys[choice % keys.size]) }
@@ -260,4 +261,106 @@ test "a chain whose last term is still dark isn't explained as one term" {
   expect player.press("mother's ").contains("That term goes 1 generation straight up.")
   screen = player.press(each("brot", "brother"))
   expect screen.contains("mother: nobody") and not screen.contains("That term goes")
+}
+
+fn player_as(name: Str, family: Family = harbour()) -> Player {
+  Player.new(App.new(family, 1, id_of(family, name)))
+}
+
+test "/ asks my own question, and Enter then returns to the round" {
+  var player = player_as("Fay")
+  round = player.press("")
+  expect round.contains("/ ask about anyone")
+  asked = player.press("/ne\r")
+  expect asked.contains("Your own question") and asked.contains("You are Fay. Who is Nell to you?")
+  expect player.press("second cousin\r").contains("✗ That doesn't lead to Nell.")
+  accepted = player.press("first cousin once removed\r")
+  expect accepted.contains("✓ Yes!") and not accepted.contains("…")
+  expect player.press("\r") == round and player.answer_rightly().contains("★")
+}
+
+test "the list leaves me out, and Enter does nothing while it's empty" {
+  var player = player_as("Fay")
+  round = player.press("")
+  empty = player.press("/fay")
+  expect empty.contains("Nobody matches.") and player.press("\r") == empty
+  expect player.press("\x1b") == round and not player.session.has_quit()
+}
+
+test "/ works on a legend, and is only a character after some typing" {
+  var player = player_as("Fay")
+  expect player.press("aunt/").contains("aunt/")
+  _ = player.press("\x1b")
+  player.skip_to(:legends)
+  expect player.press("/nyc").contains("Ask about nyc") and player.screen.app.turn().mark is none
+}
+
+test "namesakes are told apart in sentences, on the tree and in the list" {
+  var player = player_as("Ann Price", gedcom.parse(prices_file()))
+  round = player.press("")
+  for mark in ["b.1780", "c.1805", "@I4@"] { expect round.contains("John Price {mark}") }
+  expect player.press("\t\tfather\r").contains("Your father would be John Price b.1780.")
+  expect player.press("/jo").lines()[3..7].map(line => "{line.cut(',').0.trim()}")
+    == ["John Price b.1780 @I1@", "John Price c.1805 @I3@", "John Price @I4@", ""]
+  expect player.press("\x1b[B\x1b[B\x1b[A\r")
+    .contains("You are Ann Price. Who is John Price c.1805")
+}
+
+test "a path's hint names its people, and its answer adds the terms" {
+  var player = player_as("Fay")
+  hint = player.press("/omar\r\t")
+  expect hint.contains("Hint: The path goes from you to Nell") and not hint.contains("cousin")
+  answer = player.press("\t")
+  expect answer.contains("first cousin once removed's husband") and answer.contains("husband: Omar")
+}
+
+test "a distant cousin can be asked about, unless we're too far apart to draw" {
+  family = family_text.parse(two_lines(21))
+  var near = player_as("A8", family), far = player_as("A20", family)
+  expect near.press("/b8\r\t").contains("8 generations up to Al and Bea, and 8 down to B8.")
+  expect near.press("seventh cousin\r").contains("✓ Yes!")
+  expect far.press("/b21\r").contains("You and B21 are connected, but too far apart to draw.")
+  expect far.press("\x7f0\r19th cousin\r").contains("✓ Yes!")
+}
+
+test "with no path the list stays open, and a marriage makes one" {
+  text = "Al + Bea: Cy\nDi + Ed: Flo"
+  var apart = player_as("Cy", family_text.parse(text))
+  screen = apart.press("/flo\r")
+  expect screen.contains("The tree records no connection between you and Flo.")
+  expect screen.contains("Ask about flo") and not apart.press("\x7f").contains("no connection")
+  var married = player_as("Cy", family_text.parse(text + "\nCy + Flo"))
+  answer = married.press("/di\rparent-in-law\r")
+  expect answer.contains("✓ Yes!") and answer.contains("your spouse's parent.")
+}
+
+test "Esc clears, then returns to a round that has kept its named way" {
+  var player = Player.new(App.new(harbour(), 1))
+  player.skip_to(:two_ways)
+  round = player.press("father's brother's daughter\r")
+  _ = player.press("/pia\rniece")
+  expect player.press("\x1b").contains("You are Gus. Who is Pia to you?")
+  expect player.press("\x1b") == round and not player.session.has_quit()
+  expect player.press("mother's sister's daughter\r").contains("★")
+}
+
+test "at the round's end, I'm whoever I was last, and the summary is the same afterwards" {
+  var player = Player.new(App.new(harbour(), 1))
+  player.skip_to(:two_ways)
+  while player.screen.app.quiz.at + 1 < player.screen.app.quiz.turns.size {
+    _ = player.press("\t\t\r")
+  }
+
+  last = player.screen.app.family.name(player.screen.app.turn().question.me)
+  summary = player.press("\t\t\r")
+  expect player.press("/omar\r").contains("You are {last}. Who is Omar to you?")
+  expect player.press(each("\t\t\r", "\x1b")) == summary
+}
+
+test "the round's tree and explanation come back as they were panned and scrolled" {
+  var player = Player.new(App.new(harbour(), 1), (30, 14))
+  player.skip_to(:two_ways)
+  top = player.press("\t\t")
+  moved = player.press(each("\x1b[A", "\x1b[6~"))
+  expect moved != top and player.press("/\x1b[B\x1b[6~pia\r\t\t\x1b[B\x1b[6~\r") == moved
 }
