@@ -73,7 +73,10 @@ pub fn Chart.paint(self, edit frame: Frame, left: Int, top: Int, lighting: Light
       for at, child in wire.couple.children {
         style = @birth_style(@tags[child], wire, lighting) else continue
         if @tags[child].person is some(id) and lighting.counts.get(id) is some(count) {
-          frame.put(left + wire.drops[at], top + @bands[row + 1].y - 1, "{count}", Style {
+          // A second digit over another couple's line would seem to join the child to them.
+          goes_left = count > 9 and band.wires.any(other => other.joint == wire.drops[at] + 1)
+          x = wire.drops[at] - if goes_left { 1 } else { 0 }
+          frame.put(left + x, top + @bands[row + 1].y - 1, "{count}", Style {
             ..style,
             color: :usual,
           })

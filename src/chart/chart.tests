@@ -1,3 +1,4 @@
+import arrays
 import ../family_text
 import ../fixtures { id_of, tangle }
 
@@ -83,4 +84,20 @@ test "following the drawn lines gives back exactly the family" (seed: u32, colum
   }
 
   expect drawn == recorded
+}
+
+test "a count's second digit never covers a line that comes down from a couple" (seed: u32) {
+  family = tangle(seed, 14)
+  var lighting = Lighting {}
+  for id, person in family.people {
+    for parent in person.parents { lighting.hops[:birth(id, parent)] = Style {} }
+  }
+
+  [narrow, wide] = arrays.map([7, 77], count => {
+    lighting.counts = Map.of(family.everyone().keys(), id => (id, count))
+    picture(family, Space { columns: 78, lines: 0 }, lighting).chars
+      .filter(char => { char is not ' ' | '━' | '7' })
+  })
+
+  expect wide == narrow
 }
