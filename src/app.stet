@@ -38,6 +38,10 @@ pub type App {
   // What's lit is never left over from another answer, question or family.
   claim if @lit is some(lit) { is_current(lit, @family, @quiz, @aside) }
   claim if @aside?.round_lit is some(lit) { is_current(lit, @family, @quiz, none) }
+  // Nothing that's done in a question of one's own changes the round.
+  claim every method except [editable_turn] {
+    if old @aside is not none { @quiz == old @quiz }
+  }
 
 spec fn is_current(lit: Lit, family: Family, quiz: Quiz, aside: Aside?) -> Bool {
   if aside is some(own) {
@@ -79,6 +83,10 @@ pub fn App.me(self) -> Id {
 
 // It fails with an Obstacle, and changes nothing, if there's nothing to draw.
 pub fn App.ask_about(edit self, them: Id) {
+  claim @quiz == old @quiz
+  claim if fails { identical(self, old self) }
+  claim if succeeds { @turn().question.them == them and @turn().mark is none }
+
   // A question of one's own would give the round's answer away.
   if not @quiz.is_over() and @quiz.turn().mark is none and @quiz.turn().question.them == them {
     return @return_to_round()
@@ -209,11 +217,16 @@ pub fn App.enter(edit self) {
   claim if not (old @typed).is_blank()
       and phrase.reading(old @typed) returns said
       and is_spared(@family, before, said) {
-    @advice == name_just_one and @quiz.turns == old @quiz.turns and @typed == old @typed
+    @advice == name_just_one
+      and @quiz.turns == old @quiz.turns
+      and @turn() == before
+      and @typed == old @typed
   }
 
   // What can't be read costs nothing.
-  claim if phrase.reading(old @typed) fails _ { @quiz.turns == old @quiz.turns }
+  claim if phrase.reading(old @typed) fails _ {
+    @quiz.turns == old @quiz.turns and ((old @typed).is_blank() or @turn() == before)
+  }
 
   is_open = @turn().mark is none
   if @typed.is_blank() {

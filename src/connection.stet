@@ -1,7 +1,7 @@
 // Finds the quiz's own answer for any two people: their ways by blood, or else a shortest path.
 import ./family { Family, Id }
-import ./kinship { Link }
-import ./paths { Spread }
+import ./kinship { Link, is_link }
+import ./paths { Spread, is_path }
 import ./relatives
 import ./terms { Chain, Term }
 import ./tracing { Hop }
@@ -25,13 +25,46 @@ pub fn Step.hops(self, family: Family) -> List<Hop> {
   tracing.hops_of(family, way)
 }
 
-pub fn chain_of(family: Family, steps: [Step]) -> Chain { steps.map(step => step.term(family)) }
+pub spec fn names(family: Family, chain: [Term], steps: [Step]) -> Bool {
+  chain.size == steps.size and every at, step in steps {
+    step.to < family.people.size and chain[at] == step.term(family)
+  }
+}
+
+pub fn chain_of(family: Family, steps: [Step]) -> Chain {
+  claim names(family, result, steps)
+
+  steps.map(step => step.term(family))
+}
+
+pub spec fn Step.is_real(self, family: Family) -> Bool {
+  way = @way else return family.are_married(@from, @to)
+  is_link(family, way, @from, @to, :anywhere)
+}
+
+// Each step is real, and starts where the one before it ends.
+pub spec fn are_steps(family: Family, steps: [Step], from: Id, to: Id) -> Bool {
+  last = steps.last() else return from == to
+  last.to == to
+    and last.is_real(family)
+    and are_steps(family, steps[..steps.size - 1], from, last.from)
+}
 
 pub type Obstacle = no_path | too_far
 pub type Connection = by_blood(List<Link>) | by_path(List<Step>) | blocked(Obstacle)
 
+pub spec fn Connection.is_true(self, family: Family, me: Id, them: Id) -> Bool {
+  match self {
+    :by_blood(ways) => every way in ways { is_link(family, way, me, them, :anywhere) }
+    :by_path(steps) => are_steps(family, steps, me, them)
+    :blocked(:no_path) => every path: [Id] { not is_path(family, path, me, them) }
+    :blocked(:too_far) => true  // Distances are only tested.
+  }
+}
+
 pub fn between(family: Family, me: Id, them: Id) -> Connection {
   require me != them
+  claim result.is_true(family, me, them)
 
   close = relatives.ways_between(family, me, them, explained_generations)
   if not close.is_empty() { return :by_blood(close) }
@@ -41,6 +74,8 @@ pub fn between(family: Family, me: Id, them: Id) -> Connection {
 // The ways that tie for the fewest links. Shortest lines to the nearest ancestors can't cross, so
 // this needs no search over pairs of lines, which would be too slow this far back.
 fn by_distant_blood(family: Family, me: Id, them: Id) -> Connection? {
+  claim if result is some(found) { found.is_true(family, me, them) }
+
   (ours, theirs) = (paths.spread(family, me, :ancestors), paths.spread(family, them, :ancestors))
   shared = ours.filter_map((id, arrival) => (arrival.links + (try theirs.get(id)).links, id))
   (fewest, _) = try shared.min()
@@ -69,12 +104,16 @@ fn lines_to(family: Family, ancestors: Spread, top: Id) -> List<List<Id>> {
 
 // The way that's made by a line from each person, where the two first meet at their top.
 fn way_along(family: Family, from: Id, to: Id, lines: [List<Id>]) -> Link {
+  claim is_link(family, result, from, to, :anywhere)
+
   births = lines.flat_map(line => List.filled_by(line.size - 1, at => (line[at], line[at + 1])))
   relatives.ways_between(family, from, to, max_links, :along(births)).first()
     else panic("lines that meet make a way")
 }
 
 fn by_any_path(family: Family, me: Id, them: Id) -> Connection {
+  claim result.is_true(family, me, them)
+
   found = paths.spread(family, them, :everyone)
   arrival = found.get(me) else return :blocked(:no_path)
   if arrival.links > max_links { return :blocked(:too_far) }
@@ -83,8 +122,13 @@ fn by_any_path(family: Family, me: Id, them: Id) -> Connection {
 
 // Each step is as long a stretch as goes up and then down, or else a marriage.
 fn steps_along(family: Family, path: [Id]) -> List<Step> {
+  proved require path.size > 0 and is_path(family, path, path[0], path[path.size - 1])
+  claim are_steps(family, result, path[0], path[path.size - 1])
+
   var steps = List<Step>(), start = 0
   while start + 1 < path.size {
+    invariant 0 <= start < path.size and are_steps(family, steps, path[0], path[start])
+
     var top = start
     while top + 1 < path.size and family.parents_of(path[top]).has(path[top + 1]) { top += 1 }
     var end = top

@@ -1,5 +1,6 @@
 // What the quiz promises a learner. The spec's three rules are put in terms of recorded parents
 // alone, so they catch a mistake that tracing shares with its definitions in truth.stet.
+import ./connection { Step }
 import ./family { Bond, Family, Id }
 import ./kinship { Kinship, Lane, Link, is_link }
 import ./terms { Blood, Term }
@@ -106,6 +107,30 @@ pub proof fn its_own_answer_is_accepted(family: Family, me: Id, them: Id, way: L
   if term.role is :blood(blood) {
     by_birth(family, me, them, blood, :sure)
     truth.one_term(family, me, them, term, :sure)
+  }
+}
+
+// So is the chain that it gives for a path.
+pub proof fn its_own_chain_is_accepted(
+  family: Family,
+  me: Id,
+  them: Id,
+  steps: [Step],
+  chain: [Term],
+) {
+  require connection.are_steps(family, steps, me, them) and connection.names(family, chain, steps)
+  claim truth.is_chain(family, me, them, chain, :sure)
+  claim truth.describes(family, me, them, [chain], :sure)
+
+  if steps.last() is some(last) {
+    before = steps.size - 1
+    its_own_chain_is_accepted(family, me, last.from, steps[..before], chain[..before])
+    if last.way is some(way) {
+      its_own_answer_is_accepted(family, last.from, them, way)
+      truth.one_term(family, last.from, them, chain[before], :sure)
+    }
+
+    prove truth.is_term(family, last.from, them, chain[before], :sure)
   }
 }
 

@@ -1,9 +1,10 @@
 // Chooses the pairs of people to ask about, from the easiest to the hardest.
 import random
-import ./connection { Step, explained_generations }
+import ./connection { Obstacle, Step, explained_generations }
 import ./family { Bond, Family, Id }
 import ./kinship { Kinship, Link, is_link }
 import ./legends { Finding }
+import ./paths
 import ./relatives
 import ./terms { Term }
 import ./tracing { Hop }
@@ -32,6 +33,18 @@ pub data Question {
 
 // The learner's own question about anyone. It fails with an Obstacle if there's nothing to draw.
 pub fn about(family: Family, me: Id, them: Id) -> Question {
+  claim if succeeds {
+    result.me == me and result.them == them and result.has_real_ways(family)
+  }
+
+  claim if succeeds and not result.path.is_empty() {
+    connection.are_steps(family, result.path, me, them)
+  }
+
+  claim if fails Obstacle.no_path {
+    every path: [Id] { not paths.is_path(family, path, me, them) }
+  }
+
   match connection.between(family, me, them) {
     :by_blood(ways) => Question { chapter: :own, me, them, ways }
     :by_path(path) => Question { chapter: :own, me, them, ways: [], path }
