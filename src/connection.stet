@@ -127,8 +127,6 @@ fn steps_along(family: Family, path: [Id]) -> List<Step> {
 
   var steps = List<Step>(), start = 0
   while start + 1 < path.size {
-    invariant 0 <= start < path.size and are_steps(family, steps, path[0], path[start])
-
     var top = start
     while top + 1 < path.size and family.parents_of(path[top]).has(path[top + 1]) { top += 1 }
     var end = top

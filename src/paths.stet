@@ -78,6 +78,7 @@ pub fn spread(family: Family, start: Id, reach: Reach) -> Spread {
   found
 }
 
+// Why nobody is missed: no path can leave a group that has all of its members' neighbors.
 proof fn stays_inside(family: Family, found: Spread, path: [Id], from: Id, to: Id) {
   require is_path(family, path, from, to) and found.has(to)
   require every id, _ in found { has_neighbors(family, found, id) }

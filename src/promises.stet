@@ -104,10 +104,7 @@ pub proof fn its_own_answer_is_accepted(family: Family, me: Id, them: Id, way: L
   spec term = terms.term_for(way.kinship, family.sex(them))
   claim truth.describes(family, me, them, [[term]], :sure)
 
-  if term.role is :blood(blood) {
-    by_birth(family, me, them, blood, :sure)
-    truth.one_term(family, me, them, term, :sure)
-  }
+  if term.role is :blood(blood) { by_birth(family, me, them, blood, :sure) }
 }
 
 // So is the chain that it gives for a path.
@@ -125,10 +122,7 @@ pub proof fn its_own_chain_is_accepted(
   if steps.last() is some(last) {
     before = steps.size - 1
     its_own_chain_is_accepted(family, me, last.from, steps[..before], chain[..before])
-    if last.way is some(way) {
-      its_own_answer_is_accepted(family, last.from, them, way)
-      truth.one_term(family, last.from, them, chain[before], :sure)
-    }
+    if last.way is some(way) { its_own_answer_is_accepted(family, last.from, them, way) }
 
     prove truth.is_term(family, last.from, them, chain[before], :sure)
   }
