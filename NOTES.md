@@ -84,8 +84,9 @@
 - A hint lights a path, as it does a way by blood, but a path has no generation counts on it.
 - Once the round's question is over, picking its person asks my own question about them.
 - A birth date is the first DATE under a BIRT. ABT and the like count in any case.
-- Names that differ only in case or spacing are the same full name. A namesake has the same year or
-  ID on the tree as in sentences. It's the ID if the name with its year is someone else's name.
+- GEDCOM names that differ only in case or spacing are the same full name. A namesake has the same
+  year or ID on the tree as in sentences. It's the ID if the name with its year is someone's name.
+- In a text file, a no-break space in a name is the same as a plain one.
 - The tree cuts a long name short, unless it would then look like another one there.
 - In a search, a year may be typed as `1812` or as it's written, and punctuation before a word of a
   name may be left out, so `jack` finds `John "Jack" Price`. Accents count.

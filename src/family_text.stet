@@ -60,7 +60,8 @@ fn Reader.read_person(edit self, mention: Str) -> Entry {
     fail @bad_line("expected a name such as Ann or Ann (f), but found {unicode.truncate(name, 40)}")
   }
 
-  key = unicode.name_key(name)
+  // A no-break space looks like any other, so it can't tell two people apart.
+  key = unicode.name_key(unicode.split_where(name, char => char.is_space()).join(" "))
   entry = @by_name.get(key) else @records.add_person(Person { name })
   @by_name[key] = entry
   if sex is not none {

@@ -109,3 +109,8 @@ const pieces: [Str] = ["A", "B", "C", "D (f)", " + ", " & ", ": ", ", ", "\n", "
 test "any text is read or refused" (choices: List<u8>) {
   _ = refusal(choices.map(choice => pieces[choice % pieces.size]).join(""))
 }
+
+test "names that differ only in the kind of a space are one person" {
+  expect parse("Al: John Jr\nJohn\u{a0}Jr: Cy").size() == 3
+  expect parse("Al: John Jr\nJohn  Jr: Cy").size() == 4
+}
