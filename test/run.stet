@@ -3,7 +3,6 @@ import exec
 import io
 import net
 import random
-import settings
 import tasks
 import extra/tui
 
@@ -16,8 +15,8 @@ fn wait_for(terminal: net.Conn, edit screen: tui.Pane, text: Str) {
 }
 
 // Each step has some keys, and what the screen shows after them.
-fn play(loads_village: Bool, steps: [(Str, Str)]) {
-  program = settings.program("PROGRAM") else panic("PROGRAM isn't set")
+fn play(arguments: [Text], steps: [(Str, Str)]) {
+  program = Env.get("PROGRAM") else panic("PROGRAM isn't set")
   options = exec.Start {
     input: :terminal,
     output: :terminal,
@@ -26,12 +25,7 @@ fn play(loads_village: Bool, steps: [(Str, Str)]) {
     input_permit: exec.any_input(),
   }
 
-  started = if loads_village {
-    exec.start("{program} village.txt", options)
-  } else {
-    exec.start(program, options)
-  }
-
+  started = exec.start(exec.any_program(program, arguments), options)
   :started(child) = started else panic("it didn't start")
   terminal = Exec.stream(child, :input) else panic("it has no terminal")
   var screen = tui.Pane.new(80, 24, 0)
@@ -48,7 +42,7 @@ fn play(loads_village: Bool, steps: [(Str, Str)]) {
   if not exec.wait_for_end(child) is :exited(0) { panic("it didn't end cleanly") }
 }
 
-// Twenty generations of 5,000 people, who marry only among themselves.
+// Twenty generations of 5,000 people, who marry among themselves, and two outsiders.
 fn village() -> Text {
   var rng = random.new(1), text = ""
   for generation in 0..19 {
@@ -58,12 +52,27 @@ fn village() -> Text {
     }
   }
 
-  text
+  text + "G19n4000 + Newcomer\nHermit"
 }
 
 // The first question is always about an ancestor or a descendant, within three generations.
 fn main() {
-  play(false, [("third cousin\r", "✗ That doesn't lead"), ("\t", "Hint:"), ("\t\r", "· 2 of")])
+  play([], [("third cousin\r", "✗ That doesn't lead"), ("\t", "Hint:"), ("\t\r", "· 2 of")])
   io.save("village.txt", village())
-  play(true, [("3rd cousin's 3rd cousin's son's son's son's son\r", "✗ That doesn't lead")])
+  play(
+    ["village.txt"],
+    [("3rd cousin's 3rd cousin's son's son's son's son\r", "✗ That doesn't lead")],
+  )
+  play(
+    ["village.txt", "--me", "G19n1"],
+    [
+      ("/g19", "4,999 people"),
+      ("n4000\r", "You are G19n1. Who is G19n4000 to you?"),
+      ("\t\t", "each way makes"),
+      ("/newcomer\r\t\t", "spouse: Newcomer"),
+      ("/hermit\r", "The tree records no connection between you and Hermit."),
+      ("\x1b", "Your own question"),
+      ("\r", "Close family · 1 of"),
+    ],
+  )
 }

@@ -87,7 +87,7 @@ test "following the drawn lines gives back exactly the family" (seed: u32, colum
 }
 
 test "a count's second digit never covers a line that comes down from a couple" (seed: u32) {
-  family = tangle(seed, 14)
+  family = tangle(each(13, Int(seed)), 14)  // Few families have such a line, but 13 does.
   var lighting = Lighting {}
   for id, person in family.people {
     for parent in person.parents { lighting.hops[:birth(id, parent)] = Style {} }
