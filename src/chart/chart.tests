@@ -1,4 +1,3 @@
-import arrays
 import ../family_text
 import ../fixtures { id_of, tangle }
 
@@ -93,11 +92,11 @@ test "a count's second digit never covers a line that comes down from a couple" 
     for parent in person.parents { lighting.hops[:birth(id, parent)] = Style {} }
   }
 
-  [narrow, wide] = arrays.map([7, 77], count => {
+  drawn = [7, 77].map(count => {
     lighting.counts = Map.of(family.everyone().keys(), id => (id, count))
     picture(family, Space { columns: 78, lines: 0 }, lighting).chars
       .filter(char => { char is not ' ' | '━' | '7' })
   })
 
-  expect wide == narrow
+  expect drawn[1] == drawn[0]
 }

@@ -363,4 +363,9 @@ test "the round's tree and explanation come back as they were panned and scrolle
   top = player.press("\t\t")
   moved = player.press(each("\x1b[A", "\x1b[6~"))
   expect moved != top and player.press("/\x1b[B\x1b[6~pia\r\t\t\x1b[B\x1b[6~\r") == moved
+
+  // These keys have nothing to scroll, in an empty list or under a short piece of advice.
+  scrolls = each("\x1b[A\x1b[5~", "\x1b[B\x1b[6~").repeat(3)
+  _ = player.press("/z{scrolls}\x7fbob\r1000 cousin\r{scrolls}\x1b")
+  expect player.press("\x1b") == moved
 }
