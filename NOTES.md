@@ -1,9 +1,9 @@
 # Notes
 
 ## Open questions
-- **Should a wife who's also a 25th cousin be "too far apart to draw"?** Here she is, since a path
-  by marriage is only given for someone who's no blood relative at all.
-- **Should `jones` find Ann Smith-Jones?** Here it doesn't, since only spaces divide a name's words.
+- **Should "stepfather" be taught, with a caveat, where he could be my birth father?** With
+  `Ann + ?: Cy` and `Ann + Hal`, Cy's answer for Hal is the chain alone. The quiz wouldn't accept
+  the step word there, so giving it would break rules 7 and 11.
 
 ## Rules that must always hold
 1. If what I type is true of the two people, it's accepted, whichever of their relationships it
@@ -24,6 +24,8 @@
     only if there's no path, and never says that we're unrelated.
 12. My own questions never change the round's marks, misses, hints or named ways.
 13. Two identified people never look alike in one chart or sentence.
+14. An everyday word comes after the chain, never in its place, and a hint never gives it away.
+15. Teaching a word never changes how an answer is judged.
 
 ## Other rules
 - A plain "sister" or "first cousin" covers half ones too, and those whose half or full is unknown.
@@ -79,8 +81,13 @@
   pairs.
 - Explanations look six generations back. If my own question has no way inside those, it gives the
   ways that tie for the fewest links, however far back. Answers are followed however far they go.
+- If every way by blood has over 40 links, my own question gives the shortest path. We're too far
+  apart to draw only if that has over 40 too.
 - A way's links are its generations up plus its generations down, so siblings are two links apart.
 - A path may go through unidentified people. Partners who never married are joined only by a child.
+- A path whose whole chain is a parent, child or sibling in law, or a step one, gets that word too.
+  A step word is left out if it's in doubt: both birth parents have to be identified, for the
+  stepchild or for each stepsibling.
 - A hint lights a path, as it does a way by blood, but a path has no generation counts on it.
 - Once the round's question is over, picking its person asks my own question about them.
 - A birth date is the first DATE under a BIRT. ABT and the like count in any case.
@@ -90,6 +97,8 @@
 - The tree cuts a long name short, unless it would then look like another one there.
 - In a search, a year may be typed as `1812` or as it's written, and punctuation before a word of a
   name may be left out, so `jack` finds `John "Jack" Price`. Accents count.
+- In a search and in `--me`, a word of a name also starts after a hyphen. Unicode's hyphen and
+  no-break hyphen count, and dashes don't. A hyphen that's typed has to be in the name.
 - The list and the refusal of `--me` give each person's ID too, and only their identified parents.
 - A large family is drawn in part. Where an answer describes more people than a chart of about 40
   can reach, the rest are counted under the tree.
