@@ -7,13 +7,26 @@ import ./namesakes
 // search a few scans of short texts, which is fast enough to repeat at every key.
 data Card { id: Id, name_words: Text, exact_words: Text }
 
-fn Card.new(id: Id, person: Person) -> Card {
-  var name_words = " ", exact_words = " "
-  for word in namesakes.key(person.name).words() {
-    (marks, bare) = unicode.split_prefix_where(word, unicode.is_punctuation_or_symbol)
-    name_words.add(if marks.is_empty() { "{word} " } else { "{word} {bare} " })
+// Puts a space wherever a search may start: at the beginning, after a hyphen, and after any
+// punctuation at those places. Typed words get the same spaces, so smith-j still finds Smith-Jones.
+fn with_starts_spaced(word: Str) -> Text {
+  var spaced = "", is_at_start = true, is_before_letters = true
+  for char in word.chars {
+    is_mark = unicode.is_punctuation_or_symbol(char)
+    if is_at_start or (is_before_letters and not is_mark) { spaced.push(' ') }
+    spaced.push_char(char)
+    is_at_start = is_hyphen(char)
+    is_before_letters = is_at_start or (is_before_letters and is_mark)
   }
 
+  spaced
+}
+
+fn is_hyphen(char: Char) -> Bool { char is '-' | '\u{2010}' | '\u{2011}' }
+
+fn Card.new(id: Id, person: Person) -> Card {
+  var name_words = "", exact_words = " "
+  for word in namesakes.key(person.name).words() { name_words.add("{with_starts_spaced(word)} ") }
   if person.born is some(year) { exact_words.add("{year.digits} {year} ") }
   if person.gedcom_id is some(label) { exact_words.add("{namesakes.key(label)} ") }
   Card { id, name_words, exact_words }
@@ -39,7 +52,7 @@ pub fn Directory.new(family: Family) -> Directory {
 
 // Everyone for whom each typed word starts a word of their name, or is their year or their ID.
 pub fn Directory.search(self, typed: Str) -> List<Id> {
-  wanted = Set.of(namesakes.key(typed).words().map(word => (" {word}", " {word} ")))
+  wanted = Set.of(namesakes.key(typed).words().map(word => (with_starts_spaced(word), " {word} ")))
   @cards.filter_map(card => {
     is_found = wanted.all(((start, whole)) => {
       card.name_words.contains(start) or card.exact_words.contains(whole)

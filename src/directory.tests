@@ -26,6 +26,43 @@ test "a nickname is found without its quotes, and an accented name in any case" 
   expect found_in(file, "jack") == "@I1@" and found_in(file, "ZOE\u{308}") == "@I2@"
 }
 
+test "a word also starts after a hyphen" {
+  file = household_file([
+    ("Ann /Smith-Jones/", ""),
+    ("Bo /Smith Jones/", ""),
+    ("Mary-(May) /Lee-Rees-Price/", ""),
+    ("Di /Fox\u{2010}Hill\u{2011}Wood/", ""),
+  ])
+  (typed, found) = each(
+    (each("jones", "smith", "JONES smith"), "@I1@ @I2@"),
+    (each("smith-", "smith-j", "ann smith-jones"), "@I1@"),
+    (each("may", "(may", "mary-(m", "rees-p", "price"), "@I3@"),
+    ("hill wood", "@I4@"),
+    (each("ones", "-jones", "smithj", "jones-smith", "lee-price"), ""),
+  )
+  expect found_in(file, typed) == found
+}
+
+test "a piece of a name finds it just where a word starts" (choices: List<u8>) {
+  pieces: [Str] = ["a", "b", "-", "(", " "]
+  name = choices.first_items(10).map(choice => pieces[choice % pieces.size]).join("")
+  var family = Family.new(), tails = List<Text>()
+  _ = family.add(Person { name })
+  for at in 0..name.size {
+    if at > 0 and name[at - 1] is not ' ' | '-' { continue }
+    tails.push(name[at..])
+    tails.push(unicode.split_prefix_where(name[at..], char => char is '-' | '(').1)
+  }
+
+  everyone = Directory.new(family)
+  for end in 1..=name.size {
+    for start in 0..end {
+      typed = name[start..end].replace(" ", "")
+      expect everyone.search(typed).has(0) == tails.any(tail => tail.starts_with(typed))
+    }
+  }
+}
+
 test "someone unidentified is never found" {
   file = household_file([("Unknown /Lee/", "1780")])
   expect found_in(file, each("", "unknown", "lee", "1780", "@I1@")) == ""

@@ -115,6 +115,8 @@ test "--me finds one person, and a text file's exact name wins" {
     (each("Fay", "fay"), harbour_file.utf8_lossy(), "Fay"),
     (each("John", "JOHN"), "{johns}", "John"),
     ("jr", "{johns}", "John Jr"),
+    ("jones", "Al + Bea: Cy, Ann Smith-Jones", "Ann Smith-Jones"),
+    ("Ann Jones", "Al + Bea: Ann Smith-Jones, Ann Jones", "Ann Jones"),
     (each("Price 1805", "@I3@"), prices_file(), "John Price c.1805"),
     ("Ann", prices_file(), "Ann Price"),
   )

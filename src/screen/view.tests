@@ -287,6 +287,13 @@ test "the list leaves me out, and Enter does nothing while it's empty" {
   expect player.press("\x1b") == round and not player.session.has_quit()
 }
 
+test "the list finds either half of a hyphenated name" {
+  var player = player_as("Cy", family_text.parse("Al + Bea: Cy, Ann Smith-Jones"))
+  (typed, shown) =
+    each((each("jones", "smith", "smith-j"), "Ann Smith-Jones"), ("ones", "Nobody matches."))
+  expect player.press("/{typed}").contains(shown)
+}
+
 test "/ works on a legend, and is only a character after some typing" {
   var player = player_as("Fay")
   expect player.press("aunt/").contains("aunt/")
