@@ -71,15 +71,16 @@ pub fn between(family: Family, me: Id, them: Id) -> Connection {
   by_distant_blood(family, me, them) else by_any_path(family, me, them)
 }
 
-// The ways that tie for the fewest links. Shortest lines to the nearest ancestors can't cross, so
-// this needs no search over pairs of lines, which would be too slow this far back.
+// The ways that tie for the fewest links, if they can be drawn. Shortest lines to the nearest
+// ancestors can't cross, so this needs no search over pairs of lines, which would be too slow this
+// far back.
 fn by_distant_blood(family: Family, me: Id, them: Id) -> Connection? {
   claim if result is some(found) { found.is_true(family, me, them) }
 
   (ours, theirs) = (paths.spread(family, me, :ancestors), paths.spread(family, them, :ancestors))
   shared = ours.filter_map((id, arrival) => (arrival.links + (try theirs.get(id)).links, id))
   (fewest, _) = try shared.min()
-  if fewest > max_links { return :blocked(:too_far) }
+  if fewest > max_links { return none }
   var ways = List<Link>()
   for (links, ancestor) in shared {
     if links > fewest { continue }

@@ -1,3 +1,4 @@
+import random
 import ./family_text
 import ./fixtures { harbour, id_of, tangle, thicket, two_lines }
 import ./model
@@ -29,10 +30,17 @@ test "blood is followed as far back as needed, up to 40 links" {
   expect answer_for(family, "A21", "Al") == "19x great-grandparent"
 }
 
-test "a distant blood relative is given by blood, even if we're married" {
-  family = family_text.parse(two_lines(21) + "A8 + B8\nA21 + B21")
+test "a spouse is given by blood within 40 links, and as a spouse beyond them" {
+  family = family_text.parse(two_lines(21) + "A8 + B8\nA20 + B20\nA20 + B21\nA21 + B21")
   expect answer_for(family, "A8", "B8") == "seventh cousin"
-  expect answer_for(family, "A21", "B21") == "too_far"
+  expect answer_for(family, "A20", "B20") == "19th cousin"
+  expect answer_for(family, each("A20", "A21"), "B21") == "spouse"
+}
+
+test "a blood relative is too far only if the shortest path has over 40 links too" {
+  family = family_text.parse(two_lines(41) + "A41 + B41\nB1: Cy")
+  expect answer_for(family, "A41", "B2") == "spouse's 37x great-grandparent"
+  expect answer_for(family, "A41", each("B1", "Cy", "Al")) == "too_far"
 }
 
 test "a path may have 40 links, and no more" {
@@ -51,19 +59,14 @@ fn is_accepted(family: Family, me: Id, them: Id, chain: Chain) -> Bool {
   tracing.follow(family, me, phrase.parse(terms.chain_text(chain))).verdict(them) is :proved
 }
 
-// Those inside six generations, or else those that have the fewest links.
+// Those inside six generations, or else those that have the fewest links, if that's at most 40.
 fn closest(all: [model.Relationship]) -> List<model.Relationship> {
   close = all.filter(way => way.up <= 6 and way.down <= 6)
-  fewest = all.map(way => way.up + way.down).min()
+  fewest = all.map(way => way.up + way.down).filter(links => links <= 40).min()
   if close.is_empty() { all.filter(way => way.up + way.down == fewest) } else { close }
 }
 
-test "anyone's connection is the model's, and is accepted when it's typed" (
-  seed: u32,
-  is_deep: Bool,
-) {
-  family = if is_deep { thicket(seed) } else { tangle(seed, 10) }
-  me = family.size() - 1 - Int(seed) % 10
+fn check_connections(family: Family, me: Id) {
   distances = model.distances(family)
   for them in family.everyone().filter(id => id != me) {
     expected = closest(model.relationships(family.people, me, them))
@@ -83,6 +86,7 @@ test "anyone's connection is the model's, and is accepted when it's typed" (
         expect expected.is_empty() and is_accepted(family, me, them, chain_of(family, steps))
         expect steps.sum(step => step.way.map(way => way.kinship.up + way.kinship.down) else 1)
           == distances[(me, them)]
+        expect distances[(me, them)] <= 40
 
         // Two stretches meet only where the path turns from down to up.
         for at in 1..steps.size {
@@ -91,7 +95,23 @@ test "anyone's connection is the model's, and is accepted when it's typed" (
           }
         }
       }
-      :blocked(obstacle) => expect obstacle is :no_path and not distances.has((me, them))
+      :blocked(:no_path) => expect not distances.has((me, them))
+      :blocked(:too_far) => expect distances[(me, them)] > 40
     }
   }
+}
+
+test "anyone's connection is the model's, and is accepted when it's typed" (
+  seed: u32,
+  is_deep: Bool,
+) {
+  family = if is_deep { thicket(seed) } else { tangle(seed, 10) }
+  check_connections(family, family.size() - 1 - Int(seed) % 10)
+}
+
+test "connections are the model's on either side of 40 links" (seed: u32) {
+  var rng = random.new(seed)
+  marriage = "A{rng.between(1, 23)} + B{rng.between(1, 23)}"
+  family = family_text.parse(two_lines(23) + marriage)
+  check_connections(family, id_of(family, "A{rng.between(18, 23)}"))
 }

@@ -20,8 +20,8 @@ pub table Chapter | title: Str          | lesson: Str {
 
 pub type Task = name_one | name_two | judge(source: Text, said: Term)
 
-// `ways` are the blood relationships of `them` to `me`, closest first. If there are none, there's a
-// `path` in their place.
+// `ways` are the blood relationships of `them` to `me`, closest first. If there are none that can
+// be drawn, there's a `path` in their place.
 pub data Question {
   chapter: Chapter,
   me: Id,

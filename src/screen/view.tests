@@ -330,6 +330,17 @@ test "a distant cousin can be asked about, unless we're too far apart to draw" {
   expect far.press("\x7f0\r19th cousin\r").contains("✓ Yes!")
 }
 
+test "a 25th cousin is too far apart to draw, unless she's my wife" {
+  var apart = player_as("A26", family_text.parse(two_lines(26)))
+  expect apart.press("/b26\r").contains("You and B26 are connected, but too far apart to draw.")
+  var married = player_as("A26", family_text.parse(two_lines(26) + "A26 + B26 (f)"))
+  (keys, is_accepted) = each(("\t\t", false), ("wife\r", true), ("25th cousin\r", true))
+  screen = married.press("/b26\r{keys}")
+  expect screen.contains("By the shortest path: your wife.")
+  expect screen.contains("✓ Yes!") == is_accepted
+  expect married.press("/b14\r\t\t").contains("13th cousin 12 times removed:")
+}
+
 test "with no path the list stays open, and a marriage makes one" {
   text = "Al + Bea: Cy\nDi + Ed: Flo"
   var apart = player_as("Cy", family_text.parse(text))
