@@ -8,6 +8,7 @@ import ./paths
 import ./relatives
 import ./terms { Term }
 import ./tracing { Hop }
+import ./truth
 
 pub table Chapter | title: Str          | lesson: Str {
   close_family    | "Close family"      | "Type a term, such as great-aunt, or a chain, such as mother's father's sister. A chain lights up as you go."
@@ -28,6 +29,7 @@ pub data Question {
   them: Id,
   ways: List<Link>,
   path: List<Step> = [],
+  everyday: Term? = none,  // The path in one word, such as stepfather.
   task: Task = :name_one,
 } where ways.is_empty() != path.is_empty()
 
@@ -41,15 +43,38 @@ pub fn about(family: Family, me: Id, them: Id) -> Question {
     connection.are_steps(family, result.path, me, them)
   }
 
+  // The quiz never teaches a word that it wouldn't accept.
+  claim if succeeds and result.everyday is some(term) {
+    truth.describes(family, me, them, [[term]], :sure)
+  }
+
   claim if fails Obstacle.no_path {
     every path: [Id] { not paths.is_path(family, path, me, them) }
   }
 
   match connection.between(family, me, them) {
     :by_blood(ways) => Question { chapter: :own, me, them, ways }
-    :by_path(path) => Question { chapter: :own, me, them, ways: [], path }
+    :by_path(path) => {
+      everyday = proved_everyday_term(family, me, them, connection.chain_of(family, path))
+      Question { chapter: :own, me, them, ways: [], path, everyday }
+    }
     :blocked(obstacle) => fail obstacle
   }
+}
+
+// A true chain doesn't always prove its word. If my father is unknown, my mother's husband may be
+// him.
+fn proved_everyday_term(family: Family, me: Id, them: Id, chain: [Term]) -> Term? {
+  claim if result is some(given) { truth.describes(family, me, them, [[given]], :sure) }
+
+  // No word is held back if it's true.
+  claim if terms.everyday_term(chain) is some(word)
+      and truth.describes(family, me, them, [[word]], :sure) {
+    result == word
+  }
+
+  term = try terms.everyday_term(chain)
+  if tracing.follow(family, me, [[term]]).verdict(them) is :proved { term } else { none }
 }
 
 // The ways that are explained and drawn, however little room there is.

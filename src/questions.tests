@@ -3,6 +3,7 @@ import ./family_text
 import ./fixtures { hamlet, tangle }
 import ./invent
 import ./model
+import ./phrase
 import ./terms
 
 fn questions_on(text: Str) -> List<Question> {
@@ -88,4 +89,44 @@ test "a fixed person is asked every question, about whichever cousins they have"
   })
 
   expect questions.any(question => question.chapter is :cousins) == has_cousin
+}
+
+// The words for a woman, for a man, and for someone whose sex isn't recorded.
+table everyday_words(chain: Str) -> Str? {
+  "spouse's parent"                        => "mother-in-law father-in-law parent-in-law"
+  "child's spouse"                         => "daughter-in-law son-in-law child-in-law"
+  "spouse's sibling" or "sibling's spouse" => "sister-in-law brother-in-law sibling-in-law"
+  "parent's spouse"                        => "stepmother stepfather stepparent"
+  "spouse's child"                         => "stepdaughter stepson stepchild"
+  "parent's spouse's child"                => "stepsister stepbrother stepsibling"
+  else                                     => none
+}
+
+fn listed_word(family: Family, question: Question) -> Text? {
+  sexless = question.path.map(step => Term { role: step.term(family).role })
+  chain = terms.chain_text(sexless).replace("half-", "")
+  column = family.sex(question.them).map(sex => Int(sex)) else 2
+  (try everyday_words(chain)).words().get(column)
+}
+
+test "a path gets its listed word, unless that's a step word that the model doubts" (seed: u32) {
+  family = tangle(seed, 10)
+  kin = model.Kin.new(family)
+  for me in family.everyone() {
+    for them in family.everyone().filter(id => id != me) {
+      question = about(family, me, them) catch _ { continue }
+      given = question.everyday.map(term => "{term}")
+      word = listed_word(family, question) else {
+        expect given is none
+        continue
+      }
+
+      support = kin.by_chain(me, phrase.parse(word)[0])[them]
+      if support == model.certain {
+        expect given == word
+      } else {
+        expect given is none and support == model.in_doubt and word.starts_with("step")
+      }
+    }
+  }
 }

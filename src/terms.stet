@@ -136,3 +136,31 @@ pub Term is Shown {
 }
 
 pub fn chain_text(chain: [Term]) -> Text { chain.map(term => "{term}").join("'s ") }
+
+// The one word for a whole chain, such as stepfather for mother's husband. Whether the records
+// prove that word is for the caller to find out.
+pub fn everyday_term(chain: [Term]) -> Term? {
+  var nouns = List<Noun>()
+  for term in chain { nouns.push(try term.noun()) }
+  role: Role = match nouns {
+    [:spouse, :parent] => :in_law(1, 0)
+    [:child, :spouse] => :in_law(0, 1)
+    [:spouse, :sibling] | [:sibling, :spouse] => :in_law(1, 1)
+    [:parent, :spouse] => :step(1, 0)
+    [:spouse, :child] => :step(0, 1)
+    [:parent, :spouse, :child] => :step(1, 1)
+    else => return none
+  }
+
+  Term { role, sex: chain[chain.size - 1].sex }
+}
+
+fn Term.noun(self) -> Noun? {
+  match @role {
+    :spouse => :spouse
+    :blood(Blood { up: 1, down: 0, .. }) => :parent
+    :blood(Blood { up: 0, down: 1, .. }) => :child
+    :blood(Blood { up: 1, down: 1, .. }) => :sibling
+    else => none
+  }
+}

@@ -5,6 +5,7 @@ import ../app { App, Lit }
 import ../connection
 import ../explain { Narrator, capitalized }
 import ../phrase
+import ../questions { Question }
 import ../quiz { Turn }
 import ../terms
 import ./palette
@@ -88,14 +89,15 @@ fn legend_verdict(narrator: Narrator, turn: Turn, lit: Lit) {
   solution(narrator, turn)
 }
 
-fn path_solution(narrator: Narrator, path: [connection.Step]) {
-  chain = terms.chain_text(connection.chain_of(narrator.family, path))
-  headed("By the shortest path:", palette.way(0), "your {chain}.")
-  ui.text(narrator.steps(path))
+fn path_solution(narrator: Narrator, question: Question) {
+  var answer = terms.chain_text(connection.chain_of(narrator.family, question.path))
+  if question.everyday is some(term) { answer.add(", or {term}") }
+  headed("By the shortest path:", palette.way(0), "your {answer}.")
+  ui.text(narrator.steps(question.path))
 }
 
 fn solution(narrator: Narrator, turn: Turn) {
-  if not turn.question.path.is_empty() { return path_solution(narrator, turn.question.path) }
+  if not turn.question.path.is_empty() { return path_solution(narrator, turn.question) }
   ways = turn.question.ways
   for index, way in turn.question.main_ways() {
     term = narrator.term(way)

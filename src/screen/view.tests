@@ -349,7 +349,94 @@ test "with no path the list stays open, and a marriage makes one" {
   expect screen.contains("Ask about flo") and not apart.press("\x7f").contains("no connection")
   var married = player_as("Cy", family_text.parse(text + "\nCy + Flo"))
   answer = married.press("/di\rparent-in-law\r")
-  expect answer.contains("✓ Yes!") and answer.contains("your spouse's parent.")
+  expect answer.contains("✓ Yes!") and answer.contains("your spouse's parent, or parent-in-law.")
+}
+
+fn path_answer(screen: Str) -> Text? {
+  (_, after) = screen.cut_text("By the shortest path: your ")
+  (try after).lines()[0].trim()
+}
+
+// The answer that's shown after giving up.
+fn answer_for(family: Family, me: Str, them: Str) -> Text? {
+  var player = player_as(me, family)
+  path_answer(player.press("/{them}\r\t\t"))
+}
+
+test "the everyday word follows the chain, whether I answer or give up, and isn't in the hint" {
+  var player = player_as("Fay")
+  hint = player.press("/hal\r\t")
+  expect hint.contains("Hint:") and not hint.contains("step")
+  expect not player.press(each("", "mother's husband")).contains("step")
+  screen = player.press(if player.screen.app.typed.is_empty() { "\t" } else { "\r" })
+  expect path_answer(screen) == "mother's husband, or stepfather."
+  expect screen.contains("mother: Ann  ›  husband: Hal")
+}
+
+test "other chains get no everyday word" {
+  (them, answer) = each(
+    ("Sue", "uncle's wife."),
+    ("Otto", "uncle's wife's father."),
+    ("Jim", "half-nephew's father."),
+  )
+  expect answer_for(harbour(), "Fay", them) == answer
+}
+
+test "an in-law gets the word, unless the chain is longer" {
+  text = """
+    Al (m) + Bea (f): Cy (m), Di (f)
+    Ed (m) + Flo (f): Gwen (f), Hugh (m)
+    Cy + Gwen: Ida (f)
+    Di + Jo (m)
+    Ida + Ken (m)
+    """
+  (me, them, answer) = each(
+    ("Cy", "Flo", "wife's mother, or mother-in-law."),
+    ("Cy", "Hugh", "wife's brother, or brother-in-law."),
+    ("Cy", "Jo", "sister's husband, or brother-in-law."),
+    ("Cy", "Ken", "daughter's husband, or son-in-law."),
+    ("Cy", "Gwen", "wife."),
+    ("Di", "Flo", "brother's wife's mother."),
+  )
+  expect answer_for(family_text.parse(text), me, them) == answer
+}
+
+test "a step-relative gets the word, and a stepfather's other wife doesn't" {
+  text = "Al (m) + Bea (f): Cy (m)\nEd (m) + Flo (f): Gwen (f)\nBea + Ed"
+  (me, them, answer) = each(
+    ("Cy", "Gwen", "mother's husband's daughter, or stepsister."),
+    ("Cy", "Flo", "mother's husband's wife."),
+    ("Ed", "Cy", "wife's son, or stepson."),
+  )
+  expect answer_for(family_text.parse(text), me, them) == answer
+}
+
+test "the word has the sex of the person I asked about, if that's recorded" {
+  (mark, me, them, answer) = each(
+    ("", "Cy", "Di", "spouse's parent, or parent-in-law."),
+    (each("", "(f)"), "Di", "Cy", "child's spouse, or child-in-law."),
+    ("(f)", "Cy", "Di", "spouse's mother, or mother-in-law."),
+  )
+  text = "Al + Bea: Cy\nDi {mark} + Ed: Flo\nCy + Flo"
+  expect answer_for(family_text.parse(text), me, them) == answer
+}
+
+test "a half-sister's husband is a brother-in-law" {
+  family = family_text.parse("Al (m) + Bea (f): Cy (m)\nAl + Flo (f): Di (f)\nDi + Jo (m)")
+  expect answer_for(family, "Cy", "Jo") == "half-sister's husband, or brother-in-law."
+}
+
+test "a step word that the tree can't prove isn't taught, and is still no miss" {
+  family = family_text.parse("Ann (f) + ?: Cy (m)\nAnn + Hal (m)\nHal + Flo (f): Di (f)")
+  (me, them, word, answer) = each(
+    ("Cy", "Hal", "stepfather", "mother's husband."),
+    ("Hal", "Cy", "stepson", "wife's son."),
+    ("Cy", "Di", "stepsister", "mother's husband's daughter."),
+    ("Di", "Cy", "stepbrother", "father's wife's son."),
+  )
+  var player = player_as(me, family)
+  expect player.press("/{them}\r{word}\r").contains("The tree can't prove that")
+  expect not player.screen.app.turn().has_missed and path_answer(player.press("\t\t")) == answer
 }
 
 test "Esc clears, then returns to a round that has kept its named way" {
