@@ -42,7 +42,7 @@ fn play(arguments: [Text], steps: [(Str, Str)]) {
   if not exec.wait_for_end(child) is :exited(0) { panic("it didn't end cleanly") }
 }
 
-// Twenty generations of 5,000 people, who marry among themselves, and two outsiders.
+// Twenty generations of 5,000 people, who marry among themselves, and a few others.
 fn village() -> Text {
   var rng = random.new(1), text = ""
   for generation in 0..19 {
@@ -52,7 +52,7 @@ fn village() -> Text {
     }
   }
 
-  text + "G19n4000 + Newcomer\nHermit"
+  text + "G19n4000 + Newcomer\nHermit\nG19n1: Heir\nHeir + Suitor"
 }
 
 // The first question is always about an ancestor or a descendant, within three generations.
@@ -70,6 +70,7 @@ fn main() {
       ("n4000\r", "You are G19n1. Who is G19n4000 to you?"),
       ("\t\t", "each way makes"),
       ("/newcomer\r\t\t", "spouse: Newcomer"),
+      ("/suitor\r\t\t", "your child's spouse, or child-in-law."),
       ("/hermit\r", "The tree records no connection between you and Hermit."),
       ("\x1b", "Your own question"),
       ("\r", "Close family · 1 of"),
