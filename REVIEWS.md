@@ -85,3 +85,77 @@ I saw each of these. Most are deliberate, but could hurt a learner.
   before Enter, and doesn't count as a hint.
 - **A search needs the name's own kind of apostrophe or hyphen.** `o'brien` doesn't find O’Brien, and
   `smith-jones` doesn't find a Smith‑Jones who has a no-break hyphen.
+
+## 2027-01-08, second review, at 87cdc52
+I looked at what the review above didn't: the round itself, the reading of answers, and the counts on
+the tree. I found four more bugs, and no panic. I didn't try the four above again.
+
+What I tried, on the built program:
+- About 6,400 round questions on 500 random, intermarried GEDCOM families with missing and
+  unidentified parents. A separate brute-force model chose the terms, chains, pairs of ways and
+  judgments of legends. Every one got its star.
+- The hints of 60 invented rounds, about 35 odd phrasings, long names, and a burst of keys.
+- Joined, linked, empty and UTF-16 files, no terminal, signals, and a closed terminal.
+- 200 generations, small inbred families, and a whole round on 100,000 people. The longest wait was
+  12 s, to start on one parent's 3,000 children and 6,000 grandchildren.
+
+### Bugs, worst first
+**1. An invisible character in a text file makes full siblings half ones, without a word.** Joining
+two files that were saved with a byte order mark puts one in the middle, as here:
+
+    printf 'Al + Bea: Cy\n\xef\xbb\xbfAl + Bea: Di\n' > both.txt
+
+Run it with `--me Cy`, and answer the question about Di.
+- Right: `full sibling` is accepted and `half-sibling` is a miss, or else the file is refused. An
+  editor shows the same name twice. README.md says that a name always means the same person, and rule
+  13 in NOTES.md that two people never look alike.
+- Seen: `full sibling` is a miss. `half-sibling` gets a star, with "The other parents differ: Al and
+  Al", and the tree has `Al═╤═Bea═╤═Al`.
+- A zero-width space, a left-to-right mark or a soft hyphen, which can come with a pasted name, splits
+  a person too. With one after the first Cy in `Al + Bea: Cy, Di` and `Cy + Ed: Flo`, the quiz "records
+  no connection" between Di and Flo.
+
+**2. A generation count hides a crossing, so a child seems to hang from the wrong couple.** Run
+`tmp/main families/harbour.txt --me Gus`, pick Hope from `/`, and press Tab.
+
+                 Edie═╤═Walt  Otto═╤═Vera
+           ╭──────────╊━━━━━━━━━━┓ ┃
+           │          2     2━━━━1━┻━━━━1
+    Hal═╤═Ann═╤═Ivo  Bob═╤═Sue  Carl═╤═Tess
+
+- Right: Carl's line still crosses Otto and Vera's without joining it, as the guide's `─│─` shows.
+  Rule 5 says that the lines never join people who aren't joined.
+- Seen: Carl's 1 sits in their line just as Sue's and Tess's counts do, so he reads as their third
+  child, and his wife's brother. A count hid a crossing in some hint of every round from `--seed 1` to
+  `--seed 60`. In `--seed 3`, question 4, it makes Otto look like his wife Yara's brother.
+
+**3. `son's in-law` is judged as `son-in-law`.** In the harbour family, enter `son's in-law` for Otto
+with `--me Walt`, and for Bob with `--me Otto`.
+- Right: Otto is the father-in-law of Walt's son, so the first is accepted, or gets advice as too
+  loose. Otto has no son, so the second isn't accepted. That's rule 1, and NOTES.md says that a
+  possessive makes a chain.
+- Seen: the first is a miss, with "Your son-in-law would be Hal or Ivo", and so is `son's in-laws`.
+  The second gets "✓ Yes! Bob is your son-in-law."
+
+**4. Only half of the nieces and aunts by marriage count as nieces and aunts.** In the harbour family
+with `--me Ann`, pick Meg, her nephew's wife, and enter `niece`.
+- Right: accepted. NOTES.md says "Aunts, uncles, nieces and nephews include those by marriage", and
+  the quiz itself says "✓ Yes! Meg is your niece by marriage." If it's meant, NOTES.md is wrong.
+- Seen: a miss. It's the same with `--me Meg` and `aunt` for Ann, her husband's aunt. An uncle's wife
+  is accepted as `aunt`.
+
+### For the owner to decide
+I saw each of these too.
+- **Where two ways share a person, the second way's counts don't add up.** With
+  `Al + Bea: Cy`, `Al + Di: Eve` and `Flo + Gil: Bea, Di`, Cy's hint for Eve says "2 down to Eve", but
+  the tree counts 1 at Di and 1 again at Eve. Invented families have such half-sibling cousins too.
+- **Two fathers prove half siblings, though the mother is missing.** With `Al (m) + ?: Cy`,
+  `Bob (m) + ?: Cy` and `Al + Bea (f): Di (f)`, Di is Cy's half-sister, as "The other parents differ:
+  Bob and Bea". Someone might write that for two candidate fathers.
+- **One GEDCOM entry named Unknown, used as the father in two families, proves half siblings** of the
+  two mothers' children. README.md says that they share him, but a text file is refused for this.
+- **A full-width `？` in a text file is a known parent,** and proves half siblings.
+- **`PEDI OTHER` with `PHRASE Stepchild`, and `STAT CHALLENGED`, count as birth,** so `father` is
+  accepted. NOTES.md's list of words leaves both out.
+- **A GEDCOM HUSB with no SEX line, or with `SEX m`, has no recorded sex,** so `father` is in doubt.
+- **`twice cousin` and `2x cousin` are read as second cousin,** and are a miss for a double first cousin.
