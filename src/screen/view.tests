@@ -474,3 +474,40 @@ test "the round's tree and explanation come back as they were panned and scrolle
   _ = player.press("/z{scrolls}\x7fbob\r1000 cousin\r{scrolls}\x1b")
   expect player.press("\x1b") == moved
 }
+
+// The first lines of the tree, from the column where they start.
+fn top_of_tree(screen: Str, count: Size) -> List<Text> {
+  lines = screen.lines()[2..2 + count]
+  margin = lines.map(line => line.size - line.trim_start().size).min() else 0
+  lines.map(line => line[margin..].trim_end())
+}
+
+test "Carl's count leaves his line crossing Otto and Vera's, and the whole tree on the screen" {
+  var player = player_as("Gus")
+  screen = player.press("/hope\r" + each("\t", "\t\t"))
+  expect top_of_tree(screen, 6) == [
+    "                        Edie═╤═Walt  Otto═╤═Vera",
+    "                  ╭──────────╊━━━━━━━━━━1 ┃",
+    "                  │          2     2━━━━┃━┻━━━━1",
+    "           Hal═╤═Ann═╤═Ivo  Bob═╤═Sue  Carl═╤═Tess",
+    "       ╭───────┴─╮   │          1           2",
+    "Jim─┬─Dora─┬─?  Eli  Fay       Gus═╤═Meg   Hope",
+  ]
+  expect harbour().people.all(person => screen.contains(person.name))
+}
+
+test "in an invented family, Otto's count doesn't make him his wife's brother" {
+  var player = Player.new(App.new(none, 3))
+  screen = player.press("\t\t\r".repeat(3) + "\t")
+  expect screen.contains("You are Ruth. Who is Tom to you?")
+  expect top_of_tree(screen, 8) == [
+    "          Ivan═╤═Olga  Zeke═╤═Edie",
+    "               │3━━━━━━━━━━━╇━━━━━━━━━━━┓",
+    "        ╭──────┴┃────╮      │           1",
+    "       Yara═╤═Otto  Noah═╤═Vera  Dev═╤═June─┬─?",
+    " ╭──────────2            │           │      2",
+    "Pia  Max═╤═Tess═╤═Leo  Walt═╤═Hope  Yuri   Eve═╤═Hal",
+    "    ╭────┤      ┗━━━━1      ├────╮           3━┹──╮",
+    "   Ann  Ali═╤═Rosa  Ruth  Finn  Sue═╤═Jack  Tom  Dora",
+  ]
+}
