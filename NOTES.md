@@ -13,7 +13,8 @@
 3. A missing parent never makes two people half siblings, or full ones. An unknown or unidentified
    parent never counts as proof that two children's parents differ.
 4. The tree lights up the people that my answer describes, and nobody else.
-5. The lines on the screen never join people who aren't joined in the family.
+5. With or without counts, the lines on the screen never join people who aren't joined in the
+   family.
 6. Nobody is their own ancestor, or has more than two parents. A file that says so is refused.
 7. Every question can be answered from the tree, and the answer that the quiz gives is one that it
    would accept.
@@ -88,6 +89,8 @@
 - A path whose whole chain is a parent, child or sibling in law, or a step one, gets that word too.
   A step word is left out if it's in doubt: both birth parents have to be identified, for the
   stepchild or for each stepsibling.
+- A generation count is just above its person's name. If another couple's line crosses there, it's
+  further up that person's own line.
 - A hint lights a path, as it does a way by blood, but a path has no generation counts on it.
 - Once the round's question is over, picking its person asks my own question about them.
 - A birth date is the first DATE under a BIRT. ABT and the like count in any case.

@@ -12,6 +12,8 @@ pub data Space { columns: Int, lines: Int }
 // One row of names, on line `y`, and the wires below it.
 data Band { y: Int, couples: List<Couple>, wires: List<Wire> }
 
+fn Band.y_of(self, wire: Wire) -> Int { @y + 1 + wire.lane }
+
 pub type Chart {
   pub readonly people: Set<Id>,
   pub readonly width: Int,
@@ -73,13 +75,8 @@ pub fn Chart.paint(self, edit frame: Frame, left: Int, top: Int, lighting: Light
       for at, child in wire.couple.children {
         style = @birth_style(@tags[child], wire, lighting) else continue
         if @tags[child].person is some(id) and lighting.counts.get(id) is some(count) {
-          // A second digit over another couple's line would seem to join the child to them.
-          goes_left = count > 9 and band.wires.any(other => other.joint == wire.drops[at] + 1)
-          x = wire.drops[at] - if goes_left { 1 } else { 0 }
-          frame.put(left + x, top + @bands[row + 1].y - 1, "{count}", Style {
-            ..style,
-            color: :usual,
-          })
+          (x, y) = @count_place(row, wire, wire.drops[at], count)
+          frame.put(left + x, top + y, "{count}", Style { ..style, color: :usual })
         }
       }
     }
@@ -89,6 +86,17 @@ pub fn Chart.paint(self, edit frame: Frame, left: Int, top: Int, lighting: Light
     style = if tag.person is some(id) { lighting.names.get(id) else Style {} } else { unlit }
     frame.put(left + tag.x, top + @bands[tag.row].y, tag.label, style)
   }
+}
+
+// A count goes as low on the line to a child as it can without covering another couple's, which
+// would seem to join the child to them. There's always room on the wire's own lane.
+fn Chart.count_place(self, row: Size, wire: Wire, drop: Int, count: Int) -> (Int, Int) {
+  band = @bands[row]
+  crossed = band.wires.filter(other => other.lane > wire.lane and other.spans(drop))
+  var y = @bands[row + 1].y - 1
+  while crossed.any(other => band.y_of(other) == y) { y -= 1 }
+  goes_left = count > 9 and band.wires.any(other => other.joint == drop + 1)
+  (if goes_left { drop - 1 } else { drop }, y)
 }
 
 fn Lighting.birth(self, child: Tag, parent: Tag) -> Style? {
@@ -109,7 +117,7 @@ fn Chart.strokes_below(self, row: Size, lighting: Lighting) -> Strokes {
   var strokes = Strokes.new()
   y = @bands[row].y
   for index, wire in @bands[row].wires {
-    lane = y + 1 + wire.lane
+    lane = @bands[row].y_of(wire)
     for at, child in wire.couple.children {
       lit = @birth_style(@tags[child], wire, lighting)
       pen = Pen {

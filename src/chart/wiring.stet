@@ -27,7 +27,7 @@ fn drop_column(child: Tag, joint: Int, all_joints: [Int]) -> Int {
   if all_joints.has(child.center()) { child.center() + 1 } else { child.center() }
 }
 
-fn Wire.spans(self, x: Int) -> Bool { @left <= x <= @right }
+pub fn Wire.spans(self, x: Int) -> Bool { @left <= x <= @right }
 fn Wire.overlaps(self, other: Wire) -> Bool { @left <= other.right and other.left <= @right }
 
 fn crossings(upper: Wire, lower: Wire) -> Size {
