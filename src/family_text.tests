@@ -110,7 +110,7 @@ test "any text is read or refused" (choices: List<u8>) {
   _ = refusal(choices.map(choice => pieces[choice % pieces.size]).join(""))
 }
 
-test "names that differ only in the kind of a space are one person" {
+test "names that differ only in the kind or number of spaces are one person" {
   expect parse("Al: John Jr\nJohn\u{a0}Jr: Cy").size() == 3
-  expect parse("Al: John Jr\nJohn  Jr: Cy").size() == 4
+  expect parse("Al: John Jr\nJohn  Jr: Cy").size() == 3
 }

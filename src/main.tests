@@ -114,6 +114,7 @@ test "--me finds one person, and a text file's exact name wins" {
   (words, contents, name) = each(
     (each("Fay", "fay"), harbour_file.utf8_lossy(), "Fay"),
     (each("John", "JOHN"), "{johns}", "John"),
+    ("John Price", "Al + Bea: John\u{a0}Price, John Price Jr", "John Price"),
     ("jr", "{johns}", "John Jr"),
     ("jones", "Al + Bea: Cy, Ann Smith-Jones", "Ann Smith-Jones"),
     ("Ann Jones", "Al + Bea: Ann Smith-Jones, Ann Jones", "Ann Jones"),

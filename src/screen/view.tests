@@ -204,7 +204,14 @@ fn sisters_in_gedcom(father: Str) -> Player {
 
 test "an unidentified father proves neither half nor full sisters, and costs no star" {
   var player = sisters_in_gedcom(
-    each("Unknown /Smith/", "? /Smith/", "/Smith/", "[unk] /Smith/", "Unknown Father")
+    each(
+      "Unknown /Smith/",
+      "? /Smith/",
+      "/Smith/",
+      "[unk] /Smith/",
+      "Unknown Father",
+      "\u{200b}Unknown /Smith/",
+    )
   )
   expect player.press("half-sister\r").contains("The tree can't prove that")
   expect player.press("full sister\r").contains("The tree can't prove that")
@@ -510,4 +517,23 @@ test "in an invented family, Otto's count doesn't make him his wife's brother" {
     "    ╭────┤      ┗━━━━1      ├────╮           3━┹──╮",
     "   Ann  Ali═╤═Rosa  Ruth  Finn  Sue═╤═Jack  Tom  Dora",
   ]
+}
+
+test "a byte order mark between two joined files doesn't make half siblings" {
+  var player = player_as("Cy", family_text.parse("Al + Bea: Cy\n\u{feff}Al + Bea: Di"))
+  expect player.press("/di\r").count("Al") == 1
+  expect player.press("half-sibling\r").contains("✗ That doesn't lead to Di.")
+  expect player.press("full sibling\r").contains("✓ Yes!")
+}
+
+test "an invisible character after a name doesn't split a person" {
+  mark = each("\u{200b}", "\u{200e}", "\u{ad}", "\u{2060}")
+  var player = player_as("Di", family_text.parse("Al + Bea: Cy{mark}, Di\nCy + Ed: Flo"))
+  expect player.press("/flo\rsibling's child\r").contains("✓ Yes! Flo is")
+}
+
+test "a doubled space in a name doesn't split a person" {
+  var player = player_as("Cy", family_text.parse("Al + Bea: Cy, Jo  Ann\nJo Ann + Tom: Ed"))
+  expect player.press("/jo").contains("1 person")
+  expect player.press("\x7f\x7fed\rsibling's child\r").contains("✓ Yes! Ed is")
 }
