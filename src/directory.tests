@@ -1,4 +1,5 @@
-import ./fixtures { household_file, id_of, lookalikes, prices_file }
+import random
+import ./fixtures { cluttered, household_file, id_of, lookalikes, prices_file }
 import ./gedcom
 
 fn found_in(file: Str, typed: Str) -> Text {
@@ -95,6 +96,12 @@ test "a search finds those whom the plain rule does" (seed: u32, choices: List<u
   })
 
   expect Set.of(Directory.new(family).search(typed.join(" "))) == expected
+}
+
+test "invisible characters and extra spaces never change who's found" (seed: u32) {
+  var rng = random.new(seed)
+  file = household_file([(cluttered(edit rng, "Zoë /Smith-Jones/"), "1780"), ("Zoë", "")])
+  expect found_in(file, cluttered(edit rng, each("zoe\u{308} jones", "smith-j 1780"))) == "@I1@"
 }
 
 test "a listing has any year, ID and parents" {

@@ -1,5 +1,7 @@
 import random
-import ./fixtures { facts_of, harbour, id_of, names_of, spelled_word, tangle }
+import ./fixtures {
+  cluttered, facts_of, harbour, harbour_file, id_of, names_of, spelled_word, tangle,
+}
 
 fn refusal(text: Str) -> Text {
   _ = parse(text) catch problem { return "{problem}" }
@@ -113,4 +115,18 @@ test "any text is read or refused" (choices: List<u8>) {
 test "names that differ only in the kind or number of spaces are one person" {
   expect parse("Al: John Jr\nJohn\u{a0}Jr: Cy").size() == 3
   expect parse("Al: John Jr\nJohn  Jr: Cy").size() == 3
+}
+
+test "invisible characters and extra spaces never change a family, or a refusal" (seed: u32) {
+  var rng = random.new(seed)
+  plain = each(
+    harbour_file.utf8_lossy(),
+    "Al + Jo Ann Lee: Zoë\nAl + Jo Ann Lee: Di\nZoe\u{308} + ?: Cy\nDi + Ed: ",
+    "Al + Unknown Mother: Cy",
+    "Al: Bo, , Cy",
+    "Al: John #1",
+  )
+  text = plain.lines().map(line => cluttered(edit rng, line)).join("\n")
+  expect refusal(text) == refusal(plain)
+  if refusal(plain) == "accepted" { expect parse(text) == parse(plain) }
 }

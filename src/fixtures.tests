@@ -50,12 +50,36 @@ const alike_names: [Str] = [
 ]
 
 // A household whose names and years are easily confused.
-pub fn lookalikes(seed: Int) -> Family {
+pub fn lookalike_people(seed: Int) -> List<(Str, Str)> {
   var rng = random.new(seed)
   dates: [Str] = ["", "1780", "1805", "ABT 1805", "BEF 1810"]
-  gedcom.parse(household_file(List.filled_by(rng.between(2, 10), _ => {
+  List.filled_by(rng.between(2, 10), _ => {
     (alike_names[rng.below(alike_names.size)], dates[rng.below(dates.size)])
-  })))
+  })
+}
+
+pub fn lookalikes(seed: Int) -> Family { gedcom.parse(household_file(lookalike_people(seed))) }
+
+fn any_in_category(edit rng: random.Rng, category: Str) -> Char {
+  ranges = unicode.category_ranges(category) else panic("there's no category {category}")
+  at = 2 * rng.below(ranges.size / 2)
+  Char.of(u32(rng.between(ranges[at], ranges[at + 1]))) else panic("it's a character")
+}
+
+// The same line, with format characters anywhere, and more spaces of any kind beside its own and at
+// its ends.
+pub fn cluttered(edit rng: random.Rng, line: Str) -> Text {
+  var text = ""
+  for char in " {line} ".chars {
+    for _ in 0..if char == ' ' { rng.between(1, 3) } else { 1 } {
+      while rng.chance(0.2) { text.push_char(any_in_category(edit rng, "Cf")) }
+      text.push_char(
+        if char == ' ' and rng.chance(0.5) { any_in_category(edit rng, "Zs") } else { char }
+      )
+    }
+  }
+
+  text
 }
 
 // Texts that look the same on a screen have the same appearance.

@@ -1,6 +1,8 @@
 import random
 import ./family { Bond }
-import ./fixtures { facts_of, id_of, names_of, spelled_word, tangle }
+import ./fixtures {
+  cluttered, facts_of, household_file, id_of, lookalike_people, names_of, spelled_word, tangle,
+}
 
 // A semicolon stands for a line break.
 fn file(body: Str) -> Family {
@@ -249,4 +251,14 @@ test "a year is the first four-digit number of the birth date" {
   )
   expect (file("0 @A@ INDI;1 NAME Al;{lines}").people[0].born.map(born => "{born}") else "none")
     == year
+}
+
+test "invisible characters and extra spaces never change who's a namesake, or unidentified" (
+  seed: u32,
+) {
+  var rng = random.new(seed)
+  plain = lookalike_people(seed) + [(each("", "/Smith/", "? /Smith/", "N.N.", "/Wang/ Wei"), "")]
+  names = plain.map(person => cluttered(edit rng, person.0))
+  written = List.filled_by(plain.size, at => (names[at][..], plain[at].1))
+  expect parse(household_file(written)) == parse(household_file(plain))
 }

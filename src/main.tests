@@ -1,8 +1,9 @@
 // These tests run the real main on a fake terminal. Time is simulated, so waiting takes no time.
+import random
 import sockets { FakeSignals }
 import system { FakeDisk, FakeEnv, FakeLog, FakeStdin, FakeStdout }
 import unix { FakeStderr, FakeTerminal }
-import ./fixtures { harbour_file, household_file, prices_file }
+import ./fixtures { cluttered, harbour_file, household_file, prices_file }
 
 with Env = FakeEnv.new(),
   Fs, Disk = FakeDisk.new(),
@@ -122,6 +123,12 @@ test "--me finds one person, and a text file's exact name wins" {
     ("Ann", prices_file(), "Ann Price"),
   )
   expect run_as(words, contents) == "{name}, exit 0"
+}
+
+test "an exact name wins, whatever invisible characters and spaces it has" (seed: u32) {
+  var rng = random.new(seed)
+  (written, typed) = (cluttered(edit rng, "John Price"), cluttered(edit rng, "John Price"))
+  expect run_as(typed, "Al + Bea: John Price Jr, {written}") == "John Price, exit 0"
 }
 
 test "--me is refused with no file" {
