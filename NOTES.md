@@ -27,6 +27,7 @@
 13. Two identified people never look alike in one chart or sentence.
 14. An everyday word comes after the chain, never in its place, and a hint never gives it away.
 15. Teaching a word never changes how an answer is judged.
+16. Invisible characters and extra spaces in a name never change who's related to whom.
 
 ## Other rules
 - A plain "sister" or "first cousin" covers half ones too, and those whose half or full is unknown.
@@ -96,7 +97,8 @@
 - A birth date is the first DATE under a BIRT. ABT and the like count in any case.
 - GEDCOM names that differ only in case or spacing are the same full name. A namesake has the same
   year or ID on the tree as in sentences. It's the ID if the name with its year is someone's name.
-- In a text file, a no-break space in a name is the same as a plain one.
+- A name is shown as it's compared, with no invisible characters and with single, plain spaces. In a
+  text file, those count for nothing in the rest of the line too, as before a `?` or a `#`.
 - The tree cuts a long name short, unless it would then look like another one there.
 - In a search, a year may be typed as `1812` or as it's written, and punctuation before a word of a
   name may be left out, so `jack` finds `John "Jack" Price`. Accents count.

@@ -3,14 +3,18 @@
 //     Walter (m) + Edith (f): Ann (f), Bob (m)
 import unicode
 import ./family { Family, Person, Sex }
+import ./namesakes
 import ./records { BadLine, Entry, Household, Records }
 
 type Reader { records: Records, by_name: Map<Text, Entry> = Map(), line_number: Int = 0 }
 
 pub fn parse(text: Str) -> Family {
   var reader = Reader { records: Records.new() }
-  for index, line in text.lines() {
+  for index, written in text.lines() {
     reader.line_number = index + 1
+
+    // A name's invisible characters may also be beside a ?, an (f) or a #.
+    line = namesakes.tidied(written)
     (content, comment) = line.cut('#')
     if content.is_blank() { continue }
     if comment?.get(0)?.is_digit() == true {
@@ -60,8 +64,7 @@ fn Reader.read_person(edit self, mention: Str) -> Entry {
     fail @bad_line("expected a name such as Ann or Ann (f), but found {unicode.truncate(name, 40)}")
   }
 
-  // A no-break space looks like any other, so it can't tell two people apart.
-  key = unicode.name_key(unicode.split_where(name, char => char.is_space()).join(" "))
+  key = namesakes.key(name)
   entry = @by_name.get(key) else @records.add_person(Person { name })
   @by_name[key] = entry
   if sex is not none {

@@ -133,7 +133,7 @@ const brackets = ascii_set("()")
 
 fn Reader.read_person(edit self, node: Node) {
   if @by_label.has(node.line.label) { fail node.line.is_bad("{node.line.label} is defined twice") }
-  written = node.value_of("NAME")
+  written = namesakes.tidied(node.value_of("NAME"))
   spaced = written.replace("/", " ")
   parts = spaced.words().list()
   entry = @records.add_person(Person {

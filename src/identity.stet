@@ -1,7 +1,7 @@
 // Finds the one person that --me names.
-import unicode
 import ./directory { Directory }
 import ./family { Family, Id }
+import ./namesakes
 
 const max_listed = 10
 
@@ -48,5 +48,5 @@ pub fn find(family: Family, words: Str) -> Id {
 // A text file has no years or IDs, so nothing else could tell John from John Jr.
 fn is_exact(family: Family, id: Id, words: Str) -> Bool {
   person = family.people[id]
-  person.gedcom_id is none and unicode.name_key(person.name) == unicode.name_key(words)
+  person.gedcom_id is none and namesakes.key(person.name) == namesakes.key(words)
 }

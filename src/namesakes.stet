@@ -1,9 +1,15 @@
-// Tells apart the identified people who share a full name.
+// Says when two names are the same, and tells apart the identified people who share one.
 import unicode
 import ./family { Person }
 
+// Drops the invisible characters, and leaves one plain space between words.
+pub fn tidied(text: Str) -> Text {
+  visible = unicode.split_where(text, char => unicode.category(char) is :format).join("")
+  unicode.words(visible).join(" ")
+}
+
 // Names are the same if their keys are.
-pub fn key(name: Str) -> Text { unicode.name_key(unicode.words(name).join(" ")) }
+pub fn key(name: Str) -> Text { unicode.name_key(tidied(name)) }
 
 pub fn tell_apart(edit people: List<Person>) {
   var by_name = Map<Text, List<Size>>()
