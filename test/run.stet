@@ -7,15 +7,15 @@ import tasks
 import extra/tui
 
 // Plays the program's output on `screen`, which is a terminal emulator, until that shows `text`.
-fn wait_for(terminal: net.Conn, edit screen: tui.Pane, text: Str) {
+fn wait_for(terminal: net.Conn, edit screen: tui.Pane, text: Str, limit: Duration = 60s) {
   while not screen.frame(0).text().contains(text) {
-    output = tasks.limit_waits(60s, () => terminal.next()) catch _ { none }
+    output = tasks.limit_waits(limit, () => terminal.next()) catch _ { none }
     _ = screen.push(output else panic("it didn't show {text}, but {screen.frame(0).text()}"))
   }
 }
 
-// Each step has some keys, and what the screen shows after them.
-fn play(arguments: [Text], steps: [(Str, Str)]) {
+// Each step has some keys, and what the screen shows within `limit` of them.
+fn play(arguments: [Text], steps: [(Str, Str)], limit: Duration = 60s) {
   program = Env.get("PROGRAM") else panic("PROGRAM isn't set")
   options = exec.Start {
     input: :terminal,
@@ -32,7 +32,7 @@ fn play(arguments: [Text], steps: [(Str, Str)]) {
   wait_for(terminal, edit screen, "Close family · 1 of")
   for (keys, shown) in steps {
     terminal.add(keys.bytes)
-    wait_for(terminal, edit screen, shown)
+    wait_for(terminal, edit screen, shown, limit)
   }
 
   terminal.add("\x1b".bytes)
@@ -53,6 +53,58 @@ fn village() -> Text {
   }
 
   text + "G19n4000 + Newcomer\nHermit\nG19n1: Heir\nHeir + Suitor"
+}
+
+// Twenty generations, in which 2% of children have an unknown or outside second parent. Far11 is on
+// a line of only children, and is G19n0's tenth cousin.
+fn patchy_village(width: Int) -> Text {
+  var rng = random.new(1), text = "G8n0 + G8n1: Far1\n"
+  for n in 1..11 { text.add("Far{n}: Far{n + 1}\n") }
+  for generation in 0..19 {
+    for child in 0..width {
+      first = if child == 0 { 0 } else { 2 * rng.below(width / 2) }
+      second = match rng.below(100) {
+        0 => "?"
+        1 => "Out{generation}n{child}"
+        else => "G{generation}n{first + 1}"
+      }
+
+      text.add("G{generation}n{first} + {second}: G{generation + 1}n{child}\n")
+    }
+  }
+
+  text
+}
+
+// Each has 17 generations of 300 people, who pair off at random. A0n0 and B0n0 are the only tie,
+// and the first person of each generation descends from the first of the one before.
+fn two_villages() -> Text {
+  var rng = random.new(1), text = "Al + Bea: A0n0, B0n0\n"
+  for side in ["A", "B"] {
+    for generation in 0..16 {
+      var order = List.filled_by(300, n => n)
+      rng.shuffle(edit order[1..])
+      (parent, child) = ("{side}{generation}n", "{side}{generation + 1}n")
+      for n in 0..300 by 2 {
+        text.add("{parent}{order[n]} + {parent}{order[n + 1]}: {child}{n}, {child}{n + 1}\n")
+      }
+    }
+  }
+
+  text
+}
+
+fn name_distant_cousin(family: Str, me: Str, them: Str, answer: Str) {
+  io.save("cousins.txt", family)
+  play(
+    ["cousins.txt", "--me", me],
+    [
+      ("/{them}\r", "Who is {them} to you?"),
+      ("{answer}\r", "✓ Yes!"),
+      ("\r", "Close family · 1 of"),
+    ],
+    limit: 10s,
+  )
 }
 
 // The first question is always about an ancestor or a descendant, within three generations.
@@ -76,4 +128,8 @@ fn main() {
       ("\r", "Close family · 1 of"),
     ],
   )
+
+  name_distant_cousin(patchy_village(5000), "G19n0", "Far11", "tenth cousin")
+  name_distant_cousin(patchy_village(500), "G19n0", "Far11", "12th cousin")
+  name_distant_cousin(two_villages(), "A16n0", "B16n0", "16th cousin")
 }
