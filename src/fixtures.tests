@@ -144,6 +144,30 @@ pub fn hamlet(seed: Int, width: Int) -> Family {
   family
 }
 
+// Two villages, whose only tie is that A0n0 and B0n0 are siblings. In each generation, people pair
+// off at random, and a few children may have an unknown or outside parent. A5n3 is the fourth person
+// of village A, five generations down.
+pub fn villages(seed: Int, width: Int, generations: Int) -> Family {
+  var rng = random.new(seed), lines: List<Text> = ["Al + Bea: A0n0, B0n0"]
+  share_outside = [0.0, 0.02, 0.2][rng.below(3)]
+  for side in ["A", "B"] {
+    for generation in 1..generations {
+      var parents = List.filled_by(width, n => "{side}{generation - 1}n{n}")
+      rng.shuffle(edit parents[1..])
+      for n in 0..width {
+        child = "{side}{generation}n{n}"
+        outsider = if rng.chance(0.5) { "?" } else { "Out{child}" }
+        other = if rng.chance(share_outside) { outsider } else { parents[n - n % 2 + 1] }
+        lines.push("{parents[n - n % 2]} + {other}: {child}")
+      }
+    }
+  }
+
+  // The order of the lines decides which of two people a search moves first.
+  if rng.chance(0.5) { rng.shuffle(edit lines) }
+  family_text.parse(lines.join("\n"))
+}
+
 // Twelve generations of three people, in lines that seldom meet.
 pub fn thicket(seed: Int) -> Family {
   var rng = random.new(seed), family = Family.new()

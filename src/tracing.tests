@@ -1,7 +1,7 @@
 import random
 import ./family { Person }
 import ./family_text
-import ./fixtures { harbour, id_of, tangle }
+import ./fixtures { harbour, id_of, tangle, villages }
 import ./model { Kin, Support }
 import ./phrase
 
@@ -350,4 +350,16 @@ test "what's proved while parents are unidentified still holds once they're foun
       }
     }
   }
+}
+
+// A search that tries all pairs of ancestors runs out of the time that a test may take.
+test "any distant relative in large villages is traced without a freeze" (seed: u32) {
+  var rng = random.new(seed)
+  family = villages(seed, 500, 17)
+  (ours, theirs) = (rng.between(12, 16), rng.between(6, 16))
+  (me, them) = (id_of(family, "A{ours}n0"), id_of(family, "B{theirs}n0"))
+  across = Term { role: :blood(Blood { up: ours + 1, down: theirs + 1 }) }
+  expect follow(family, me, [[across]]).verdict(them) is :proved
+  within = Term { role: :blood(Blood { up: rng.between(7, ours), down: rng.between(0, ours) }) }
+  expect follow(family, me, [[within]]).verdict(them) is :not_shown
 }
