@@ -145,8 +145,8 @@ pub fn hamlet(seed: Int, width: Int) -> Family {
 }
 
 // Two villages, whose only tie is that A0n0 and B0n0 are siblings. In each generation, people pair
-// off at random, and a few children may have an unknown or outside parent. A5n3 is the fourth person
-// of village A, five generations down.
+// off at random, and a few children may have an unknown or outside parent. A5n3 is the fourth
+// person of village A, five generations down.
 pub fn villages(seed: Int, width: Int, generations: Int) -> Family {
   var rng = random.new(seed), lines: List<Text> = ["Al + Bea: A0n0, B0n0"]
   share_outside = [0.0, 0.02, 0.2][rng.below(3)]

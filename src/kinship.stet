@@ -1,5 +1,6 @@
 // Finds the blood relationships between two people, by counting generations.
 import ./family { Bond, Family, Id }
+import ./signposts { Signposts }
 
 // One person is `up` generations below an ancestor, and the other `down` generations below the same
 // one. Sisters are 1 and 1, first cousins 2 and 2, and a grandmother is 2 and 0.
@@ -39,7 +40,7 @@ pub fn Link.ancestors(self, family: Family) -> List<Id> {
 }
 
 // How many parents a line passes through. Siblings are a generation short of their ancestor.
-fn Kinship.steps(self, generations: Size) -> Int {
+pub fn Kinship.steps(self, generations: Size) -> Int {
   if @bond is :same_person { generations } else { generations - 1 }
 }
 
@@ -137,6 +138,7 @@ pub fn find_link(
   kinship: Kinship,
   lane: Lane = :anywhere,
   besides: (Id, Id)? = none,
+  signs: Signposts = Signposts {},
 ) -> Link? {
   require from < family.people.size and to < family.people.size
 
@@ -155,7 +157,8 @@ pub fn find_link(
   claim every link: Link {
     if link.kinship == kinship
         and is_link(family, link, from, to, lane)
-        and besides != link.tops() {
+        and besides != link.tops()
+        and signs.lead_along(link.near, link.far) {
       result is not none
     }
   }
@@ -165,13 +168,16 @@ pub fn find_link(
     family,
     kinship.climb(from, to),
     Goal { bond: kinship.bond, besides, lane },
+    signs,
     edit dead_ends,
   )
   Link { near, far, kinship }
 }
 
-spec fn is_dead_end(family: Family, climb: Climb, goal: Goal) -> Bool {
-  every near: [Id], far: [Id] { not joins(family, near, far, climb, goal) }
+spec fn is_dead_end(family: Family, climb: Climb, goal: Goal, signs: Signposts) -> Bool {
+  every near: [Id], far: [Id] {
+    not (joins(family, near, far, climb, goal) and signs.lead_along(near, far))
+  }
 }
 
 // The line that's further down the family's order always moves first. Then the lines can only cross
@@ -181,12 +187,13 @@ fn search(
   family: Family,
   climb: Climb,
   goal: Goal,
+  signs: Signposts,
   edit dead_ends: Set<Climb>,
 ) -> (List<Id>, List<Id>)? {
   require climb.near < family.people.size and climb.far < family.people.size
-  proved require every tried in dead_ends { is_dead_end(family, tried, goal) }
-  claim every tried in dead_ends { is_dead_end(family, tried, goal) }
-  claim if result is none { is_dead_end(family, climb, goal) }
+  proved require every tried in dead_ends { is_dead_end(family, tried, goal, signs) }
+  claim every tried in dead_ends { is_dead_end(family, tried, goal, signs) }
+  claim if result is none { is_dead_end(family, climb, goal, signs) }
   claim if result is some((near, far)) {
     joins(family, near, far, climb, goal)
       and (every id in near { id <= climb.near })
@@ -202,37 +209,46 @@ fn search(
   }
 
   if climb.near == climb.far or dead_ends.has(climb) { return none }
+  if not signs.allow(climb.near, climb.near_steps, climb.far, climb.far_steps) { return none }
   if climb.far_steps == 0 or (climb.near_steps > 0 and climb.near > climb.far) {
     parents = family.parents_of(climb.near)
     for at, parent in parents {
       invariant every tried in parents[..at] {
-        if goal.lane.allows(climb.near, tried) { is_dead_end(family, climb.with_near(tried), goal) }
+        if goal.lane.allows(climb.near, tried) {
+          is_dead_end(family, climb.with_near(tried), goal, signs)
+        }
       }
 
       if not goal.lane.allows(climb.near, parent) { continue }
-      if search(family, climb.with_near(parent), goal, edit dead_ends) is some((near, far)) {
+      if search(family, climb.with_near(parent), goal, signs, edit dead_ends) is some((near, far)) {
         return ([climb.near] + near, far)
       }
     }
 
-    prove every near: [Id], far: [Id] { not joins(family, near, far, climb, goal) } by {
-      near_step(family, near, far, climb, goal)
+    prove every near: [Id], far: [Id] {
+      not (joins(family, near, far, climb, goal) and signs.lead_along(near, far))
+    } by {
+      near_step(family, near, far, climb, goal, signs)
     }
   } else {
     parents = family.parents_of(climb.far)
     for at, parent in parents {
       invariant every tried in parents[..at] {
-        if goal.lane.allows(climb.far, tried) { is_dead_end(family, climb.with_far(tried), goal) }
+        if goal.lane.allows(climb.far, tried) {
+          is_dead_end(family, climb.with_far(tried), goal, signs)
+        }
       }
 
       if not goal.lane.allows(climb.far, parent) { continue }
-      if search(family, climb.with_far(parent), goal, edit dead_ends) is some((near, far)) {
+      if search(family, climb.with_far(parent), goal, signs, edit dead_ends) is some((near, far)) {
         return (near, [climb.far] + far)
       }
     }
 
-    prove every near: [Id], far: [Id] { not joins(family, near, far, climb, goal) } by {
-      far_step(family, near, far, climb, goal)
+    prove every near: [Id], far: [Id] {
+      not (joins(family, near, far, climb, goal) and signs.lead_along(near, far))
+    } by {
+      far_step(family, near, far, climb, goal, signs)
     }
   }
 
@@ -253,20 +269,36 @@ fn Climb.with_far(self, parent: Id) -> Climb {
 }
 
 // What's left of a link after one step is a link too.
-proof fn near_step(family: Family, near: [Id], far: [Id], climb: Climb, goal: Goal) {
+proof fn near_step(
+  family: Family,
+  near: [Id],
+  far: [Id],
+  climb: Climb,
+  goal: Goal,
+  signs: Signposts,
+) {
   require climb.near_steps > 0
-  claim if joins(family, near, far, climb, goal) {
+  claim if joins(family, near, far, climb, goal) and signs.lead_along(near, far) {
     family.people[climb.near].parents.has(near[1])
       and goal.lane.allows(climb.near, near[1])
       and joins(family, near[1..], far, climb.with_near(near[1]), goal)
+      and signs.lead_along(near[1..], far)
   }
 }
 
-proof fn far_step(family: Family, near: [Id], far: [Id], climb: Climb, goal: Goal) {
+proof fn far_step(
+  family: Family,
+  near: [Id],
+  far: [Id],
+  climb: Climb,
+  goal: Goal,
+  signs: Signposts,
+) {
   require climb.far_steps > 0
-  claim if joins(family, near, far, climb, goal) {
+  claim if joins(family, near, far, climb, goal) and signs.lead_along(near, far) {
     family.people[climb.far].parents.has(far[1])
       and goal.lane.allows(climb.far, far[1])
       and joins(family, near, far[1..], climb.with_far(far[1]), goal)
+      and signs.lead_along(near, far[1..])
   }
 }

@@ -142,8 +142,10 @@ fn once_and_twice(
 
   links = relatives.with_kinship(family, from, kinship, :anywhere, is_wanted)
   once = along_links(family, links, blood, :anywhere)
-  twice =
-    in_both(once, along_links(family, relatives.twins_of(family, from, links), blood, :anywhere))
+  twice = in_both(
+    once,
+    along_links(family, relatives.twins_of(family, from, kinship, links), blood, :anywhere),
+  )
   (once, twice)
 }
 
