@@ -537,3 +537,46 @@ test "a doubled space in a name doesn't split a person" {
   expect player.press("/jo").contains("1 person")
   expect player.press("\x7f\x7fed\rsibling's child\r").contains("✓ Yes! Ed is")
 }
+
+// Al and Bea have Cy. Their family's record ends with these lines, and a semicolon is a line break.
+fn couple_in_gedcom(lines: Str) -> Family {
+  file = """
+    0 HEAD
+    0 @A@ INDI;1 NAME Al;1 SEX M
+    0 @B@ INDI;1 NAME Bea;1 SEX F
+    0 @C@ INDI;1 NAME Cy
+    0 @F@ FAM;1 HUSB @A@;1 WIFE @B@;1 CHIL @C@;{lines}
+    0 TRLR
+    """
+  gedcom.parse(file.replace(";", "\n"))
+}
+
+test "a partner whom I never married isn't my wife" {
+  family = couple_in_gedcom(
+    each(
+      "1 _STAT Never Married",
+      "1 _STAT NOT MARRIED",
+      "1 _MSTAT unmarried",
+      "1 MARR N",
+      "1 MARR;2 TYPE Not married",
+    )
+  )
+  var player = player_as("Al", family)
+  expect player.press("/bea\rwife\r").contains("✗ That doesn't lead to Bea.")
+  expect player.screen.app.turn().has_missed
+  expect path_answer(player.press("\t\t")) == "child's mother."
+}
+
+test "any other status leaves her my wife" {
+  lines = each("1 _STAT Married", "1 MARR Y", "1 DIV Y", "1 MARR;2 TYPE Civil")
+  var player = player_as("Al", couple_in_gedcom(lines))
+  expect player.press("/bea\rwife\r").contains("✓ Yes!")
+}
+
+test "my mother's partner is my stepfather only if they married" {
+  ed = "0 @E@ INDI;1 NAME Ed;1 SEX M;0 @G@ FAM;1 HUSB @E@;1 WIFE @B@"
+  var player = player_as("Cy", couple_in_gedcom("{ed};1 _STAT Never Married"))
+  expect player.press("/ed\r").contains("The tree records no connection between you and Ed.")
+  expect answer_for(couple_in_gedcom("{ed};1 _STAT Married"), "Cy", "Ed")
+    == "mother's husband, or stepfather."
+}
