@@ -262,3 +262,55 @@ test "invisible characters and extra spaces never change who's a namesake, or un
   written = List.filled_by(plain.size, at => (names[at][..], plain[at].1))
   expect parse(household_file(written)) == parse(household_file(plain))
 }
+
+fn in_any_case(edit rng: random.Rng, text: Str) -> Text {
+  text.chars.map(char => if rng.chance(0.5) { "{char}".upper_ascii() } else { "{char}" }).join("")
+}
+
+// The % is where a status goes. Only those in the first list are about this couple's marriage.
+const status_places: [Str] = [
+  "1 _STAT %",
+  "1 _MSTAT %",
+  "1 MARR;2 TYPE %",
+  "1 MARR Y;2 DATE 1950;2 TYPE Civil;2 TYPE %",
+]
+
+const other_places: [Str] = [
+  "1 NOTE %",
+  "1 MARR %",
+  "1 DIV;2 TYPE %",
+  "1 ENGA;2 TYPE %",
+  "1 CHIL @D@;2 _STAT %",
+  "1 MARR;2 SOUR;3 TYPE %",
+]
+
+const denials: [Str] = ["never married", "not married", "unmarried"]
+const other_statuses: [Str] = ["", "married", "divorced", "n", "not married yet", "was unmarried"]
+
+test "a couple is married unless any one line of their record says that they never were" (
+  seed: u32,
+  is_denied: Bool,
+) {
+  var rng = random.new(seed), lines: List<Text> = ["1 MARR Y", "1 DIV N", "1 ENGA Y", "1 NO DIV"]
+  for place in status_places {
+    for status in other_statuses {
+      lines.push(place.replace("%", in_any_case(edit rng, status)))
+    }
+  }
+
+  var ways: List<Text> = ["1 _NMR", "1 NO MARR", "1 MARR N", "1 MARR n"]
+  for denial in denials {
+    for place in other_places { lines.push(place.replace("%", denial)) }
+    for place in status_places { ways.push(place.replace("%", in_any_case(edit rng, denial))) }
+  }
+
+  rng.shuffle(edit lines)
+  lines.truncate(rng.below(6))
+  if is_denied {
+    lines.insert(rng.between(0, lines.size), ways[rng.below(ways.size)])
+  }
+
+  family = file("{people};{couple};{lines.join(";")}")
+  expect names_of(family, family.spouses_of(id_of(family, "Bob")))
+    == if is_denied { "" } else { "Ann Mary Lee" }
+}
