@@ -108,7 +108,7 @@
 - A large family is drawn in part. Where an answer describes more people than a chart of about 40
   can reach, the rest are counted under the tree.
 - Someone with three partners, or who marries across generations, is drawn twice and marked `*`.
-- In GEDCOM, a couple is married unless the file says that they never were, and divorces are ignored.
+- A GEDCOM couple who have two family records are married if either one counts as married.
 - Only birth parents count. A GEDCOM parent is one unless an ADOP event, or a PEDI, STAT, _FREL or
   _MREL line, says adopted, foster, step, stepchild, sealing, guardian or disproven.
 - A GEDCOM child who wasn't born to one partner, where the family leaves out the other, is listed

@@ -167,6 +167,18 @@ fn Reader.person_at(self, pointer: Node) -> Entry? {
   entry
 }
 
+fn says_never_married(family: Node) -> Bool {
+  weddings = family.all("MARR")
+  statuses =
+    family.all("_STAT") + family.all("_MSTAT") + weddings.flat_map(wedding => wedding.all("TYPE"))
+  not family.all("_NMR").is_empty()
+    or family.all("NO").any(denial => denial.line.value == "MARR")
+    or weddings.any(wedding => wedding.line.value is "N" | "n")
+    or statuses.any(
+      status => status.line.value.lower_ascii()[..] is "never married" | "not married" | "unmarried"
+    )
+}
+
 fn Reader.read_family(edit self, node: Node) {
   var partners = List<(Entry, Partner)>()
   for place in Partner.all {
@@ -202,8 +214,7 @@ fn Reader.read_family(edit self, node: Node) {
     (_, children) => (List<Entry>(), Set.of(copy born_to_both + children).keys())
   )
 
-  is_married =
-    node.all("_NMR").is_empty() and not node.all("NO").any(denial => denial.line.value == "MARR")
+  is_married = not says_never_married(node)
   for (parents, children) in lists {
     household = Household { parents, children, is_married, line_number: node.line.number }
     @records.add_household(household) catch problem { fail node.line.is_bad("{problem}") }
