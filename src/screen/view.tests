@@ -580,3 +580,23 @@ test "my mother's partner is my stepfather only if they married" {
   expect answer_for(couple_in_gedcom("{ed};1 _STAT Married"), "Cy", "Ed")
     == "mother's husband, or stepfather."
 }
+
+test "an in-law after a possessive gets advice, costs nothing, and stays to be mended" {
+  (me, them, typed) = each(
+    ("Walt", "Otto", each("son's in-law", "son's in-laws", "son’s in law")),
+    ("Otto", "Bob", each("son's in-law", "son's-in-law")),
+  )
+  var player = player_as(me)
+  expect player.press("/{them}\r{typed}\r").contains("Name which in-law")
+  turn = player.screen.app.turn()
+  expect not turn.has_missed and not turn.is_accepted and player.screen.app.typed == typed
+}
+
+test "an in-law who's named is accepted" {
+  (me, them, typed) = each(
+    ("Walt", "Otto", "son's father-in-law"),
+    ("Otto", "Bob", each("son-in-law", "son in law", "sons-in-law")),
+  )
+  var player = player_as(me)
+  expect player.press("/{them}\r{typed}\r").contains("✓ Yes! {them} is")
+}
