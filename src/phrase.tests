@@ -169,3 +169,29 @@ test "my side goes with a chain's first step, and her side with a later one" (se
   expect understood("son of my sister and {said.join("'s ")} and son of my aunt")
     == expected.map(chain => "sister's son and {chain} and aunt's son")
 }
+
+test "an in-law is too loose just if it follows a possessive, wherever that is" (seed: u32) {
+  var rng = random.new(seed)
+  owners: [Str] = [
+    "son", "Mother", "half-sister", "great-uncle", "stepson", "2nd cousin", "son-in-law",
+  ]
+  owner = owners[rng.below(owners.size)]
+  gaps: [Str] = [" ", "-", "  ", " - ", "\u{2011}"]
+  spellings: [Str] = ["in-law", "in-laws", "in law", "in laws", "inlaw", "IN-LAWS"]
+  in_law = "{gaps[rng.below(gaps.size)]}{spellings[rng.below(spellings.size)]}"
+  for place in [
+    "%", "She's my %?", "wife's %", "%'s son", "son of my %", "aunt and %", "% and aunt",
+  ] {
+    for possessive in ["'s", "’s", "'S", "s'", "s’"] {
+      expect read_as(place.replace("%", "{owner}{possessive}{in_law}"))
+        .contains("Name which in-law")
+      expect understood(place.replace("%", "{owner}{possessive} mother{in_law}"))
+        == (understood(place.replace("%", "{owner}'s mother-in-law")) else panic("it's a chain"))
+    }
+
+    for ending in ["", "s"] {
+      expect understood(place.replace("%", "brother{ending}{in_law}"))
+        == (understood(place.replace("%", "brother-in-law")) else panic("it's a term"))
+    }
+  }
+}
