@@ -41,6 +41,8 @@
     unidentified.
   - A word that gives a sex, for someone whose sex isn't recorded.
 - An answer isn't a miss if it can't be read, is as loose as "ancestor", or has a number over 999.
+- "In-law" is too loose after `son's` or `sons'`, even with a mark between them. With no apostrophe,
+  `sons in law` is still a son-in-law.
 - Two terms make a chain if a possessive, a space, a hyphen or "of" joins them. "&" means "and". With
   any other mark or small word between them, as in `aunt, cousin`, the answer can't be read. Nor can
   one that starts from the other person, as `her niece` does.

@@ -20,6 +20,12 @@ pub fn parse(typed: Str) -> Answer { reading(typed).answer }
 
 pub fn reading(typed: Str) -> Reading {
   all = words.split(typed) catch unknown { fail Unreadable { advice: advice_on(unknown.word) } }
+  if has_bare_in_law(all) {
+    fail Unreadable {
+      advice: "“In-law” is too loose. Name which in-law, as in son's father-in-law.",
+    }
+  }
+
   var parser = Parser { words: all }
   var answer: Answer = [parser.chain()]
   while parser.skip("and") { answer.push(parser.chain()) }
@@ -27,6 +33,17 @@ pub fn reading(typed: Str) -> Reading {
 }
 
 pub fn answer_text(answer: [Chain]) -> Text { answer.map(terms.chain_text).join(" and ") }
+
+// A son's in-law could be any of his wife's family, and isn't a son-in-law.
+fn has_bare_in_law(all: [Word]) -> Bool {
+  for at, word in all {
+    if word.follows_possessive and word.text == "in" and all.get(at + 1)?.text == "law" {
+      return true
+    }
+  }
+
+  false
+}
 
 fn advice_on(word: Str) -> Text {
   if word is "ancestor" | "descendant" | "relative" | "relation" {

@@ -18,6 +18,9 @@ const keywords: [Str] = [
 // Stands for a mark or a small word, until the next word is found.
 const pause = ","
 
+// Stands for the apostrophe of son's or sons'.
+const possessive = "'"
+
 table synonym(word: Str) -> Str? {
   "mom" or "mum" or "ma" or "mama" or "mommy" or "mummy" => "mother"
   "dad" or "pa" or "papa" or "daddy"    => "father"
@@ -76,14 +79,20 @@ fn without_prefixes(word: Str) -> Text? {
   }
 }
 
-// Puts spaces around each word, number and pause. A hyphen or an apostrophe is just a space.
+// Puts spaces around each word, number, pause and possessive. A hyphen or any other apostrophe is
+// just a space.
 fn spaced(typed: Str) -> Text {
   var out = "", was_digit = false
-  for char in unicode.lower(typed).replace(" -", pause).replace("- ", pause).chars {
+  chars = unicode.lower(typed).replace(" -", pause).replace("- ", pause).char_list()
+  for at, char in chars {
     if char.is_digit() != was_digit { out.push(' ') }
     match char {
       '&' => out.add(" and ")
-      '-' | '\'' | '’' | '‘' | '`' | '´' => out.push(' ')
+      '-' => out.push(' ')
+      '\'' | '’' | '‘' | '`' | '´' => {
+        is_beside_s = chars.get(at - 1) == 's' or chars.get(at + 1) == 's'
+        out.add(if is_beside_s { " {possessive} " } else { " " })
+      }
       _ if unicode.is_punctuation_or_symbol(char) => out.add(" {pause} ")
       else => out.push_char(if char.is_space() { ' ' } else { char })
     }
@@ -95,17 +104,25 @@ fn spaced(typed: Str) -> Text {
 }
 
 // A pause means nothing inside a term, as in "cousin, once removed", but it keeps two terms apart.
-pub data Word { text: Text, follows_pause: Bool }
+pub data Word { text: Text, follows_pause: Bool, follows_possessive: Bool }
 
 pub data UnknownWord { word: Text }
 
 pub fn split(typed: Str) -> List<Word> {
-  var found = List<Word>(), follows_pause = false
+  var found = List<Word>(), follows_pause = false, follows_possessive = false
   for word in spaced(typed).words() {
+    if word == possessive {
+      follows_possessive = true
+      continue
+    }
+
     standard = without_prefixes(word) else fail UnknownWord { word }
     for text in standard.words() {
-      if text != pause { found.push(Word { text, follows_pause }) }
+      if text != pause { found.push(Word { text, follows_pause, follows_possessive }) }
       follows_pause = text == pause
+
+      // A mark may come between a possessive and what's owned, but a small word may not.
+      if word != pause { follows_possessive = false }
     }
   }
 
