@@ -1,9 +1,8 @@
 # Notes
 
 ## Open questions
-- **Should "stepfather" be taught, with a caveat, where he could be my birth father?** With
-  `Ann + ?: Cy` and `Ann + Hal`, Cy's answer for Hal is the chain alone. The quiz wouldn't accept
-  the step word there, so giving it would break rules 7 and 11.
+- **Should `son's by marriage` be too loose, as `son's in-law` is?** It's still read as son-in-law,
+  since only "in-law" was named, and other answers are to be judged as before.
 
 ## Rules that must always hold
 1. If what I type is true of the two people, it's accepted, whichever of their relationships it
@@ -59,7 +58,9 @@
 - "Maternal" and "paternal" need one line that starts at that parent and fits the whole term, half
   or full included. For a double relative, one of the two lines is enough.
 - "Double" needs the same counts up and down through two different pairs of siblings.
-- Aunts, uncles, nieces and nephews include those by marriage.
+- A plain "aunt" or "uncle" covers the spouse of a parent's sibling, and a plain "niece" or "nephew"
+  covers the child of a spouse's sibling. A spouse's aunt or a nephew's wife needs "by marriage" or
+  "in-law".
 - A chain is read literally, so your mother's daughter may be you. Terms by marriage, such as
   in-law and step terms, are read as their chains, even where they reach you or your parent.
 - A parent's spouse is proved to be a stepparent only if that spouse and both birth parents are
@@ -91,7 +92,8 @@
 - A path may go through unidentified people. Partners who never married are joined only by a child.
 - A path whose whole chain is a parent, child or sibling in law, or a step one, gets that word too.
   A step word is left out if it's in doubt: both birth parents have to be identified, for the
-  stepchild or for each stepsibling.
+  stepchild or for each stepsibling. The chain then comes alone, with no caveat, even if a GEDCOM
+  file marks the parent as a step one.
 - A generation count is just above its person's name. If another couple's line crosses there, it's
   further up that person's own line.
 - A hint lights a path, as it does a way by blood, but a path has no generation counts on it.

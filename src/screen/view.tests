@@ -600,3 +600,22 @@ test "an in-law who's named is accepted" {
   var player = player_as(me)
   expect player.press("/{them}\r{typed}\r").contains("✓ Yes! {them} is")
 }
+
+test "a step word in doubt gets no caveat, even if the file marks a step tie" {
+  var player = player_as("Cy", couple_in_gedcom("2 _FREL Step;2 _MREL Natural"))
+  screen = player.press("/al\r\t\t")
+  expect path_answer(screen) == "mother's husband." and not screen.contains("step")
+}
+
+test "a plain aunt or niece covers only one of the two kinds by marriage" {
+  (me, them, word, is_covered) = each(
+    ("Fay", "Sue", "aunt", true),
+    ("Sue", "Fay", "niece", true),
+    ("Meg", "Ann", "aunt", false),
+    ("Ann", "Meg", "niece", false),
+  )
+  ending = each("", " by marriage", "-in-law")
+  var player = player_as(me)
+  expect player.press("/{them}\r{word}{ending}\r").contains("✓ Yes!")
+    == (is_covered or ending != "")
+}
