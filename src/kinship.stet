@@ -153,7 +153,7 @@ pub fn find_link(
       and link.far.size - 1 + to_ancestor == kinship.down
   }
 
-  // No link is missed, however many others join the same two people.
+  // No link is missed, however many others join the same two people, unless `signs` rule it out.
   claim every link: Link {
     if link.kinship == kinship
         and is_link(family, link, from, to, lane)

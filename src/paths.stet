@@ -69,6 +69,7 @@ pub fn spread(family: Family, start: Id, reach: Reach) -> Spread {
     done += 1
   }
 
+  // Everyone's neighbors have been found, so any path to the start lies among those found.
   prove every path: [Id], from: Id {
     if reach is :everyone and is_path(family, path, from, start) { found.has(from) }
   } by {

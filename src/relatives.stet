@@ -178,6 +178,7 @@ fn signposts_to(family: Family, from: Id, kinship: Kinship, lane: Lane) -> Signp
     far: signposts.handed_down(family, far, down, (_, _) => true),
   }
 
+  // The mark of a link's near top is handed down both of its lines.
   prove every link: Link, to: Id {
     if link.kinship == kinship and is_link(family, link, from, to, lane) {
       signs.lead_along(link.near, link.far)
