@@ -1,6 +1,6 @@
 import random
 import ./family_text
-import ./fixtures { harbour, id_of, tangle }
+import ./fixtures { give_up, harbour, id_of, tangle }
 import ./model { Kin }
 
 // Its only question is about Ann and Bea, one way round or the other.
@@ -82,11 +82,7 @@ test "at every key, a preview is the first steps of the chain that's being typed
 // Gives up on each question before this one.
 fn harbour_at(seed: Int, number: Int) -> App {
   var app = App.new(harbour(), seed)
-  for _ in 1..number {
-    for _ in 0..2 { app.ask_for_help() }
-    app.enter()
-  }
-
+  for _ in 1..number { give_up(edit app) }
   app
 }
 
@@ -241,8 +237,7 @@ test "picking again replaces my question, and the round comes back with its miss
   app.say("father")
   app.pick("Pia")
   expect app.lit is none and app.family.name(app.turn().question.them) == "Pia"
-  for _ in 0..2 { app.ask_for_help() }
-  app.enter()
+  give_up(edit app)
   expect app.quiz.at == 2 and app.lit == lit and not app.turn().has_hint
   app.say("first cousin")
   expect app.turn().mark == :helped

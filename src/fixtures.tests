@@ -1,6 +1,7 @@
-// Families for the tests of every module.
+// Families and helpers for the tests of every module.
 import random
 import unicode
+import ./app { App }
 import ./family { Family, Id, Person, Sex }
 import ./family_text
 import ./gedcom
@@ -9,18 +10,25 @@ pub const harbour_file: [u8] = embed "../families/harbour.txt"
 
 pub fn harbour() -> Family { family_text.parse(harbour_file.utf8_lossy()) }
 
+// A whole GEDCOM file with these records. A semicolon stands for a line break.
+pub fn gedcom_file(body: Str, line_break: Str = "\n") -> Text {
+  "0 HEAD;{body};0 TRLR".replace(";", line_break)
+}
+
+pub fn from_gedcom(body: Str) -> Family { gedcom.parse(gedcom_file(body)) }
+
 // Each person has a name and a birth date, and their IDs count from @I1@. The first two are
 // married, and the rest are their children.
 pub fn household_file(people: [(Str, Str)]) -> Text {
-  var file = "0 HEAD\n", household = "0 @F@ FAM\n"
+  var entries = "", household = "0 @F@ FAM"
   for at, (name, date) in people {
-    file.add("0 @I{at + 1}@ INDI\n1 NAME {name}\n")
-    if at < 2 { file.add("1 SEX {["M", "F"][at]}\n") }
-    if not date.is_empty() { file.add("1 BIRT\n2 DATE {date}\n") }
-    household.add("1 {["HUSB", "WIFE", "CHIL"][min(at, 2)]} @I{at + 1}@\n")
+    entries.add("0 @I{at + 1}@ INDI;1 NAME {name};")
+    if at < 2 { entries.add("1 SEX {["M", "F"][at]};") }
+    if not date.is_empty() { entries.add("1 BIRT;2 DATE {date};") }
+    household.add(";1 {["HUSB", "WIFE", "CHIL"][min(at, 2)]} @I{at + 1}@")
   }
 
-  "{file}{household}0 TRLR"
+  gedcom_file(entries + household)
 }
 
 pub fn prices_file(date_of_i4: Str = "") -> Text {
@@ -203,4 +211,10 @@ pub fn facts_of(family: Family) -> List<Text> {
       "{family.name(id)}, {family.sex(id)?.name else "?"}, born to {parents}, married to {spouses}"
     })
     .sorted()
+}
+
+// Takes the hint and the answer, and goes on from the question that's on the screen.
+pub fn give_up(edit app: App) {
+  for _ in 0..2 { app.ask_for_help() }
+  app.enter()
 }

@@ -1,13 +1,11 @@
 import random
 import ./family { Bond }
 import ./fixtures {
-  cluttered, facts_of, household_file, id_of, lookalike_people, names_of, spelled_word, tangle,
+  cluttered, facts_of, gedcom_file, household_file, id_of, lookalike_people, names_of, spelled_word,
+  tangle,
 }
 
-// A semicolon stands for a line break.
-fn file(body: Str) -> Family {
-  parse("0 HEAD;1 CHAR UTF-8;{body};0 TRLR".replace(";", "\r\n"))
-}
+fn file(body: Str) -> Family { parse(gedcom_file("1 CHAR UTF-8;{body}", "\r\n")) }
 
 const people = "0 @A@ INDI;1 NAME Ann Mary /Lee/;1 SEX F;0 @B@ INDI;1 NAME Bob;0 @C@ INDI;1 NAME Cy;0 @D@ INDI;1 NAME Di"
 const couple = "0 @F@ FAM;1 WIFE @A@;1 HUSB @B@;1 CHIL @C@"
@@ -50,7 +48,7 @@ test "any family that's written out reads back the same, with any line endings" 
   }
 
   rng.shuffle(edit entries)
-  text = "0 HEAD;{entries.join(";")};0 TRLR".replace(";", each("\n", "\r\n", "\r"))
+  text = gedcom_file(entries.join(";"), each("\n", "\r\n", "\r"))
   expect facts_of(parse(text)) == facts_of(family)
 }
 
@@ -221,7 +219,7 @@ test "a damaged file is refused with its line" {
 
 test "a file that's cut anywhere is refused, and a whole one loads however it ends" {
   body = each("{people};{couple}", "{couple};1 NOTE 0 TRLR;1 TRLR;{people}")
-  whole = "0 HEAD;{body};0 TRLR".replace(";", each("\n", "\r\n", "\r"))
+  whole = gedcom_file(body, each("\n", "\r\n", "\r"))
   for size in 0..whole.size {
     outcome = ("{parse(whole[..size]).size()} people") catch problem { "{problem}" }
     expect outcome.contains("TRLR") and outcome.contains("may be cut short")

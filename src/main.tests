@@ -3,7 +3,7 @@ import random
 import sockets { FakeSignals }
 import system { FakeDisk, FakeEnv, FakeLog, FakeStdin, FakeStdout }
 import unix { FakeStderr, FakeTerminal }
-import ./fixtures { cluttered, harbour_file, household_file, prices_file }
+import ./fixtures { cluttered, gedcom_file, harbour_file, household_file, prices_file }
 
 with Env = FakeEnv.new(),
   Fs, Disk = FakeDisk.new(),
@@ -40,12 +40,19 @@ test "it says so if there's no terminal" {
   expect main() == 1 and Log.lines.any(line => line.contains("can't use the terminal"))
 }
 
+// Runs main on a file with these contents, and presses Esc after a second.
+fn run_on(contents: [u8], options: List<Text> = []) -> u8 {
+  Env.arguments = ["ours"] + options
+  Fs.files["ours"] = copy contents
+  Stdin.after(1s, "\x1b")
+  main()
+}
+
+fn is_refusal(code: u8) -> Bool { code == 1 and Stdout.out.is_empty() }
+
 test "a family is loaded from the file that's named" {
   run_as_written()
-  Env.arguments = ["ours.txt"]
-  Fs.files["ours.txt"] = copy "\u{feff}Wilhelmina: Bartholomew".bytes
-  Stdin.after(1s, "\x1b")
-  expect main() == 0 and Stdout.out.contains("Wilhelmina")
+  expect run_on("\u{feff}Wilhelmina: Bartholomew") == 0 and Stdout.out.contains("Wilhelmina")
 }
 
 test "a file that's missing or impossible is reported, and no screen is drawn" {
@@ -53,38 +60,32 @@ test "a file that's missing or impossible is reported, and no screen is drawn" {
     each(("loop.txt", "Al would be their own ancestor"), ("none.txt", "no such file"))
   Env.arguments = [name]
   Fs.files["loop.txt"] = copy "Al: Al".bytes
-  expect main() == 1 and Log.lines.any(line => line.contains(reason)) and Stdout.out.is_empty()
+  expect is_refusal(main()) and Log.lines.any(line => line.contains(reason))
 }
 
 test "a text file that calls a parent unknown is refused, with what to write" {
   father = each("Unknown", "n.n.", "Unknown Father (m)")
-  Env.arguments = ["ours.txt"]
-  Fs.files["ours.txt"] = copy "Ann (f) + Hal (m): Dora (f)\nAnn + {father}: Fay (f)".bytes
-  Stdin.after(1s, "\x1b")
-  expect main() == 1 and Stdout.out.is_empty()
+  expect is_refusal(run_on("Ann (f) + Hal (m): Dora (f)\nAnn + {father}: Fay (f)"))
   expect Log.lines.any(line => line.contains("line 2") and line.contains("write ?"))
 }
 
-// What main says as it refuses a file, with exit 1 and no screen.
+// What main says as it refuses a file.
 fn refusal_of(contents: Str) -> Text {
-  Env.arguments = ["ours"]
-  Fs.files["ours"] = copy contents.bytes
-  Stdin.after(1s, "\x1b")
-  if main() == 1 and Stdout.out.is_empty() { Log.lines.join("\n") } else { "accepted" }
+  if is_refusal(run_on(contents)) { Log.lines.join("\n") } else { "accepted" }
 }
 
 test "siblings with no parents are refused if one has a parent or a sibling elsewhere" {
-  people = "0 HEAD;0 @A@ INDI;1 NAME Ann;0 @C@ INDI;1 NAME Cy;0 @D@ INDI;1 NAME Di"
-  families = "0 @F@ FAM;1 WIFE @A@;1 CHIL @C@;0 @G@ FAM;1 CHIL @C@;1 CHIL @D@;0 TRLR"
+  people = "0 @A@ INDI;1 NAME Ann;0 @C@ INDI;1 NAME Cy;0 @D@ INDI;1 NAME Di"
+  families = "0 @F@ FAM;1 WIFE @A@;1 CHIL @C@;0 @G@ FAM;1 CHIL @C@;1 CHIL @D@"
   (contents, start) = each(
-    ("? + ?: Cy (m), Di (f);Ann (f): Cy", "line 1: Cy and Di"),
-    ("Ann (f): Cy;? + ?: Cy (m), Di (f)", "line 2: Cy and Di"),
-    ("? + ?: Cy, Di;? + ?: Di, Ed", "line 1: Di and Cy"),
-    ("? + ?: Di, Ed;? + ?: Cy, Di", "line 1: Di and Ed"),
-    ("? + ?: Cy, Di, Ed;Ann: Cy, Di", "line 1: Cy and Ed"),
-    ("{people};{families}", "line 11: Cy and Di"),
+    ("? + ?: Cy (m), Di (f)\nAnn (f): Cy", "line 1: Cy and Di"),
+    ("Ann (f): Cy\n? + ?: Cy (m), Di (f)", "line 2: Cy and Di"),
+    ("? + ?: Cy, Di\n? + ?: Di, Ed", "line 1: Di and Cy"),
+    ("? + ?: Di, Ed\n? + ?: Cy, Di", "line 1: Di and Ed"),
+    ("? + ?: Cy, Di, Ed\nAnn: Cy, Di", "line 1: Cy and Ed"),
+    (gedcom_file("{people};{families}"), "line 11: Cy and Di"),
   )
-  said = refusal_of(contents.replace(";", "\n"))
+  said = refusal_of(contents)
   expect said.contains(start) and said.contains("record the parent that they share")
 }
 
@@ -93,18 +94,16 @@ test "a # that looks like part of a name is refused" {
 }
 
 test "a GEDCOM file with no last line is refused" {
-  cut = "0 HEAD;0 @A@ INDI;1 NAME Ann;0 @C@ INDI;1 NAME Cy;0 @F@ FAM;1 WIFE @A@;1 CHIL @C@;"
-  expect refusal_of(cut.replace(";", "\n")).contains("no 0 TRLR line, so the file may be cut short")
+  whole = gedcom_file("0 @A@ INDI;1 NAME Ann;0 @C@ INDI;1 NAME Cy;0 @F@ FAM;1 WIFE @A@;1 CHIL @C@")
+  expect refusal_of(whole.trim_suffix("0 TRLR"))
+    .contains("no 0 TRLR line, so the file may be cut short")
 }
 
 // Who the first question is put to, or else what main says as it exits with 1.
 fn run_as(words: Str, contents: [u8]) -> Text {
   run_as_written()
-  Env.arguments = ["ours", "--me", words]
-  Fs.files["ours"] = copy contents
-  Stdin.after(1s, "\x1b")
-  code = main()
-  if code == 1 and Stdout.out.is_empty() { return Stderr.bytes.utf8_lossy() }
+  code = run_on(contents, ["--me", words])
+  if is_refusal(code) { return Stderr.bytes.utf8_lossy() }
   app = start(cli.read<Options>("who-is-she"))
   "{app.family.name(app.turn().question.me)}, exit {code}"
 }

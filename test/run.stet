@@ -42,31 +42,21 @@ fn play(arguments: [Text], steps: [(Str, Str)], limit: Duration = 60s) {
   if not exec.wait_for_end(child) is :exited(0) { panic("it didn't end cleanly") }
 }
 
-// Twenty generations of 5,000 people, who marry among themselves, and a few others.
-fn village() -> Text {
+// Twenty generations of `width` people, who marry among themselves. If it's patchy, 2% of children
+// have an unknown or outside second parent, and the first person of each generation is a child of
+// the first of the one before.
+fn village(width: Int, is_patchy: Bool = false) -> Text {
   var rng = random.new(1), text = ""
   for generation in 0..19 {
-    for child in 0..5000 {
-      first = 2 * rng.below(2500)
-      text.add("G{generation}n{first} + G{generation}n{first + 1}: G{generation + 1}n{child}\n")
-    }
-  }
-
-  text + "G19n4000 + Newcomer\nHermit\nG19n1: Heir\nHeir + Suitor"
-}
-
-// Twenty generations, in which 2% of children have an unknown or outside second parent. Far11 is on
-// a line of only children, and is G19n0's tenth cousin.
-fn patchy_village(width: Int) -> Text {
-  var rng = random.new(1), text = "G8n0 + G8n1: Far1\n"
-  for n in 1..11 { text.add("Far{n}: Far{n + 1}\n") }
-  for generation in 0..19 {
     for child in 0..width {
-      first = if child == 0 { 0 } else { 2 * rng.below(width / 2) }
-      second = match rng.below(100) {
-        0 => "?"
-        1 => "Out{generation}n{child}"
-        else => "G{generation}n{first + 1}"
+      first = if is_patchy and child == 0 { 0 } else { 2 * rng.below(width / 2) }
+      var second = "G{generation}n{first + 1}"
+      if is_patchy {
+        match rng.below(100) {
+          0 => second = "?"
+          1 => second = "Out{generation}n{child}"
+          else => {}
+        }
       }
 
       text.add("G{generation}n{first} + {second}: G{generation + 1}n{child}\n")
@@ -74,6 +64,13 @@ fn patchy_village(width: Int) -> Text {
   }
 
   text
+}
+
+// Far11 is on a line of only children, and is G19n0's tenth cousin.
+fn with_far_cousin(width: Int) -> Text {
+  var text = "G8n0 + G8n1: Far1\n"
+  for n in 1..11 { text.add("Far{n}: Far{n + 1}\n") }
+  text + village(width, is_patchy: true)
 }
 
 // Each has 17 generations of 300 people, who pair off at random. A0n0 and B0n0 are the only tie,
@@ -110,7 +107,7 @@ fn name_distant_cousin(family: Str, me: Str, them: Str, answer: Str) {
 // The first question is always about an ancestor or a descendant, within three generations.
 fn main() {
   play([], [("third cousin\r", "✗ That doesn't lead"), ("\t", "Hint:"), ("\t\r", "· 2 of")])
-  io.save("village.txt", village())
+  io.save("village.txt", village(5000) + "G19n4000 + Newcomer\nHermit\nG19n1: Heir\nHeir + Suitor")
   play(
     ["village.txt"],
     [("3rd cousin's 3rd cousin's son's son's son's son\r", "✗ That doesn't lead")],
@@ -129,7 +126,7 @@ fn main() {
     ],
   )
 
-  name_distant_cousin(patchy_village(5000), "G19n0", "Far11", "tenth cousin")
-  name_distant_cousin(patchy_village(500), "G19n0", "Far11", "12th cousin")
+  name_distant_cousin(with_far_cousin(5000), "G19n0", "Far11", "tenth cousin")
+  name_distant_cousin(with_far_cousin(500), "G19n0", "Far11", "12th cousin")
   name_distant_cousin(two_villages(), "A16n0", "B16n0", "16th cousin")
 }

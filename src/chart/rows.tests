@@ -1,5 +1,5 @@
 import ../family_text
-import ../fixtures { appearance, household_file, id_of, lookalikes, prices_file }
+import ../fixtures { from_gedcom, appearance, household_file, id_of, lookalikes, prices_file }
 import ../gedcom
 
 fn outline(text: Str, hidden: Str = "") -> Text {
@@ -34,7 +34,7 @@ test "whatever a GEDCOM name is, its label says whether the person is identified
   given = each("", "?", "___", "Unknown", "N.N.", "Ivo", "(Ivo?)", "Ivo?")
   surname = each("", "/?/", "/Unknown/", "/Smith/", "/Featherstonehaugh-Cholmondeley/")
   name = each("{given} {surname}", "{surname} {given}")
-  family = gedcom.parse("0 HEAD\n0 @A@ INDI\n1 NAME {name}\n0 TRLR")
+  family = from_gedcom("0 @A@ INDI;1 NAME {name}")
   label = Rows.of(family, family.everyone()).tags[0].label.trim()
   if given.contains("Ivo") {
     expect label == if given.contains("?") { "Ivo?" } else { "Ivo" }

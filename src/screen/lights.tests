@@ -1,5 +1,5 @@
 import ../family_text
-import ../fixtures { harbour, id_of, names_of }
+import ../fixtures { give_up, harbour, id_of, names_of }
 import ../terms
 
 fn after_answering(seed: Int, typed: Str) -> App {
@@ -22,11 +22,7 @@ test "the underlined names are exactly those that the answer describes" (seed: u
 
 test "someone who's in doubt isn't lit as found" {
   var app = App.new(family_text.parse("Al: Bo, Cy"), 1)
-  while app.turn().question.chapter != :halves {
-    for _ in 0..2 { app.ask_for_help() }
-    app.enter()
-  }
-
+  while app.turn().question.chapter != :halves { give_up(edit app) }
   app.set_typed("half sibling")
   app.enter()
   while app.lit?.is_moving() == true { app.animate() }

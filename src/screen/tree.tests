@@ -1,4 +1,4 @@
-import ../fixtures { hamlet, thicket }
+import ../fixtures { give_up, hamlet, thicket }
 import ../invent { usual_space }
 
 // The people that a legend of this round rests on, but who aren't drawn while it's being judged.
@@ -17,8 +17,7 @@ fn missing_evidence(take app: App) -> List<Id> {
       }
     }
 
-    for _ in 0..2 { app.ask_for_help() }
-    app.enter()
+    give_up(edit app)
   }
 
   missing

@@ -1,6 +1,6 @@
 import ../family { Family }
 import ../family_text
-import ../fixtures { harbour, id_of, prices_file, two_lines }
+import ../fixtures { from_gedcom, harbour, id_of, prices_file, two_lines }
 import ../gedcom
 import ../legends
 import ../terms
@@ -186,8 +186,7 @@ test "? opens the guide, unless it ends an answer" {
 
 // The question is between Ann's daughters: Dora, by Hal Smith, and Fay, by a man of this name.
 fn sisters_in_gedcom(father: Str) -> Player {
-  file = """
-    0 HEAD
+  family = from_gedcom("""
     0 @A@ INDI;1 NAME Ann;1 SEX F
     0 @H@ INDI;1 NAME Hal /Smith/;1 SEX M
     0 @U@ INDI;1 NAME {father};1 SEX M
@@ -195,9 +194,8 @@ fn sisters_in_gedcom(father: Str) -> Player {
     0 @F@ INDI;1 NAME Fay;1 SEX F
     0 @1@ FAM;1 WIFE @A@;1 HUSB @H@;1 CHIL @D@
     0 @2@ FAM;1 WIFE @A@;1 HUSB @U@;1 CHIL @F@
-    0 TRLR
-    """
-  var player = Player.new(App.new(gedcom.parse(file.replace(";", "\n")), 1))
+    """)
+  var player = Player.new(App.new(family, 1))
   player.skip_to(:halves)
   player
 }
@@ -538,17 +536,14 @@ test "a doubled space in a name doesn't split a person" {
   expect player.press("\x7f\x7fed\rsibling's child\r").contains("✓ Yes! Ed is")
 }
 
-// Al and Bea have Cy. Their family's record ends with these lines, and a semicolon is a line break.
+// Al and Bea have Cy. Their family's record ends with these lines.
 fn couple_in_gedcom(lines: Str) -> Family {
-  file = """
-    0 HEAD
+  from_gedcom("""
     0 @A@ INDI;1 NAME Al;1 SEX M
     0 @B@ INDI;1 NAME Bea;1 SEX F
     0 @C@ INDI;1 NAME Cy
     0 @F@ FAM;1 HUSB @A@;1 WIFE @B@;1 CHIL @C@;{lines}
-    0 TRLR
-    """
-  gedcom.parse(file.replace(";", "\n"))
+    """)
 }
 
 test "a partner whom I never married isn't my wife" {
