@@ -19,7 +19,7 @@ const hop_time = 90ms
 const question_lines = 8
 
 pub type Screen {
-  app: App,
+  pub readonly app: App,
   tree: TreeView,
   aside_tree: TreeView,  // With its own, the round's tree stays where it was panned.
   people: PeopleList? = none,

@@ -3,42 +3,7 @@ import ../family_text
 import ../fixtures { from_gedcom, harbour, id_of, prices_file, two_lines }
 import ../gedcom
 import ../legends
-import ../terms
-
-// A Session runs the view with no terminal.
-data Player { screen: Screen, session: ui.Session }
-
-fn Player.new(take app: App, size: (Int, Int) = (80, 24)) -> Player {
-  Player { screen: Screen.new(app), session: ui.Session.new(size) }
-}
-
-// Returns the screen after these keys.
-fn Player.press(edit self, keys: Str) -> Text {
-  @session.send_keys(keys)
-  @session.render((edit provider) => with ui.View = edit provider { @screen.show() }).text()
-}
-
-fn Player.both_ways(self) -> Text {
-  names = @screen.app.turn().question.ways.map(way => "{terms.term_for(way.kinship, none)}")
-  if names[0] == names[1] { "double {names[0]}" } else { "{names[0]} and {names[1]}" }
-}
-
-fn Player.answer_rightly(edit self) -> Text {
-  question = @screen.app.turn().question
-  if question.task is :judge(_, said) {
-    return @press("{legends.finding(@screen.app.family, question.me, question.them, said).key}")
-  }
-
-  if question.task is :name_two { return @press(@both_ways() + "\r") }
-  @press("{terms.term_for(question.ways[0].kinship, none)}\r")
-}
-
-test "a wrong answer is traced, and the question stays open" {
-  var player = Player.new(App.new(none, 1))
-  screen = player.press("ninth cousin\r")
-  expect screen.contains("✗ That doesn't lead to") and screen.contains("goes up 10 generations")
-  expect player.answer_rightly().contains("✓ Yes!") and player.screen.app.turn().mark == :helped
-}
+import ./player { Player, answer_for, path_answer, player_as }
 
 test "the trace moves on by itself, and then stops" {
   var player = Player.new(App.new(none, 1))
@@ -92,31 +57,6 @@ test "any keys can be pressed, on a screen of any size" (
   for choice in choices.first_items(20) { _ = player.press(keys[choice % keys.size]) }
 }
 
-fn Player.skip_to(edit self, chapter: Chapter) {
-  while @screen.app.turn().question.chapter != chapter { _ = @press("\t\t\r") }
-}
-
-test "after one way of two, the quiz says which it was, and how to name the other" {
-  (text, typed, told, advice) = each(
-    (
-      "Al + Bea: Cleo, Dot\nEd + Cleo: Fay\nEd + Dot: Gwen",
-      "half sibling",
-      "Half-sibling: It's 1 generation up to Ed,",
-      "Can you name it?",
-    ),
-    (
-      "Al: Cleo, Dot\nBo: Ed, Fred\nEd + Cleo: Fay\nFred + Dot: Gwen",
-      "cousin",
-      "First cousin: It's 2 generations up to",
-      "It has the same term",
-    ),
-  )
-  var player = Player.new(App.new(family_text.parse(text), 1))
-  player.skip_to(:two_ways)
-  screen = player.press("{typed}\r")
-  expect screen.contains(told) and screen.contains("There's another way. {advice}")
-}
-
 test "one key settles a legend, and just one of the three is right" {
   seed = each(0..4)
   earned = Finding.all.map(finding => {
@@ -127,53 +67,6 @@ test "one key settles a legend, and just one of the three is right" {
   })
 
   expect earned.count(mark => mark == :unaided) == 1 and earned.count(mark => mark == :missed) == 2
-}
-
-test "missing a true legend doesn't seem to deny it" {
-  var player = Player.new(App.new(none, 7))
-  for _ in 1..12 { _ = player.press("\t\t\r") }
-  question = player.press("").words().list().join(" ")
-  expect question.contains("You are Ned.") and question.contains("Earl is your full brother.")
-  (keys, heading) =
-    each(("n", "✗ You missed this one."), ("\t\t", "✗ You missed this one."), ("y", "✓ Right!"))
-  expect player.press(keys).contains("{heading} The tree proves the legend.")
-}
-
-table told(finding: Finding) -> Str {
-  :confirmed => "The tree proves the legend."
-  :mistaken  => "The legend doesn't hold up."
-  :open      => "The records can't tell."
-}
-
-test "a legend's heading speaks of the learner, and the rest of the legend" {
-  keys = each("y", "n", "c", "\ty", "\t\t")
-  var player = Player.new(App.new(none, 1)), met = Set<Finding>()
-  player.skip_to(:legends)
-  loop {
-    question = player.screen.app.turn().question
-    :judge(_, said) = question.task else break
-    truth = legends.finding(player.screen.app.family, question.me, question.them, said)
-    heading = if keys.ends_with("{truth.key}") { "✓ Right!" } else { "✗ You missed this one." }
-    expect player.press(keys).contains("{heading} {told(truth)}")
-    met.add(truth)
-    _ = player.press("\r")
-  }
-
-  expect met == Set.of(Finding.all)
-}
-
-test "an invented family is shown whole on a screen of 80 by 24" {
-  var player = Player.new(App.new(none, each(0..20)))
-  player.skip_to(each(Chapter.close_family, Chapter.legends))
-  screen = player.press("")
-  expect player.screen.app.family.people.all(person => screen.contains(person.name))
-}
-
-test "the arrows pan a tree that doesn't fit, and stop at its edge" {
-  var player = Player.new(App.new(none, 1), (80, 14))
-  top = player.press("\x1b[A".repeat(20))
-  expect top.contains("to see more") and player.press("\x1b[B") != top
-  expect player.press("\x1b[A") == top
 }
 
 test "? opens the guide, unless it ends an answer" {
@@ -244,69 +137,6 @@ test "an unidentified father isn't proved to be a stepfather, since he could be 
   expect player.press("sister\r").contains("✓ Yes!") and player.screen.app.turn().mark == :unaided
 }
 
-test "a chain that stops at its first step shows where it stopped" {
-  var player = Player.new(App.new(none, 7))
-  expect player.press("").contains("You are Carl. Who is Rosa to you?")
-  screen = player.press("mother's brother's daughter\r")
-  expect player.screen.app.turn().has_missed
-  expect screen.contains("mother: nobody") and not screen.contains("That term goes")
-}
-
-test "after the question, a chain that stops at once is still told apart from a term" {
-  var player = Player.new(App.new(harbour(), 1))
-  expect player.press("\t\t").contains("You are Fay.")
-  expect player.press("son's son's daughter").contains("son: nobody")
-  expect player.press("\r").contains("son: nobody")
-  expect player.press("son").contains("That term goes 1 generation straight down.")
-  expect player.press("\r").contains("That term goes 1 generation straight down.")
-}
-
-test "a chain whose last term is still dark isn't explained as one term" {
-  var player = Player.new(App.new(none, 7))
-  expect player.press("mother's ").contains("That term goes 1 generation straight up.")
-  screen = player.press(each("brot", "brother"))
-  expect screen.contains("mother: nobody") and not screen.contains("That term goes")
-}
-
-fn player_as(name: Str, family: Family = harbour()) -> Player {
-  Player.new(App.new(family, 1, id_of(family, name)))
-}
-
-test "/ asks my own question, and Enter then returns to the round" {
-  var player = player_as("Fay")
-  round = player.press("")
-  expect round.contains("/ ask about anyone")
-  asked = player.press("/ne\r")
-  expect asked.contains("Your own question") and asked.contains("You are Fay. Who is Nell to you?")
-  expect player.press("second cousin\r").contains("✗ That doesn't lead to Nell.")
-  accepted = player.press("first cousin once removed\r")
-  expect accepted.contains("✓ Yes!") and not accepted.contains("…")
-  expect player.press("\r") == round and player.answer_rightly().contains("★")
-}
-
-test "the list leaves me out, and Enter does nothing while it's empty" {
-  var player = player_as("Fay")
-  round = player.press("")
-  empty = player.press("/fay")
-  expect empty.contains("Nobody matches.") and player.press("\r") == empty
-  expect player.press("\x1b") == round and not player.session.has_quit()
-}
-
-test "the list finds either half of a hyphenated name" {
-  var player = player_as("Cy", family_text.parse("Al + Bea: Cy, Ann Smith-Jones"))
-  (typed, shown) =
-    each((each("jones", "smith", "smith-j"), "Ann Smith-Jones"), ("ones", "Nobody matches."))
-  expect player.press("/{typed}").contains(shown)
-}
-
-test "/ works on a legend, and is only a character after some typing" {
-  var player = player_as("Fay")
-  expect player.press("aunt/").contains("aunt/")
-  _ = player.press("\x1b")
-  player.skip_to(:legends)
-  expect player.press("/nyc").contains("Ask about nyc") and player.screen.app.turn().mark is none
-}
-
 test "namesakes are told apart in sentences, on the tree and in the list" {
   var player = player_as("Ann Price", gedcom.parse(prices_file()))
   round = player.press("")
@@ -344,28 +174,6 @@ test "a 25th cousin is too far apart to draw, unless she's my wife" {
   expect screen.contains("By the shortest path: your wife.")
   expect screen.contains("✓ Yes!") == is_accepted
   expect married.press("/b14\r\t\t").contains("13th cousin 12 times removed:")
-}
-
-test "with no path the list stays open, and a marriage makes one" {
-  text = "Al + Bea: Cy\nDi + Ed: Flo"
-  var apart = player_as("Cy", family_text.parse(text))
-  screen = apart.press("/flo\r")
-  expect screen.contains("The tree records no connection between you and Flo.")
-  expect screen.contains("Ask about flo") and not apart.press("\x7f").contains("no connection")
-  var married = player_as("Cy", family_text.parse(text + "\nCy + Flo"))
-  answer = married.press("/di\rparent-in-law\r")
-  expect answer.contains("✓ Yes!") and answer.contains("your spouse's parent, or parent-in-law.")
-}
-
-fn path_answer(screen: Str) -> Text? {
-  (_, after) = screen.cut_text("By the shortest path: your ")
-  (try after).lines()[0].trim()
-}
-
-// The answer that's shown after giving up.
-fn answer_for(family: Family, me: Str, them: Str) -> Text? {
-  var player = player_as(me, family)
-  path_answer(player.press("/{them}\r\t\t"))
 }
 
 test "the everyday word follows the chain, whether I answer or give up, and isn't in the hint" {
@@ -478,43 +286,6 @@ test "the round's tree and explanation come back as they were panned and scrolle
   scrolls = each("\x1b[A\x1b[5~", "\x1b[B\x1b[6~").repeat(3)
   _ = player.press("/z{scrolls}\x7fbob\r1000 cousin\r{scrolls}\x1b")
   expect player.press("\x1b") == moved
-}
-
-// The first lines of the tree, from the column where they start.
-fn top_of_tree(screen: Str, count: Size) -> List<Text> {
-  lines = screen.lines()[2..2 + count]
-  margin = lines.map(line => line.size - line.trim_start().size).min() else 0
-  lines.map(line => line[margin..].trim_end())
-}
-
-test "Carl's count leaves his line crossing Otto and Vera's, and the whole tree on the screen" {
-  var player = player_as("Gus")
-  screen = player.press("/hope\r" + each("\t", "\t\t"))
-  expect top_of_tree(screen, 6) == [
-    "                        Edie═╤═Walt  Otto═╤═Vera",
-    "                  ╭──────────╊━━━━━━━━━━1 ┃",
-    "                  │          2     2━━━━┃━┻━━━━1",
-    "           Hal═╤═Ann═╤═Ivo  Bob═╤═Sue  Carl═╤═Tess",
-    "       ╭───────┴─╮   │          1           2",
-    "Jim─┬─Dora─┬─?  Eli  Fay       Gus═╤═Meg   Hope",
-  ]
-  expect harbour().people.all(person => screen.contains(person.name))
-}
-
-test "in an invented family, Otto's count doesn't make him his wife's brother" {
-  var player = Player.new(App.new(none, 3))
-  screen = player.press("\t\t\r".repeat(3) + "\t")
-  expect screen.contains("You are Ruth. Who is Tom to you?")
-  expect top_of_tree(screen, 8) == [
-    "          Ivan═╤═Olga  Zeke═╤═Edie",
-    "               │3━━━━━━━━━━━╇━━━━━━━━━━━┓",
-    "        ╭──────┴┃────╮      │           1",
-    "       Yara═╤═Otto  Noah═╤═Vera  Dev═╤═June─┬─?",
-    " ╭──────────2            │           │      2",
-    "Pia  Max═╤═Tess═╤═Leo  Walt═╤═Hope  Yuri   Eve═╤═Hal",
-    "    ╭────┤      ┗━━━━1      ├────╮           3━┹──╮",
-    "   Ann  Ali═╤═Rosa  Ruth  Finn  Sue═╤═Jack  Tom  Dora",
-  ]
 }
 
 test "a byte order mark between two joined files doesn't make half siblings" {
