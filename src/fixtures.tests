@@ -195,6 +195,11 @@ pub fn thicket(seed: Int) -> Family {
   family
 }
 
+// A text file's lines for a descent of only children, such as A2 to A8.
+pub fn only_children(letter: Str, first: Int, last: Int) -> Text {
+  List.filled_by(last - first, n => "{letter}{first + n}: {letter}{first + n + 1}\n").join("")
+}
+
 // A text file in which A1 and B1 are siblings, and each has a line of only children.
 pub fn two_lines(generations: Int) -> Text {
   var text = "Al + Bea: A1, B1\n"

@@ -1,7 +1,7 @@
 import ../family_text
 import ../fixtures { harbour }
 import ../legends { Finding }
-import ./player { Player }
+import ./player { Player, player_as, unwrapped }
 
 test "a wrong answer is traced, and the question stays open" {
   var player = Player.new(App.new(none, 1))
@@ -34,6 +34,14 @@ test "a chain whose last term is still dark isn't explained as one term" {
   expect screen.contains("mother: nobody") and not screen.contains("That term goes")
 }
 
+test "a backtick starts no preview, though Enter takes it for an apostrophe" {
+  (typed, is_previewed) = each(("mother’s brother", true), ("mother`s brother", false))
+  var player = player_as("Dora")
+  expect player.press("/bob\r{typed}").contains("Your mother would be Ann.") == is_previewed
+  expect (player.screen.app.lit is not none) == is_previewed
+  expect player.press("\r").contains("✓ Yes!")
+}
+
 test "after one way of two, the quiz says which it was, and how to name the other" {
   (text, typed, told, advice) = each(
     (
@@ -58,7 +66,7 @@ test "after one way of two, the quiz says which it was, and how to name the othe
 test "missing a true legend doesn't seem to deny it" {
   var player = Player.new(App.new(none, 7))
   for _ in 1..12 { _ = player.press("\t\t\r") }
-  question = player.press("").words().list().join(" ")
+  question = unwrapped(player.press(""))
   expect question.contains("You are Ned.") and question.contains("Earl is your full brother.")
   (keys, heading) =
     each(("n", "✗ You missed this one."), ("\t\t", "✗ You missed this one."), ("y", "✓ Right!"))

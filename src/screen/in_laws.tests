@@ -21,6 +21,11 @@ test "an in-law who's named is accepted" {
   expect player.press("/{them}\r{typed}\r").contains("✓ Yes! {them} is")
 }
 
+test "“by marriage” after a possessive is read as in-law" {
+  var player = player_as("Otto")
+  expect player.press("/bob\rson's by marriage\r").contains("✓ Yes! Bob is your son-in-law.")
+}
+
 test "a plain aunt or niece covers only one of the two kinds by marriage" {
   (me, them, word, is_covered) = each(
     ("Fay", "Sue", "aunt", true),

@@ -1,27 +1,8 @@
-// The quiz's own answer to a question of mine: a way by blood, or a path and its everyday word.
+// The quiz's own answer to a question of mine, where that's a path, and its everyday word.
 import ../family_text
-import ../fixtures { harbour, two_lines }
+import ../fixtures { from_gedcom, harbour }
+import ./lights
 import ./player { answer_for, path_answer, player_as }
-
-test "a distant cousin can be asked about, unless we're too far apart to draw" {
-  family = family_text.parse(two_lines(21))
-  var near = player_as("A8", family), far = player_as("A20", family)
-  expect near.press("/b8\r\t").contains("8 generations up to Al and Bea, and 8 down to B8.")
-  expect near.press("seventh cousin\r").contains("✓ Yes!")
-  expect far.press("/b21\r").contains("You and B21 are connected, but too far apart to draw.")
-  expect far.press("\x7f0\r19th cousin\r").contains("✓ Yes!")
-}
-
-test "a 25th cousin is too far apart to draw, unless she's my wife" {
-  var apart = player_as("A26", family_text.parse(two_lines(26)))
-  expect apart.press("/b26\r").contains("You and B26 are connected, but too far apart to draw.")
-  var married = player_as("A26", family_text.parse(two_lines(26) + "A26 + B26 (f)"))
-  (keys, is_accepted) = each(("\t\t", false), ("wife\r", true), ("25th cousin\r", true))
-  screen = married.press("/b26\r{keys}")
-  expect screen.contains("By the shortest path: your wife.")
-  expect screen.contains("✓ Yes!") == is_accepted
-  expect married.press("/b14\r\t\t").contains("13th cousin 12 times removed:")
-}
 
 test "a path's hint names its people, and its answer adds the terms" {
   var player = player_as("Fay")
@@ -29,6 +10,21 @@ test "a path's hint names its people, and its answer adds the terms" {
   expect hint.contains("Hint: The path goes from you to Nell") and not hint.contains("cousin")
   answer = player.press("\t")
   expect answer.contains("first cousin once removed's husband") and answer.contains("husband: Omar")
+}
+
+test "a path may go through an unidentified father, and has no generation counts" {
+  family = from_gedcom("""
+    0 @S@ INDI;1 NAME /Smith/;1 SEX M
+    0 @B@ INDI;1 NAME Bea;1 SEX F
+    0 @C@ INDI;1 NAME Cy
+    0 @D@ INDI;1 NAME Di;1 SEX F
+    0 @F@ FAM;1 HUSB @S@;1 WIFE @B@;1 CHIL @C@
+    0 @G@ FAM;1 HUSB @S@;1 WIFE @D@
+    """)
+  var player = player_as("Cy", family)
+  expect player.press("/di\r\t").contains("The path goes from you to Smith, then to Di.")
+  expect lights.for_app(player.screen.app).counts.is_empty()
+  expect path_answer(player.press("\t")) == "father's wife."
 }
 
 test "the everyday word follows the chain, whether I answer or give up, and isn't in the hint" {

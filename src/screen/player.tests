@@ -54,3 +54,6 @@ pub fn answer_for(family: Family, me: Str, them: Str) -> Text? {
   var player = player_as(me, family)
   path_answer(player.press("/{them}\r\t\t"))
 }
+
+// The screen's words with single spaces between them, so that a sentence is whole where it wraps.
+pub fn unwrapped(screen: Str) -> Text { screen.words().list().join(" ") }
