@@ -42,18 +42,43 @@ fn Node.all(self, tag: Str) -> List<Node> { nodes(@below, tag) }
 fn Node.value_of(self, tag: Str) -> Text { @all(tag).first()?.line.value else "" }
 
 // A place in a family, and the tag that some programs use for a child's tie to whoever is in it.
-table Partner | tag: Str | tie: Str {
-  husband     | "HUSB"   | "_FREL"
-  wife        | "WIFE"   | "_MREL"
+table Place | tag: Str | tie_tag: Str {
+  husband   | "HUSB"   | "_FREL"
+  wife      | "WIFE"   | "_MREL"
+}
+
+// What a file says of a child's tie to one partner. If it says two things, the later case wins.
+type Tie = unstated | birth | not_birth
+
+// A child's ties to the two places in one family, whether or not anyone is recorded in them.
+data Ties { husband: Tie = :unstated, wife: Tie = :unstated }
+
+fn Ties.to(self, place: Place) -> Tie {
+  if place is :husband { @husband } else { @wife }
+}
+
+// The one place that a child is said to be born to, if the other is ruled out.
+fn Ties.only_birth(self) -> Place? {
+  match (@husband, @wife) {
+    (:birth, :not_birth) => :husband
+    (:not_birth, :birth) => :wife
+    else => none
+  }
+}
+
+fn stronger(one: Tie, other: Tie) -> Tie {
+  if Int(one) > Int(other) { one } else { other }
+}
+
+fn Ties.add(edit self, other: Ties) {
+  (@husband, @wife) = (stronger(@husband, other.husband), stronger(@wife, other.wife))
 }
 
 type Reader {
   records: Records,
   by_label: Map<Text, Entry> = Map(),
-  // Each child with a family's label, and a partner there that the child wasn't born to.
-  fostered: Set<(Entry, Text, Partner)> = Set(),
-  // The same for a partner that the child's record says they were born to.
-  born: Set<(Entry, Text, Partner)> = Set(),
+  // What a child's own record says of their ties, by the child and the family's label.
+  own_ties: Map<(Entry, Text), Ties> = Map(),
 }
 
 pub data CutShort {}
@@ -113,19 +138,27 @@ fn is_not_by_birth(tie: Str) -> Bool {
     | "disproven"
 }
 
-// `link` joins a child and a family, from either one's record.
-fn rules_out_birth(link: Node, partner: Partner) -> Bool {
-  ["PEDI", "STAT", partner.tie].any(tag => is_not_by_birth(link.value_of(tag)))
+fn stated_tie(link: Node, place: Place) -> Tie {
+  if ["PEDI", "STAT", place.tie_tag].any(tag => is_not_by_birth(link.value_of(tag))) {
+    return :not_birth
+  }
+
+  if link.value_of(place.tie_tag).lower_ascii()[..] is "birth" | "natural" { return :birth }
+  :unstated
 }
 
-fn affirms_birth(link: Node, partner: Partner) -> Bool {
-  link.value_of(partner.tie).lower_ascii()[..] is "birth" | "natural"
+// `link` joins a child and a family, from either one's record.
+fn stated_ties(link: Node) -> Ties {
+  Ties { husband: stated_tie(link, :husband), wife: stated_tie(link, :wife) }
 }
 
 // An adoption is by both partners, unless it names one.
-fn adopters(link: Node) -> List<Partner> {
-  named = Partner.all.filter(partner => link.value_of("ADOP") == partner.tag)
-  if named.is_empty() { Partner.all } else { named }
+fn adoptive_ties(link: Node) -> Ties {
+  match link.value_of("ADOP")[..] {
+    "HUSB" => Ties { husband: :not_birth }
+    "WIFE" => Ties { wife: :not_birth }
+    else => Ties { husband: :not_birth, wife: :not_birth }
+  }
 }
 
 // A chart keeps these for people who are unidentified.
@@ -146,18 +179,15 @@ fn Reader.read_person(edit self, node: Node) {
   })
 
   @by_label[node.line.label] = entry
-  for link in node.all("FAMC") {
-    for partner in Partner.all {
-      if rules_out_birth(link, partner) { @fostered.add((entry, link.line.value, partner)) }
-      if affirms_birth(link, partner) { @born.add((entry, link.line.value, partner)) }
-    }
-  }
-
+  for link in node.all("FAMC") { @add_own_ties(entry, link, stated_ties(link)) }
   for adoption in node.all("ADOP") {
-    for link in adoption.all("FAMC") {
-      for partner in adopters(link) { @fostered.add((entry, link.line.value, partner)) }
-    }
+    for link in adoption.all("FAMC") { @add_own_ties(entry, link, adoptive_ties(link)) }
   }
+}
+
+fn Reader.add_own_ties(edit self, child: Entry, link: Node, ties: Ties) {
+  if ties == Ties {} { return }
+  @own_ties.get_or_insert((child, link.line.value), Ties {}).add(ties)
 }
 
 fn Reader.person_at(self, pointer: Node) -> Entry? {
@@ -179,44 +209,77 @@ fn says_never_married(family: Node) -> Bool {
     )
 }
 
-fn Reader.read_family(edit self, node: Node) {
-  var partners = List<(Entry, Partner)>()
-  for place in Partner.all {
-    for pointer in node.all(place.tag) { partners.push((@person_at(pointer) else continue, place)) }
-  }
+data Partner { entry: Entry, place: Place }
 
-  if partners.size > 2 { fail node.line.is_bad("a family has room for one couple") }
-  var children_by_parents = Map<List<Entry>, List<Entry>>()
-  children_by_parents[partners.map(partner => partner.0)] = []
-  missing = Partner.all.filter(place => partners.all(partner => partner.1 != place))
-  var born_to_both = List<Entry>(), born_to_missing = Map<Partner, List<Entry>>()
-  for pointer in node.all("CHIL") {
-    child = @person_at(pointer) else continue
-    unrelated = Partner.all.filter(place => {
-      @fostered.has((child, node.line.label, place)) or rules_out_birth(pointer, place)
-    })
-
-    if unrelated.is_empty() {
-      born_to_both.push(child)
-    } else if missing.first_where(place => not unrelated.has(place)) is some(other)
-        and (@born.has((child, node.line.label, other)) or affirms_birth(pointer, other)) {
-      born_to_missing.get_or_insert(other, []).push(child)
+fn Reader.partners_in(self, family: Node) -> List<Partner> {
+  var partners = List<Partner>()
+  for place in Place.all {
+    for pointer in family.all(place.tag) {
+      partners.push(Partner { entry: @person_at(pointer) else continue, place })
     }
-
-    parents = partners.filter(partner => not unrelated.has(partner.1))
-    if parents.is_empty() and not unrelated.is_empty() { continue }
-    children_by_parents.get_or_insert(parents.map(partner => partner.0), []).push_unique(child)
   }
 
-  // A child of just the partner who's left out is still a sibling of the couple's own.
-  if not born_to_missing.is_empty() { children_by_parents[[]] = [] }
-  lists = children_by_parents.map((parents, children) => (parents, children)) + born_to_missing.map(
-    (_, children) => (List<Entry>(), Set.of(copy born_to_both + children).keys())
-  )
+  if partners.size > 2 { fail family.line.is_bad("a family has room for one couple") }
+  partners
+}
 
+// `ties` has what the family's record and the child's own both say.
+data Child { entry: Entry, ties: Ties }
+
+fn Reader.children_in(self, family: Node) -> List<Child> {
+  var children = List<Child>()
+  for pointer in family.all("CHIL") {
+    entry = @person_at(pointer) else continue
+    var ties = stated_ties(pointer)
+    if @own_ties.get((entry, family.line.label)) is some(own) { ties.add(own) }
+    children.push(Child { entry, ties })
+  }
+
+  children
+}
+
+fn Child.is_born_to(self, place: Place) -> Bool { @ties.to(place) is not :not_birth }
+
+// The children who were born to each recorded partner, or to both. The partners come first even if
+// they have no child together, since they may be married.
+fn by_recorded_parents(partners: [Partner], children: [Child]) -> Map<List<Entry>, List<Entry>> {
+  var lists = Map<List<Entry>, List<Entry>>()
+  lists[partners.map(partner => partner.entry)] = []
+  for child in children {
+    parents = partners.filter(partner => child.is_born_to(partner.place))
+    if parents.is_empty() { continue }
+    lists.get_or_insert(parents.map(parent => parent.entry), []).push_unique(child.entry)
+  }
+
+  lists
+}
+
+// The lists of children who are siblings through a partner whom the family leaves out.
+fn by_missing_parent(partners: [Partner], children: [Child]) -> List<List<Entry>> {
+  var of_both = List<Entry>(), of_one = Map<Place, List<Entry>>()
+  for child in children {
+    if Place.all.all(place => child.is_born_to(place)) { of_both.push(child.entry) }
+    place = child.ties.only_birth() else continue
+    if partners.all(partner => partner.place != place) {
+      of_one.get_or_insert(place, []).push(child.entry)
+    }
+  }
+
+  // The couple's own children are siblings of a child of either, so they join each such list. They
+  // get one to themselves only if no other has them, since lists with no parents are refused if
+  // they partly overlap.
+  if of_one.is_empty() and partners.is_empty() { return [Set.of(of_both).keys()] }
+  of_one.map((_, theirs) => Set.of(copy of_both + theirs).keys())
+}
+
+fn Reader.read_family(edit self, node: Node) {
+  partners = @partners_in(node)
+  children = @children_in(node)
+  var lists = by_recorded_parents(partners, children).map((parents, born) => (parents, born))
+  for siblings in by_missing_parent(partners, children) { lists.push(([], siblings)) }
   is_married = not says_never_married(node)
-  for (parents, children) in lists {
-    household = Household { parents, children, is_married, line_number: node.line.number }
+  for (parents, siblings) in take lists {
+    household = Household { parents, children: siblings, is_married, line_number: node.line.number }
     @records.add_household(household) catch problem { fail node.line.is_bad("{problem}") }
   }
 }
