@@ -2,9 +2,9 @@
 import ./family { Family, Id }
 import ./kinship { Link, is_link }
 import ./paths { Spread, is_path }
-import ./relatives
 import ./terms { Chain, Term }
 import ./tracing { Hop }
+import ./ways { ways_between }
 
 // How far back an explanation looks at first. Answers are followed however far they go.
 pub const explained_generations = 6
@@ -66,7 +66,7 @@ pub fn between(family: Family, me: Id, them: Id) -> Connection {
   require me != them
   claim result.is_true(family, me, them)
 
-  close = relatives.ways_between(family, me, them, explained_generations)
+  close = ways_between(family, me, them, explained_generations)
   if not close.is_empty() { return :by_blood(close) }
   by_distant_blood(family, me, them) else by_any_path(family, me, them)
 }
@@ -108,7 +108,7 @@ fn way_along(family: Family, from: Id, to: Id, lines: [List<Id>]) -> Link {
   claim is_link(family, result, from, to, :anywhere)
 
   births = lines.flat_map(line => List.filled_by(line.size - 1, at => (line[at], line[at + 1])))
-  relatives.ways_between(family, from, to, max_links, :along(births)).first()
+  ways_between(family, from, to, max_links, :along(births)).first()
     else panic("lines that meet make a way")
 }
 

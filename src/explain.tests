@@ -1,7 +1,7 @@
 import ./family { Sex }
 import ./fixtures { harbour, id_of }
 import ./model
-import ./relatives
+import ./ways { ways_between }
 
 fn account(me: Str, typed: Str) -> (Text, Text?) {
   family = harbour()
@@ -14,7 +14,7 @@ fn account(me: Str, typed: Str) -> (Text, Text?) {
 fn reasons(me: Str, them: Str) -> Text {
   family = harbour()
   narrator = Narrator { family, me: id_of(family, me) }
-  narrator.reasons(relatives.ways_between(family, narrator.me, id_of(family, them), 6)[0])
+  narrator.reasons(ways_between(family, narrator.me, id_of(family, them), 6)[0])
 }
 
 test "a chain is told step by step, as far as it gets" {

@@ -1,5 +1,5 @@
 import ./family { Bond }
-import ./relatives
+import ./ways { ways_between }
 
 test "a seed always invents the same family" (seed: u32) {
   var first = random.new(seed), second = random.new(seed)
@@ -15,5 +15,5 @@ test "every family has its own names, each kind of sibling and a double connecti
     expect all.any(a => all.any(b => invented.bond(a, b) == bond))
   }
 
-  expect all.any(a => all.any(b => relatives.ways_between(invented, a, b, 2).size == 2))
+  expect all.any(a => all.any(b => ways_between(invented, a, b, 2).size == 2))
 }

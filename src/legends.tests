@@ -1,7 +1,7 @@
 import ./fixtures { harbour, id_of, tangle }
 import ./model { Kin }
 import ./phrase
-import ./relatives
+import ./ways { ways_between }
 
 test "a legend is confirmed, mistaken or left open by a missing parent" {
   family = harbour()
@@ -23,7 +23,7 @@ test "every legend that could be told has the finding that the model gives it" (
   kin = Kin.new(family)
   me = 5 + Int(seed) % 5
   for them in 0..family.size() {
-    way = relatives.ways_between(family, me, them, 6).first() else continue
+    way = ways_between(family, me, them, 6).first() else continue
     for said in retellings(family, way) {
       // The learner judges the words on the screen.
       support = kin.by_term(me, them, phrase.parse("{said}")[0][0])

@@ -9,6 +9,7 @@ import ./relatives
 import ./terms { Term }
 import ./tracing { Hop }
 import ./truth
+import ./ways { ways_between }
 
 pub table Chapter | title: Str          | lesson: Str {
   close_family    | "Close family"      | "Type a term, such as great-aunt, or a chain, such as mother's father's sister. A chain lights up as you go."
@@ -196,7 +197,7 @@ fn Picker.find(
     @rng.shuffle(edit options)
     for kinship in options {
       them = @rng.choice(identified_relatives(family, me, kinship)) else continue
-      ways = relatives.ways_between(family, me, them, explained_generations)
+      ways = ways_between(family, me, them, explained_generations)
       shortlist.push(Question { chapter, me, them, ways })
     }
 
@@ -246,8 +247,8 @@ fn Picker.ask_two_ways(edit self, family: Family, counts: [(Size, Size)]) {
     for them in options.flat_map(kinship => identified_relatives(family, me, kinship)) {
       tried += 1
       if tried > max_pairs_tried { return }
-      if relatives.ways_between(family, me, them, 4).size < 2 { continue }
-      ways = relatives.ways_between(family, me, them, explained_generations)
+      if ways_between(family, me, them, 4).size < 2 { continue }
+      ways = ways_between(family, me, them, explained_generations)
       return @questions.push(Question { chapter: :two_ways, me, them, ways, task: :name_two })
     }
   }

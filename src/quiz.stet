@@ -1,12 +1,13 @@
 // The rules of a round: what's accepted, and what earns a star.
 import ./family { Family, Id }
+import ./generations { all_generations }
 import ./kinship { Lane, Link, is_link }
 import ./legends { Finding }
 import ./questions { Question }
-import ./relatives
 import ./terms { Chain }
 import ./tracing { Tracing, Trail }
 import ./truth
+import ./ways { ways_between }
 
 pub type Mark = unaided | helped | missed
 
@@ -158,7 +159,7 @@ fn add_ways(edit named: List<Link>, family: Family, me: Id, them: Id, lanes: [La
   claim every lane in lanes { has_counted(named, family, me, them, lane) }
 
   for lane in lanes {
-    add_new(edit named, relatives.ways_between(family, me, them, relatives.all_generations, lane))
+    add_new(edit named, ways_between(family, me, them, all_generations, lane))
   }
 }
 

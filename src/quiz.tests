@@ -9,12 +9,7 @@ import ./terms { Noun }
 
 fn question_on(me: Str, them: Str, family: Family = harbour()) -> Question {
   (from, to) = (id_of(family, me), id_of(family, them))
-  Question {
-    chapter: :cousins,
-    me: from,
-    them: to,
-    ways: relatives.ways_between(family, from, to, 6),
-  }
+  Question { chapter: :cousins, me: from, them: to, ways: ways_between(family, from, to, 6) }
 }
 
 fn mark_after(question: Question, inputs: [Str], family: Family = harbour()) -> Mark? {
@@ -177,7 +172,7 @@ test "a term names one way that it's true of, and its double names two" (seed: u
   me = 9
   for them in 0..me {
     truths = model.relationships(family.people, me, them)
-    for way in relatives.ways_between(family, me, them, 6) {
+    for way in ways_between(family, me, them, 6) {
       question = Question { ..question_on("P{me}", "P{them}", family), task: :name_two }
       term = terms.term_for(way.kinship, none)
       var turn = Turn.new(question)
@@ -212,7 +207,7 @@ test "any two different terms that the quiz gives for a pair earn the star" (see
   family = tangle(seed, 12)
   for me in 8..12 {
     for them in 0..me {
-      ways = relatives.ways_between(family, me, them, 4)
+      ways = ways_between(family, me, them, 4)
       names = Set.of(ways.map(way => "{terms.term_for(way.kinship, none)}")).keys()
       for at, one in names {
         question = Question { chapter: :two_ways, me, them, ways, task: :name_two }

@@ -1,11 +1,13 @@
 // Follows an answer across the tree, to the people that it describes. The same tracing lights the
 // tree and judges the answer, so the two can't disagree.
 import ./family { Bond, Family, Id, Sex }
+import ./generations { all_generations, ancestry }
 import ./kinship { Kinship, Lane, Link, is_link, kinships }
 import ./moves { Move }
 import ./relatives
 import ./terms { Blood, Chain, Term }
 import ./truth { Standard }
+import ./ways { ways_between }
 
 part tracing/by_blood, tracing/by_marriage, tracing/by_way
 

@@ -83,7 +83,7 @@ data Search {
 }
 
 fn new_trail(family: Family, me: Id, them: Id, hops: [Hop], named: [Link]) -> Trail? {
-  ways = relatives.ways_between(family, me, them, relatives.all_generations, Route { hops }.lane())
+  ways = ways_between(family, me, them, all_generations, Route { hops }.lane())
   if ways.all(way => named.any(other => other.is_same_way(way))) { return none }
   Trail { hops, ways }
 }
@@ -205,9 +205,7 @@ pub fn Tracing.find_trail(
   if new_trail(family, me, them, traced.hops, named) is some(trail) { return trail }
   (legs, firsts) = legs_of(family, chain, them)
   var their_line = Set<Id>(), found = Findings {}
-  for level in relatives.ancestry(family, them, relatives.all_generations, :anywhere) {
-    their_line.add_all(level)
-  }
+  for level in ancestry(family, them, all_generations, :anywhere) { their_line.add_all(level) }
 
   // A plain term names a half way only if it fits no other way by blood.
   skips_half = chain.size == 1 and not traced.is_loose
