@@ -1,6 +1,7 @@
 import random
 import ./fixtures { tangle, villages }
 import ./kinship { kinships }
+import ./signposts { max_unmarked_links }
 
 test "the people with a kinship are those that a search of everyone finds" (seed: u32) {
   family = tangle(seed, 12)

@@ -1,7 +1,8 @@
 // Lists the ways that two people are related by blood.
 import ./family { Family, Id }
 import ./generations { ancestry, climbs, is_above }
-import ./kinship { Kinship, Lane, Link, find_link, is_link, kinships }
+import ./kinship { Kinship, Lane, Link, is_link, kinships }
+import ./link_search { find_link }
 
 // The link's way is listed, or else two others of its kinship are.
 pub spec fn accounts_for(ways: [Link], link: Link) -> Bool {
