@@ -44,25 +44,6 @@ fn children(family: Family, people: Set<Id>) -> Set<Id> {
   found
 }
 
-pub fn ancestors(family: Family, person: Id, generations: Size, lane: Lane = :anywhere) -> Set<Id> {
-  claim every line: [Id], steps: Size {
-    if generations <= steps and is_line(family, lane, line, person, steps) {
-      result.has(line[generations])
-    }
-  }
-
-  var people = Set.of([person])
-  for done in 0..generations {
-    invariant every line: [Id], steps: Size {
-      if done <= steps and is_line(family, lane, line, person, steps) { people.has(line[done]) }
-    }
-
-    people = parents(family, people, lane)
-  }
-
-  people
-}
-
 pub spec fn is_above(
   family: Family,
   lane: Lane,
@@ -86,20 +67,36 @@ pub fn ancestry(family: Family, person: Id, generations: Size, lane: Lane) -> Li
     }
   }
 
-  var levels = List<Set<Id>>(), level = Set.of([person])
-  while levels.size <= generations and not level.is_empty() {
-    invariant every id: Id {
-      if is_above(family, lane, person, levels.size, id) { level.has(id) }
+  // So it has everyone on any line up from the person.
+  claim every line: [Id], steps: Size {
+    if steps <= generations and is_line(family, lane, line, person, steps) {
+      steps < result.size and result[steps].has(line[steps])
     }
-
-    levels.push(level)
-    level = parents(family, level, lane)
+  } by {
+    climbs(family, lane, line, person, steps)
   }
 
-  prove every up: Size, id: Id {
-    if level.is_empty() and up >= levels.size { not is_above(family, lane, person, up, id) }
-  } by {
-    has_no_gap(family, lane, person, levels.size, up)
+  var levels: List<Set<Id>> = [Set.of([person])]
+  while levels.size <= generations {
+    invariant levels.size > 0
+    invariant every up in 0..levels.size {
+      every id: Id {
+        if is_above(family, lane, person, up, id) { levels[up].has(id) }
+      }
+    }
+
+    above = parents(family, levels[levels.size - 1], lane)
+    if above.is_empty() {
+      prove every up: Size, id: Id {
+        if up >= levels.size { not is_above(family, lane, person, up, id) }
+      } by {
+        has_no_gap(family, lane, person, levels.size, up)
+      }
+
+      break
+    }
+
+    levels.push(above)
   }
 
   levels

@@ -1,6 +1,6 @@
 // Lists all the people who have one kinship to someone.
 import ./family { Family, Id }
-import ./generations { ancestors, descendants, siblings }
+import ./generations { ancestry, descendants, siblings }
 import ./kinship { Kinship, Lane, Link, is_link }
 import ./link_search { find_link }
 import ./signposts { signposts_to }
@@ -11,11 +11,10 @@ fn candidates(family: Family, from: Id, kinship: Kinship, lane: Lane) -> Set<Id>
     if link.kinship == kinship and is_link(family, link, from, to, lane) { result.has(to) }
   }
 
-  if kinship.bond is :same_person {
-    return descendants(family, ancestors(family, from, kinship.up, lane), kinship.down)
-  }
-
-  tops = ancestors(family, from, kinship.up - 1, lane)
+  steps = kinship.steps(kinship.up)
+  levels = ancestry(family, from, steps, lane)
+  tops = levels.get(steps) else return Set()
+  if kinship.bond is :same_person { return descendants(family, tops, kinship.down) }
   descendants(family, siblings(family, tops, kinship.bond, lane), kinship.down - 1)
 }
 
