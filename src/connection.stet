@@ -4,6 +4,7 @@ import ./kinship { Link, is_link }
 import ./paths { Spread, is_path }
 import ./terms { Chain, Term }
 import ./tracing { Hop }
+import ./truth
 import ./ways { ways_between }
 
 // How far back an explanation looks at first. Answers are followed however far they go.
@@ -50,21 +51,47 @@ pub spec fn are_steps(family: Family, steps: [Step], from: Id, to: Id) -> Bool {
     and are_steps(family, steps[..steps.size - 1], from, last.from)
 }
 
-pub type Obstacle = no_path | too_far
-pub type Connection = by_blood(List<Link>) | by_path(List<Step>) | blocked(Obstacle)
+// The ways of being related by blood, closest first.
+pub type Ways = List<Link> where it.size > 0
+pub type Steps = List<Step> where it.size > 0
+
+// The quiz's own answer. `everyday` is a path in one word, such as stepfather.
+pub type Connection = by_blood(ways: Ways) | by_path(steps: Steps, everyday: Term?)
 
 pub spec fn Connection.is_true(self, family: Family, me: Id, them: Id) -> Bool {
   match self {
     :by_blood(ways) => every way in ways { is_link(family, way, me, them, :anywhere) }
-    :by_path(steps) => are_steps(family, steps, me, them)
-    :blocked(:no_path) => every path: [Id] { not is_path(family, path, me, them) }
-    :blocked(:too_far) => true  // Distances are only tested.
+    // The quiz never teaches a word that it wouldn't accept.
+    :by_path(steps, everyday) => are_steps(family, steps, me, them)
+      and if everyday is some(term) { truth.describes(family, me, them, [[term]], :sure) }
   }
 }
 
+// A path has none.
+pub fn Connection.ways(self) -> [Link] {
+  if self is :by_blood(ways) { ways } else { [] }
+}
+
+// The ways that are explained and drawn, however little room there is.
+pub fn main_ways(ways: [Link]) -> [Link] { ways.first_items(2) }
+
+// The lines of the tree that are always drawn.
+pub fn Connection.main_hops(self, family: Family) -> List<Hop> {
+  match self {
+    :by_blood(ways) => main_ways(ways).flat_map(way => tracing.hops_of(family, way))
+    :by_path(steps, _) => steps.flat_map(step => step.hops(family))
+  }
+}
+
+pub type Obstacle = no_path | too_far
+
+// It fails with an Obstacle if there's nothing to draw. Distances are only tested.
 pub fn between(family: Family, me: Id, them: Id) -> Connection {
   require me != them
-  claim result.is_true(family, me, them)
+  claim if succeeds { result.is_true(family, me, them) }
+  claim if fails Obstacle.no_path {
+    every path: [Id] { not is_path(family, path, me, them) }
+  }
 
   close = ways_between(family, me, them, explained_generations)
   if not close.is_empty() { return :by_blood(close) }
@@ -113,12 +140,32 @@ fn way_along(family: Family, from: Id, to: Id, lines: [List<Id>]) -> Link {
 }
 
 fn by_any_path(family: Family, me: Id, them: Id) -> Connection {
-  claim result.is_true(family, me, them)
+  claim if succeeds { result.is_true(family, me, them) }
+  claim if fails Obstacle.no_path {
+    every path: [Id] { not is_path(family, path, me, them) }
+  }
 
   found = paths.spread(family, them, :everyone)
-  arrival = found.get(me) else return :blocked(:no_path)
-  if arrival.links > max_links { return :blocked(:too_far) }
-  :by_path(steps_along(family, paths.back_from(found, me)))
+  arrival = found.get(me) else fail Obstacle.no_path
+  if arrival.links > max_links { fail Obstacle.too_far }
+  steps = steps_along(family, paths.back_from(found, me))
+  everyday = proved_everyday_term(family, me, them, chain_of(family, steps))
+  :by_path(steps, everyday)
+}
+
+// A true chain doesn't always prove its word. If my father is unknown, my mother's husband may be
+// him.
+fn proved_everyday_term(family: Family, me: Id, them: Id, chain: [Term]) -> Term? {
+  claim if result is some(given) { truth.describes(family, me, them, [[given]], :sure) }
+
+  // No word is held back if it's true.
+  claim if terms.everyday_term(chain) is some(word)
+      and truth.describes(family, me, them, [[word]], :sure) {
+    result == word
+  }
+
+  term = try terms.everyday_term(chain)
+  if tracing.follow(family, me, [[term]]).verdict(them) is :proved { term } else { none }
 }
 
 // Each step is as long a stretch as goes up and then down, or else a marriage.

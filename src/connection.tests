@@ -5,10 +5,13 @@ import ./model
 import ./phrase
 
 fn answer_for(family: Family, me: Str, them: Str) -> Text {
-  match between(family, id_of(family, me), id_of(family, them)) {
+  found = between(family, id_of(family, me), id_of(family, them)) catch obstacle {
+    return obstacle.name
+  }
+
+  match found {
     :by_blood(ways) => ways.map(way => "{terms.term_for(way.kinship, none)}").join(", ")
-    :by_path(steps) => terms.chain_text(chain_of(family, steps))
-    :blocked(obstacle) => obstacle.name
+    :by_path(steps, _) => terms.chain_text(chain_of(family, steps))
   }
 }
 
@@ -70,7 +73,16 @@ fn check_connections(family: Family, me: Id) {
   distances = model.distances(family)
   for them in family.everyone().filter(id => id != me) {
     expected = closest(model.relationships(family.people, me, them))
-    match between(family, me, them) {
+    connection = between(family, me, them) catch obstacle {
+      match obstacle {
+        :no_path => expect not distances.has((me, them))
+        :too_far => expect distances[(me, them)] > 40
+      }
+
+      continue
+    }
+
+    match connection {
       :by_blood(ways) => {
         found = ways.map(way => (Int(way.kinship.up), Int(way.kinship.down), way.kinship.bond))
         wanted = expected.map(way => (way.up, way.down, way.bond))
@@ -82,7 +94,7 @@ fn check_connections(family: Family, me: Id) {
           expect is_accepted(family, me, them, [terms.term_for(way.kinship, family.sex(them))])
         }
       }
-      :by_path(steps) => {
+      :by_path(steps, _) => {
         expect expected.is_empty() and is_accepted(family, me, them, chain_of(family, steps))
         expect steps.sum(step => step.way.map(way => way.kinship.up + way.kinship.down) else 1)
           == distances[(me, them)]
@@ -95,8 +107,6 @@ fn check_connections(family: Family, me: Id) {
           }
         }
       }
-      :blocked(:no_path) => expect not distances.has((me, them))
-      :blocked(:too_far) => expect distances[(me, them)] > 40
     }
   }
 }

@@ -110,7 +110,7 @@ test "a long list is cut short" {
 test "a path is hinted by its people, and told by its terms too" {
   family = harbour()
   narrator = Narrator { family, me: id_of(family, "Fay") }
-  :by_path(path) =
+  :by_path(path, _) =
     connection.between(family, narrator.me, id_of(family, "Omar")) else panic("he married in")
   expect narrator.stops(path) == "The path goes from you to Nell, then to Omar."
   expect narrator.steps(path) == "first cousin once removed: Nell  ›  husband: Omar"

@@ -1,6 +1,6 @@
 // Chooses the pairs of people to ask about, from the easiest to the hardest.
 import random
-import ./connection { Obstacle, Step, explained_generations }
+import ./connection { Connection, Obstacle, between, explained_generations }
 import ./family { Bond, Family, Id }
 import ./kinship { Kinship, Link, is_link }
 import ./legends { Finding }
@@ -22,85 +22,43 @@ pub table Chapter | title: Str          | lesson: Str {
 
 pub type Task = name_one | name_two | judge(source: Text, said: Term)
 
-// `ways` are the blood relationships of `them` to `me`, closest first. If there are none that can
-// be drawn, there's a `path` in their place.
+// `connection` is what `them` is to `me`. In a round, that's always by blood.
 pub data Question {
   chapter: Chapter,
   me: Id,
   them: Id,
-  ways: List<Link>,
-  path: List<Step> = [],
-  everyday: Term? = none,  // The path in one word, such as stepfather.
+  connection: Connection,
   task: Task = :name_one,
-} where ways.is_empty() != path.is_empty()
+}
 
 // The learner's own question about anyone. It fails with an Obstacle if there's nothing to draw.
 pub fn about(family: Family, me: Id, them: Id) -> Question {
   claim if succeeds {
-    result.me == me and result.them == them and result.has_real_ways(family)
-  }
-
-  claim if succeeds and not result.path.is_empty() {
-    connection.are_steps(family, result.path, me, them)
-  }
-
-  // The quiz never teaches a word that it wouldn't accept.
-  claim if succeeds and result.everyday is some(term) {
-    truth.describes(family, me, them, [[term]], :sure)
+    result.me == me and result.them == them and result.has_true_answer(family)
   }
 
   claim if fails Obstacle.no_path {
     every path: [Id] { not paths.is_path(family, path, me, them) }
   }
 
-  match connection.between(family, me, them) {
-    :by_blood(ways) => Question { chapter: :own, me, them, ways }
-    :by_path(path) => {
-      everyday = proved_everyday_term(family, me, them, connection.chain_of(family, path))
-      Question { chapter: :own, me, them, ways: [], path, everyday }
-    }
-    :blocked(obstacle) => fail obstacle
-  }
-}
-
-// A true chain doesn't always prove its word. If my father is unknown, my mother's husband may be
-// him.
-fn proved_everyday_term(family: Family, me: Id, them: Id, chain: [Term]) -> Term? {
-  claim if result is some(given) { truth.describes(family, me, them, [[given]], :sure) }
-
-  // No word is held back if it's true.
-  claim if terms.everyday_term(chain) is some(word)
-      and truth.describes(family, me, them, [[word]], :sure) {
-    result == word
-  }
-
-  term = try terms.everyday_term(chain)
-  if tracing.follow(family, me, [[term]]).verdict(them) is :proved { term } else { none }
-}
-
-// The ways that are explained and drawn, however little room there is.
-pub fn Question.main_ways(self) -> [Link] { @ways.first_items(2) }
-
-pub fn Question.main_hops(self, family: Family) -> List<Hop> {
-  @main_ways().flat_map(way => tracing.hops_of(family, way))
-    + @path.flat_map(step => step.hops(family))
+  Question { chapter: :own, me, them, connection: between(family, me, them) }
 }
 
 // A legend that held only by some other way might hang on people who aren't drawn.
 fn Question.shows_evidence(self, family: Family, said: Term) -> Bool {
   traced = tracing.follow(family, @me, [[said]])
   route = traced.described.get(@them) else return true
-  drawn = @main_hops(family)
+  drawn = @connection.main_hops(family)
   route.hops.all(hop => drawn.has(hop))
 }
 
-spec fn Question.has_real_ways(self, family: Family) -> Bool {
+spec fn Question.has_true_answer(self, family: Family) -> Bool {
   opaque
-  every way in @ways { is_link(family, way, @me, @them, :anywhere) }
+  @connection.is_true(family, @me, @them)
 }
 
 spec fn are_real(questions: [Question], family: Family) -> Bool {
-  every question in questions { question.has_real_ways(family) }
+  every question in questions { question.has_true_answer(family) }
 }
 
 // How many pairs are compared for each question.
@@ -189,7 +147,7 @@ fn Picker.find(
   chapter: Chapter,
   take options: List<Kinship>,
 ) -> Question? {
-  claim if result is some(question) { question.has_real_ways(family) }
+  claim if result is some(question) { question.has_true_answer(family) }
 
   @rng.shuffle(edit @people)
   var shortlist = List<Question>()
@@ -198,13 +156,15 @@ fn Picker.find(
     for kinship in options {
       them = @rng.choice(identified_relatives(family, me, kinship)) else continue
       ways = ways_between(family, me, them, explained_generations)
-      shortlist.push(Question { chapter, me, them, ways })
+      shortlist.push(Question { chapter, me, them, connection: :by_blood(ways) })
     }
 
     if shortlist.size >= shortlist_size { break }
   }
 
-  shortlist.min_by(question => (@was_asked(question.me, question.them), question.ways.size))
+  shortlist.min_by(
+    question => (@was_asked(question.me, question.them), question.connection.ways().size)
+  )
 }
 
 // There's one with each finding and one more, so that the last can't be found by elimination.
@@ -224,7 +184,7 @@ fn Picker.tell_legend(edit self, family: Family, source: Str, wanted: Finding) {
   @rng.shuffle(edit subjects)
   for subject in subjects {
     question = @find(family, :legends, [subject]) else continue
-    fitting = legends.retellings(family, question.ways[0]).filter(term => {
+    fitting = legends.retellings(family, question.connection.ways()[0]).filter(term => {
       legends.finding(family, question.me, question.them, term) == wanted
         and question.shows_evidence(family, term)
     })
@@ -249,7 +209,13 @@ fn Picker.ask_two_ways(edit self, family: Family, counts: [(Size, Size)]) {
       if tried > max_pairs_tried { return }
       if ways_between(family, me, them, 4).size < 2 { continue }
       ways = ways_between(family, me, them, explained_generations)
-      return @questions.push(Question { chapter: :two_ways, me, them, ways, task: :name_two })
+      return @questions.push(Question {
+        chapter: :two_ways,
+        me,
+        them,
+        connection: :by_blood(ways),
+        task: :name_two,
+      })
     }
   }
 }

@@ -20,8 +20,9 @@ test "an invented family has every chapter in order, with the cousins that confu
   var chapters = questions.map(question => question.chapter)
   chapters.dedup()
   expect chapters == Chapter.all.filter(chapter => chapter != :own)
-  names =
-    questions.flat_map(question => question.ways.map(way => "{terms.term_for(way.kinship, none)}"))
+  names = questions.flat_map(
+    question => question.connection.ways().map(way => "{terms.term_for(way.kinship, none)}")
+  )
   for name in ["second cousin", "first cousin once removed", "half-sibling"] {
     expect names.has(name)
   }
@@ -54,9 +55,9 @@ test "a question is about two identified people, who have two ways if it asks fo
     expect not family.people[question.me].is_placeholder
       and not family.people[question.them].is_placeholder
     needed = if question.task is :name_two { 2 } else { 1 }
-    expect question.ways.size >= needed
+    expect question.connection.ways().size >= needed
     expect model.relationships(family.people, question.me, question.them).size >= needed
-    expect question.ways.map(way => way.kinship.up + way.kinship.down).is_sorted()
+    expect question.connection.ways().map(way => way.kinship.up + way.kinship.down).is_sorted()
   }
 }
 
@@ -65,7 +66,7 @@ test "the lines that are always drawn settle a legend as the whole family does" 
   family = hamlet(seed, 6)
   for question in choose(family, edit rng) {
     :judge(_, said) = question.task else continue
-    drawn = question.main_hops(family).flat_map(hop => hop.people().map(id => id))
+    drawn = question.connection.main_hops(family).flat_map(hop => hop.people().map(id => id))
     var seen = Family.new()
     for id, person in family.people {
       _ = seen.add(Person { ..person, parents: if drawn.has(id) { person.parents } else { [] } })
@@ -103,7 +104,8 @@ table everyday_words(chain: Str) -> Str? {
 }
 
 fn listed_word(family: Family, question: Question) -> Text? {
-  sexless = question.path.map(step => Term { role: step.term(family).role })
+  :by_path(steps, _) = question.connection else return none
+  sexless = steps.map(step => Term { role: step.term(family).role })
   chain = terms.chain_text(sexless).replace("half-", "")
   column = family.sex(question.them).map(sex => Int(sex)) else 2
   (try everyday_words(chain)).words().get(column)
@@ -115,7 +117,7 @@ test "a path gets its listed word, unless that's a step word that the model doub
   for me in family.everyone() {
     for them in family.everyone().filter(id => id != me) {
       question = about(family, me, them) catch _ { continue }
-      given = question.everyday.map(term => "{term}")
+      given = if question.connection is :by_path(_, some(term)) { "{term}" } else { none }
       word = listed_word(family, question) else {
         expect given is none
         continue

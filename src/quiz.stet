@@ -17,7 +17,7 @@ pub type Turn {
   pub readonly has_missed: Bool = false,
   pub readonly has_hint: Bool = false,
   pub readonly is_accepted: Bool = false,
-  // These needn't be among `question.ways`, which leaves some out.
+  // These needn't be among the question's own ways, which leave some out.
   pub readonly ways_named: List<Link> = [],
   // The chains of the true answers so far, where two ways are asked for.
   chains_said: List<Chain> = [],

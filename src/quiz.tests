@@ -9,7 +9,12 @@ import ./terms { Noun }
 
 fn question_on(me: Str, them: Str, family: Family = harbour()) -> Question {
   (from, to) = (id_of(family, me), id_of(family, them))
-  Question { chapter: :cousins, me: from, them: to, ways: ways_between(family, from, to, 6) }
+  Question {
+    chapter: :cousins,
+    me: from,
+    them: to,
+    connection: :by_blood(ways_between(family, from, to, 6)),
+  }
 }
 
 fn mark_after(question: Question, inputs: [Str], family: Family = harbour()) -> Mark? {
@@ -44,7 +49,7 @@ test "every answer that the quiz would give is accepted" (seed: u32, is_invented
   var rng = random.new(seed)
   family = if is_invented { invent.new_family(edit rng) } else { tangle(seed, 12) }
   for question in questions.choose(family, edit rng) {
-    for way in question.ways {
+    for way in question.connection.ways() {
       var turn = Turn.new(question)
       _ = turn.answer(
         family,
@@ -210,7 +215,14 @@ test "any two different terms that the quiz gives for a pair earn the star" (see
       ways = ways_between(family, me, them, 4)
       names = Set.of(ways.map(way => "{terms.term_for(way.kinship, none)}")).keys()
       for at, one in names {
-        question = Question { chapter: :two_ways, me, them, ways, task: :name_two }
+        question = Question {
+          chapter: :two_ways,
+          me,
+          them,
+          connection: :by_blood(ways),
+          task: :name_two,
+        }
+
         for other in names[..at] {
           expect mark_after(question, [one, other], family) == :unaided
         }

@@ -2,12 +2,12 @@
 import extra/term_ui as ui
 import extra/tui { Run, Style }
 import ../app { App, Lit }
-import ../connection
+import ../connection { Step, main_ways }
 import ../explain { Narrator, capitalized }
+import ../kinship { Link }
 import ../phrase
-import ../questions { Question }
 import ../quiz { Turn }
-import ../terms
+import ../terms { Term }
 import ./palette
 
 pub fn show(app: App) {
@@ -60,7 +60,7 @@ fn ask_for_more(narrator: Narrator, turn: Turn) {
   way = turn.ways_named.first()
     else return ui.text("Now name two lines that go straight up to a shared ancestor, and down.")
   headed("{capitalized(narrator.term(way))}:", palette.strong, narrator.counts(way))
-  has_twin = turn.question.ways.any(other => {
+  has_twin = turn.question.connection.ways().any(other => {
     not other.is_same_way(way) and narrator.term(other) == narrator.term(way)
   })
 
@@ -89,17 +89,22 @@ fn legend_verdict(narrator: Narrator, turn: Turn, lit: Lit) {
   solution(narrator, turn)
 }
 
-fn path_solution(narrator: Narrator, question: Question) {
-  var answer = terms.chain_text(connection.chain_of(narrator.family, question.path))
-  if question.everyday is some(term) { answer.add(", or {term}") }
-  headed("By the shortest path:", palette.way(0), "your {answer}.")
-  ui.text(narrator.steps(question.path))
+fn solution(narrator: Narrator, turn: Turn) {
+  match turn.question.connection {
+    :by_blood(ways) => blood_solution(narrator, ways)
+    :by_path(steps, everyday) => path_solution(narrator, steps, everyday)
+  }
 }
 
-fn solution(narrator: Narrator, turn: Turn) {
-  if not turn.question.path.is_empty() { return path_solution(narrator, turn.question) }
-  ways = turn.question.ways
-  for index, way in turn.question.main_ways() {
+fn path_solution(narrator: Narrator, steps: [Step], everyday: Term?) {
+  var answer = terms.chain_text(connection.chain_of(narrator.family, steps))
+  if everyday is some(term) { answer.add(", or {term}") }
+  headed("By the shortest path:", palette.way(0), "your {answer}.")
+  ui.text(narrator.steps(steps))
+}
+
+fn blood_solution(narrator: Narrator, ways: [Link]) {
+  for index, way in main_ways(ways) {
     term = narrator.term(way)
     heading = if index == 0 {
       capitalized(term)
@@ -119,12 +124,11 @@ fn solution(narrator: Narrator, turn: Turn) {
 }
 
 fn hint(narrator: Narrator, turn: Turn) {
-  for index, way in turn.question.main_ways() {
-    headed("Hint:", palette.way(index), narrator.counts(way))
-  }
-
-  if not turn.question.path.is_empty() {
-    headed("Hint:", palette.way(0), narrator.stops(turn.question.path))
+  match turn.question.connection {
+    :by_blood(ways) => for index, way in main_ways(ways) {
+      headed("Hint:", palette.way(index), narrator.counts(way))
+    }
+    :by_path(steps, _) => headed("Hint:", palette.way(0), narrator.stops(steps))
   }
 
   if turn.question.task is :judge(_, _) { return }

@@ -2,6 +2,7 @@
 import extra/tui { Style }
 import ../app { App, Lit }
 import ../chart/chart { Lighting }
+import ../connection { Connection, main_ways }
 import ../family { Family }
 import ../kinship { Link }
 import ../tracing { Hop }
@@ -11,13 +12,7 @@ pub fn for_app(app: App) -> Lighting {
   question = app.turn().question
   var lighting = Lighting {}
   if shows_truth(app) {
-    for step in question.path {
-      light_hops(edit lighting, step.hops(app.family), palette.way(0))
-    }
-
-    for index, way in reverse question.main_ways() {
-      light_way(edit lighting, app.family, way, palette.way(index))
-    }
+    light_connection(edit lighting, app.family, question.connection)
   } else if app.lit is some(lit) {
     for _, route in lit.tracing.furthest() {
       light_hops(edit lighting, route.hops.first_items(lit.progress), palette.trail)
@@ -53,6 +48,15 @@ fn light_hops(edit lighting: Lighting, hops: [Hop], style: Style) {
   for hop in hops {
     lighting.hops[hop] = style
     for id in hop.people() { lighting.names[id] = style }
+  }
+}
+
+fn light_connection(edit lighting: Lighting, family: Family, connection: Connection) {
+  match connection {
+    :by_blood(ways) => for index, way in reverse main_ways(ways) {
+      light_way(edit lighting, family, way, palette.way(index))
+    }
+    :by_path(_, _) => light_hops(edit lighting, connection.main_hops(family), palette.way(0))
   }
 }
 

@@ -32,7 +32,7 @@ test "someone who's in doubt isn't lit as found" {
 test "the trail is drawn a hop at a time" {
   var app = App.new(none, 1)
   question = app.turn().question
-  app.set_typed("{terms.term_for(question.ways[0].kinship, none)}")
+  app.set_typed("{terms.term_for(question.connection.ways()[0].kinship, none)}")
   app.enter()
   expect for_app(app).hops.is_empty() and for_app(app).names[question.them] == palette.them
   app.animate()
@@ -43,7 +43,7 @@ test "the trail is drawn a hop at a time" {
 
 test "the true way is dark until a hint counts its generations" {
   var app = App.new(none, 1)
-  kinship = app.turn().question.ways[0].kinship
+  kinship = app.turn().question.connection.ways()[0].kinship
   expect for_app(app).hops.is_empty()
   app.ask_for_help()
   expect for_app(app).counts.values().sorted()

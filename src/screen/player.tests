@@ -26,7 +26,8 @@ pub fn Player.press(edit self, keys: Str) -> Text {
 }
 
 fn Player.both_ways(self) -> Text {
-  names = @screen.app.turn().question.ways.map(way => "{terms.term_for(way.kinship, none)}")
+  names =
+    @screen.app.turn().question.connection.ways().map(way => "{terms.term_for(way.kinship, none)}")
   if names[0] == names[1] { "double {names[0]}" } else { "{names[0]} and {names[1]}" }
 }
 
@@ -37,7 +38,7 @@ pub fn Player.answer_rightly(edit self) -> Text {
   }
 
   if question.task is :name_two { return @press(@both_ways() + "\r") }
-  @press("{terms.term_for(question.ways[0].kinship, none)}\r")
+  @press("{terms.term_for(question.connection.ways()[0].kinship, none)}\r")
 }
 
 pub fn Player.skip_to(edit self, chapter: Chapter) {

@@ -29,7 +29,7 @@ fn refresh(edit kept: Drawn?, family: Family, core: Set<Id>, space: Space) {
 fn TreeView.lay_out(edit self, app: App, space: Space) {
   question = app.turn().question
   var core = Set<Id>()
-  for hop in question.main_hops(app.family) { core.extend(hop.people()) }
+  for hop in question.connection.main_hops(app.family) { core.extend(hop.people()) }
 
   refresh(edit @for_question, app.family, core, space)
   if app.lit is some(lit) {

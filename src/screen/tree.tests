@@ -1,5 +1,7 @@
+import ../connection { main_ways }
 import ../fixtures { give_up, hamlet, harbour, thicket }
 import ../invent { usual_space }
+import ../kinship { Link }
 import ../questions { Chapter }
 import ./player { Player, player_as }
 
@@ -35,9 +37,15 @@ test "the whole of my own question's path or way is drawn" (seed: u32) {
   var tree = TreeView.new()
   tree.lay_out(app, usual_space)
   drawn = tree.for_question else panic("it was laid out")
-  question = app.turn().question
-  expect question.path.all(step => drawn.chart.people.has(step.to))
-  for way in question.main_ways() + question.path.filter_map(step => step.way) {
+  ways: List<Link> = match app.turn().question.connection {
+    :by_blood(all) => main_ways(all)
+    :by_path(steps, _) => {
+      expect steps.all(step => drawn.chart.people.has(step.to))
+      steps.filter_map(step => step.way)
+    }
+  }
+
+  for way in ways {
     expect drawn.chart.people.has_all(Set.of(way.near + way.far + way.ancestors(app.family)))
   }
 }
