@@ -1,15 +1,20 @@
 // A tracing keeps one trail to each person. This looks through a chain's other trails to one of
 // them, for a way of being related that hasn't been named.
+//
+// A trail has a leg for each move of the chain, and a leg has steps that go up, down or across. A
+// trail's bloodline is the people along it with any detours left out, so it goes up from me and
+// then down toward them. A trail can stray from its bloodline, as at a marriage, and come back to
+// it.
 part of tracing
 
 // `ways` are the blood relationships that lie along the hops.
 pub data Trail { hops: List<Hop>, ways: List<Link> }
 
-type Step = up | down | across
+type Direction = up | down | across
 
-fn steps_of(move: Move) -> List<Step> {
+fn steps_of(move: Move) -> List<Direction> {
   match move {
-    :blood(blood) => List.filled(blood.up, Step.up) + List.filled(blood.down, Step.down)
+    :blood(blood) => List.filled(blood.up, Direction.up) + List.filled(blood.down, Direction.down)
     :spouse => [:across]
     :stepparent => [:up, :across]
     :stepchild => [:across, :down]
@@ -17,14 +22,14 @@ fn steps_of(move: Move) -> List<Step> {
   }
 }
 
-table Step.back(self) -> Step {
+table Direction.back(self) -> Direction {
   :up     => :down
   :down   => :up
   :across => :across
 }
 
-fn neighbors(family: Family, id: Id, step: Step) -> [Id] {
-  match step {
+fn neighbors(family: Family, id: Id, direction: Direction) -> [Id] {
+  match direction {
     :up => family.parents_of(id)
     :down => family.children_of(id)
     :across => family.spouses_of(id)
@@ -32,26 +37,26 @@ fn neighbors(family: Family, id: Id, step: Step) -> [Id] {
 }
 
 // One move of a chain. After each number of its steps, only the people in `stops` can still lead to
-// the chain's end. `next` has the positions of the legs that may follow.
-data Leg { move: Move, steps: List<Step>, stops: List<Set<Id>>, next: List<Size> }
+// the chain's end. `next` has the indexes of the legs that may follow.
+data Leg { move: Move, steps: List<Direction>, stops: List<Set<Id>>, next: List<Size> }
 
 fn Leg.new(family: Family, move: Move, take ends: Set<Id>, take next: List<Size>) -> Leg {
   steps = steps_of(move)
   var stops: List<Set<Id>> = [ends]
-  for at, step in reverse steps {
+  for at, direction in reverse steps {
     if at == 0 and move is :blood(blood) and blood.side is not none {
       stops[0].retain(id => family.sex(id) == blood.side)
     }
 
     var before = Set<Id>()
-    for id in stops[0] { before.extend(neighbors(family, id, step.back())) }
+    for id in stops[0] { before.extend(neighbors(family, id, direction.back())) }
     stops.insert(0, before)
   }
 
   Leg { move, steps, stops, next }
 }
 
-// Works back from `them`. Returns every leg, and the positions of those that may come first.
+// Works back from `them`. Returns every leg, and the indexes of those that may come first.
 fn legs_of(family: Family, chain: [Term], them: Id) -> (List<Leg>, List<Size>) {
   var legs = List<Leg>(), firsts = List<Size>(), starts = Set.of([them])
   for term in reverse chain {
@@ -77,7 +82,7 @@ fn legs_of(family: Family, chain: [Term], them: Id) -> (List<Leg>, List<Size>) {
 data Search {
   family: read Family,
   legs: List<Leg>,
-  their_line: Set<Id>,  // The person at the chain's end, and all their ancestors.
+  their_ancestry: Set<Id>,  // The person at the chain's end, and all their ancestors.
   skips_half: Bool,
   named: [Link],
 }
@@ -88,107 +93,166 @@ fn new_trail(family: Family, me: Id, them: Id, hops: [Hop], named: [Link]) -> Tr
   Trail { hops, ways }
 }
 
-// A trail's line is the people along it with any detours left out. It goes up from me, and then
-// down toward them. This is the line after one more step.
-fn Search.line_after(self, line: [Id], from: Id, step: Step, to: Id) -> List<Id> {
-  if line.find(to) is some(at) { return line[..=at] }
-  goes_on = line.last() == from and match step {
-    :up => line.size == 1 or @family.parents_of(line[line.size - 2]).has(from)
-    :down => @their_line.has(to)
+// A trail as far as it has got.
+data Progress {
+  leg: Size,     // The index of the leg that it's on.
+  passed: [Id],  // The people of that leg so far, from the one that it starts at.
+  hops: [Hop],   // Those of the legs before.
+  bloodline: [Id],
+}
+
+fn Progress.here(self) -> Id { @passed[@passed.size - 1] }
+fn Progress.is_on_bloodline(self) -> Bool { @bloodline.last() == @here() }
+
+// The bloodline after one more step. Going back to someone on it makes a detour of all since then.
+fn Search.bloodline_after(self, progress: Progress, direction: Direction, to: Id) -> List<Id> {
+  bloodline = progress.bloodline
+  if bloodline.find(to) is some(at) { return bloodline[..=at] }
+  grows = progress.is_on_bloodline() and match direction {
+    :up => bloodline.size == 1
+      or @family.parents_of(bloodline[bloodline.size - 2]).has(progress.here())
+    :down => @their_ancestry.has(to)
     :across => false
   }
 
-  if goes_on { line + [to] } else { line }
+  if grows { bloodline + [to] } else { bloodline }
 }
 
 // Whether a move by blood can go on to `to`, with its two lines apart and their tops rightly
 // bonded.
-fn Search.allows(self, move: Move, path: [Id], to: Id) -> Bool {
+fn Search.allows(self, move: Move, passed: [Id], to: Id) -> Bool {
   :blood(blood) = move else return true
-  if path.has(to) { return false }
-  if blood.up == 0 or path.size != blood.up + 1 { return true }
-  bond = @family.bond(path[blood.up - 1], to)
+  if passed.has(to) { return false }
+  if blood.up == 0 or passed.size != blood.up + 1 { return true }
+  bond = @family.bond(passed[blood.up - 1], to)
   if blood.bond is none { not (@skips_half and bond == :half) } else { bond == blood.bond }
 }
 
-// The hops of a move that has gone by way of `path`, unless the records don't prove it.
-fn hops_along(family: Family, move: Move, path: [Id]) -> List<Hop>? {
+// The hops of a move that has passed these people, unless the records don't prove it.
+fn hops_along(family: Family, move: Move, passed: [Id]) -> List<Hop>? {
   if move is :blood(blood) and not blood.is_double {
     gap = min(min(blood.up, blood.down), 1)
-    (near, far) = (path[..=blood.up - gap], path[blood.up + gap..].reversed())
-    bond = try family.bond(path[blood.up - gap], path[blood.up + gap])
+    (near, far) = (passed[..=blood.up - gap], passed[blood.up + gap..].reversed())
+    bond = try family.bond(passed[blood.up - gap], passed[blood.up + gap])
     link = Link { near, far, kinship: Kinship { up: blood.up, down: blood.down, bond } }
-    lane: Lane = if blood.side is none { :anywhere } else { :through(path[0], path[1]) }
+    lane: Lane = if blood.side is none { :anywhere } else { :through(passed[0], passed[1]) }
     return hops_of(family, link, lane)
   }
 
-  reached = advance(family, start_at(path[0]), move)
-  to = path[path.size - 1]
+  reached = advance(family, start_at(passed[0]), move)
+  to = passed[passed.size - 1]
   if is_proved(reached, to) { reached[to].hops } else { none }
 }
 
-// How far a trail has got, and what its line is.
-data Place { leg: Size, start: Id, steps: Size, here: Id, line: List<Id> = [] }
+// What came of all the trails that go on from some point.
+type Outcome =
+  | found(Trail)
+  // One ended on its bloodline, with no new way. With another bloodline, it might have had one.
+  | nothing_new
+  // All that got to the chain's end had strayed, and none had cut the bloodline to fewer people
+  // than `kept`.
+  | strayed(kept: Size)
+  | dead_end  // None got to the chain's end.
 
-data Findings {
-  trail: Trail? = none,
-  // What `go_on` returned. Trails that meet at one place differ only in their detours.
-  tried: Map<Place, Size?> = Map(),
-  // From these, every trail left its line for good, so the other lines to them are skipped. A 15th
-  // cousin's wife can have millions.
-  strayed: Set<Place> = Set(),
+// Takes in the outcome of another branch. Of two different cases, the one that's listed first wins.
+fn Outcome.add(edit self, take other: Outcome) {
+  match (self, other) {
+    (:strayed(ours), :strayed(theirs)) => self = :strayed(min(ours, theirs))
+    (:found(_), _) | (:nothing_new, :strayed(_)) | (_, :dead_end) => {}
+    else => self = other
+  }
 }
 
-// `path` has the people of the leg `at` so far, and `hops` the legs before it. Returns how much of
-// `line` no trail came back to, or none if no trail got to the chain's end.
-fn Search.go_on(
-  self,
-  at: Size,
-  path: [Id],
-  line: [Id],
-  hops: [Hop],
-  edit found: Findings,
-) -> Size? {
-  if found.trail is not none { return 0 }
-  spot = Place { leg: at, start: path[0], steps: path.size - 1, here: path[path.size - 1] }
-  is_on_line = line.last() == spot.here
-  if is_on_line and found.strayed.has(spot) { return line.size }
-  place = Place { ..spot, line: copy line }
-  if found.tried.has(place) { return found.tried[place] }
+// Where a trail is in the chain and on the tree, whatever its bloodline.
+data Position { leg: Size, start: Id, steps: Size, here: Id }
 
-  kept = @try_each(at, path, line, hops, edit found).min().map(size => min(size, line.size))
-  if is_on_line and kept == line.size { found.strayed.add(spot) }
-  found.tried[place] = kept
-  kept
+fn Progress.position(self) -> Position {
+  Position { leg: @leg, start: @passed[0], steps: @passed.size - 1, here: @here() }
 }
 
-// Goes on by each step or leg that can come next.
-fn Search.try_each(
-  self,
-  at: Size,
-  path: [Id],
-  line: [Id],
-  hops: [Hop],
-  edit found: Findings,
-) -> List<Size> {
-  leg = @legs[at]
-  here = path[path.size - 1]
-  if leg.steps.get(path.size - 1) is some(step) {
-    return neighbors(@family, here, step)
-      .filter(to => leg.stops[path.size].has(to) and @allows(leg.move, path, to))
-      .filter_map(
-        to => @go_on(at, path + [to], @line_after(line, here, step, to), hops, edit found)
-      )
+data Memory {
+  // Trails that have the same position and bloodline differ only in their detours.
+  outcomes: Map<(Position, List<Id>), Outcome> = Map(),
+  // From these, every trail left its bloodline for good, so the other bloodlines to them are
+  // skipped. A 15th cousin's wife can have millions.
+  hopeless: Set<Position> = Set(),
+}
+
+// Tries every way to finish a trail, unless it's already known what would come of that.
+fn Search.explore(self, progress: Progress, edit memory: Memory) -> Outcome {
+  (position, size) = (progress.position(), progress.bloodline.size)
+  if progress.is_on_bloodline() and memory.hopeless.has(position) { return :strayed(size) }
+  key = (position, copy progress.bloodline)
+  if memory.outcomes.get(key) is some(known) { return known }
+
+  var outcome = match @legs[progress.leg].steps.get(position.steps) {
+    some(direction) => @take_step(progress, direction, edit memory)
+    none => @finish_leg(progress, edit memory)
   }
 
-  so_far = hops + (hops_along(@family, leg.move, path) else return [])
+  if outcome is :found(_) { return outcome }
+  if outcome is :strayed(kept) and kept >= size {
+    outcome = :strayed(size)
+    if progress.is_on_bloodline() { memory.hopeless.add(position) }
+  }
+
+  memory.outcomes[key] = outcome
+  outcome
+}
+
+// Goes on to each person that the leg's next step can reach.
+fn Search.take_step(
+  self,
+  progress: Progress,
+  direction: Direction,
+  edit memory: Memory,
+) -> Outcome {
+  leg = @legs[progress.leg]
+  var outcome = Outcome.dead_end
+  for to in neighbors(@family, progress.here(), direction) {
+    if not leg.stops[progress.passed.size].has(to) { continue }
+    if not @allows(leg.move, progress.passed, to) { continue }
+    passed = progress.passed + [to]
+    bloodline = @bloodline_after(progress, direction, to)
+    outcome.add(@explore(Progress { ..progress, passed, bloodline }, edit memory))
+    if outcome is :found(_) { break }
+  }
+
+  outcome
+}
+
+// Goes on to the legs that may follow. If there are none, the trail is whole.
+fn Search.finish_leg(self, progress: Progress, edit memory: Memory) -> Outcome {
+  Progress { passed, bloodline, .. } = progress
+  leg = @legs[progress.leg]
+  hops = progress.hops + (hops_along(@family, leg.move, passed) else return :dead_end)
   if not leg.next.is_empty() {
-    return leg.next.filter_map(next => @go_on(next, [here], line, so_far, edit found))
+    return @start_legs(leg.next, progress.here(), hops, bloodline, edit memory)
   }
 
-  // Which way a trail names hangs on all of its line, if it ends on it.
-  found.trail = new_trail(@family, line[0], here, so_far, @named)
-  if line.last() == here { [0] } else { [line.size] }
+  if new_trail(@family, bloodline[0], progress.here(), hops, @named) is some(trail) {
+    return :found(trail)
+  }
+
+  if progress.is_on_bloodline() { :nothing_new } else { :strayed(bloodline.size) }
+}
+
+fn Search.start_legs(
+  self,
+  legs: [Size],
+  from: Id,
+  hops: [Hop],
+  bloodline: [Id],
+  edit memory: Memory,
+) -> Outcome {
+  var outcome = Outcome.dead_end
+  passed = [from]
+  for leg in legs {
+    outcome.add(@explore(Progress { leg, passed, hops, bloodline }, edit memory))
+    if outcome is :found(_) { break }
+  }
+
+  outcome
 }
 
 // A trail to them that one of the answer's chains proves, and that has a way which isn't `named`.
@@ -204,14 +268,14 @@ pub fn Tracing.find_trail(
   traced = try @route_to(them, chain)
   if new_trail(family, me, them, traced.hops, named) is some(trail) { return trail }
   (legs, firsts) = legs_of(family, chain, them)
-  var their_line = Set<Id>(), found = Findings {}
-  for level in ancestry(family, them, all_generations, :anywhere) { their_line.add_all(level) }
+  var their_ancestry = Set<Id>(), memory = Memory {}
+  for level in ancestry(family, them, all_generations, :anywhere) { their_ancestry.add_all(level) }
 
   // A plain term names a half way only if it fits no other way by blood.
   skips_half = chain.size == 1 and not traced.is_loose
-  search = Search { family, legs, their_line, skips_half, named }
-  for first in firsts { _ = search.go_on(first, [me], [me], [], edit found) }
-  found.trail
+  search = Search { family, legs, their_ancestry, skips_half, named }
+  outcome = search.start_legs(firsts, me, [], [me], edit memory)
+  if outcome is :found(trail) { trail } else { none }
 }
 
 fn Tracing.route_to(self, id: Id, chain: Chain) -> read Route? {
