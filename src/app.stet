@@ -8,6 +8,7 @@ import ./questions
 import ./quiz { Quiz, Turn }
 import ./tracing { Tracing }
 import ./truth
+import ./words
 
 pub type Origin =
   | typing
@@ -119,17 +120,7 @@ fn App.previewed(self) -> Answer? {
     return whole
   }
 
-  readable(try finished_steps(@typed))
-}
-
-// The chain that's being typed starts after the last "and" or "of", and each apostrophe ends a
-// step.
-fn finished_steps(typed: Str) -> Text? {
-  plain = typed.lower_ascii().replace("’", "'").replace("&", " and ")
-  all = plain.words().list()
-  link = all.find_last_where(word => word is "and" | "of") else -1
-  chain = all[link + 1..].join(" ")
-  chain[..try chain.find_last('\'')]
+  readable(try words.finished_steps(@typed))
 }
 
 // Whether more has been typed than is lit.

@@ -19,13 +19,7 @@ pub data Reading { answer: Answer, has_couple: Bool }
 pub fn parse(typed: Str) -> Answer { reading(typed).answer }
 
 pub fn reading(typed: Str) -> Reading {
-  all = words.split(typed) catch unknown { fail Unreadable { advice: advice_on(unknown.word) } }
-  if has_bare_in_law(all) {
-    fail Unreadable {
-      advice: "“In-law” is too loose. Name which in-law, as in son's father-in-law.",
-    }
-  }
-
+  all = words.split(typed) catch problem { fail Unreadable { advice: advice_on(problem) } }
   var parser = Parser { words: all }
   var answer: Answer = [parser.chain()]
   while parser.skip("and") { answer.push(parser.chain()) }
@@ -34,18 +28,14 @@ pub fn reading(typed: Str) -> Reading {
 
 pub fn answer_text(answer: [Chain]) -> Text { answer.map(terms.chain_text).join(" and ") }
 
-// A son's in-law could be any of his wife's family, and isn't a son-in-law.
-fn has_bare_in_law(all: [Word]) -> Bool {
-  for at, word in all {
-    if word.follows_possessive and word.text == "in" and all.get(at + 1)?.text == "law" {
-      return true
-    }
+fn advice_on(problem: words.Problem) -> Text {
+  match problem {
+    :unknown_word(word) => advice_on_word(word)
+    :bare_in_law => "“In-law” is too loose. Name which in-law, as in son's father-in-law."
   }
-
-  false
 }
 
-fn advice_on(word: Str) -> Text {
+fn advice_on_word(word: Str) -> Text {
   if word is "ancestor" | "descendant" | "relative" | "relation" {
     return "“{word}” doesn't count the generations. Can you be more exact?"
   }

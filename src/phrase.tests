@@ -195,3 +195,15 @@ test "an in-law is too loose just if it follows a possessive, wherever that is" 
     }
   }
 }
+
+test "a bare in-law's advice comes after a misspelling's, and before any other" {
+  for (typed, advice) in [
+    ("son's in-law's neice", "Did you mean “niece”?"),
+    ("great cousin's in-law", "Name which in-law"),
+    ("aunt, son's in-law", "Name which in-law"),
+    ("son's, in law", "Name which in-law"),
+    ("son's an in-law", "son-in-law"),
+  ] {
+    expect read_as(typed).contains(advice)
+  }
+}
