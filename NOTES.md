@@ -86,8 +86,10 @@ These are the ones that neither SPEC.md nor README.md gives.
 
 ### My own questions
 - Once the round's question is over, picking its person asks my own question about them.
-- A way's links are its generations up plus its generations down, so siblings are two links apart.
-  Partners who never married are joined only by a child.
+- Answers are followed however far they go. Explanations look six generations back from each of us,
+  and if there's no way inside those, they give the ways that tie for the fewest links. A way's links
+  are its generations up plus its generations down, so siblings are two links apart.
+- On a path, partners who never married are joined only by a child.
 - In a search and in `--me`, a year may be typed as `1812` or as it's written, and punctuation before
   a word of a name may be left out, so `jack` finds `John "Jack" Price`. Accents count. Unicode's
   hyphen and no-break hyphen start a word as `-` does, and dashes don't. A hyphen that's typed has to

@@ -2,6 +2,21 @@
 import ../fixtures { harbour }
 import ./player { Player }
 
+const readme: [u8] = embed "../../README.md"
+
+test "README.md's example runs as shown" {
+  var player = Player.new(App.new(harbour(), 1))
+  _ = player.press("mother's brother\r")
+  while player.screen.app.lit?.is_moving() == true {
+    player.session.advance(hop_time)
+    _ = player.press("")
+  }
+
+  indented = player.press("").lines().map(line => "{"    {line}".trim_end()}").join("\n")
+  expect readme.contains(indented)
+  expect player.press("grandfather\r").contains("✓ Yes! Walt is your grandfather.")
+}
+
 test "Tab gives a hint, and then the answer" {
   var player = Player.new(App.new(none, 1))
   expect player.press("\t").contains("Hint:")
