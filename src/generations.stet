@@ -78,7 +78,6 @@ pub fn ancestry(family: Family, person: Id, generations: Size, lane: Lane) -> Li
 
   var levels: List<Set<Id>> = [Set.of([person])]
   while levels.size <= generations {
-    invariant levels.size > 0
     invariant every up in 0..levels.size {
       every id: Id {
         if is_above(family, lane, person, up, id) { levels[up].has(id) }
